@@ -1,0 +1,50 @@
+// Scales a lot to the amount that would bitter a batch as the original did.
+import ./hops { Dollars, Kilos, Lot, Original, Price }
+
+// The most is the largest dose of the strongest hop, made up with the weakest.
+pub type Amount = Kilos where 0.001 <= it <= 500_000
+pub type Cost = Dollars where 0 <= it <= 5_000_000_000
+
+// How much of the lot one batch needs.
+pub fn amount_needed(original: Original, lot: Lot) -> Amount {
+  // It supplies all of the original's acid, and one gram less wouldn't.
+  spec acid = original.dose.units * original.alpha.units
+  claim result.units * lot.alpha.units >= acid
+  claim (result.units - 1) * lot.alpha.units < acid
+
+  Kilos.units((original.dose.units * original.alpha.units).ceil_div(lot.alpha.units))
+}
+
+// How many whole batches the lot's stock would make.
+pub fn batches_covered(original: Original, lot: Lot) -> Size {
+  spec grams = amount_needed(original, lot).units
+  claim result * grams <= lot.stock.units < (result + 1) * grams
+
+  // Rounding to the gram never rules out a lot that has enough acid, or lets in one that hasn't.
+  claim (result >= 1) == has_acid_for_a_batch(original, lot)
+
+  lot.stock.units / amount_needed(original, lot).units
+}
+
+pub spec fn has_acid_for_a_batch(original: Original, lot: Lot) -> Bool {
+  lot.stock.units * lot.alpha.units >= original.dose.units * original.alpha.units
+}
+
+// What one batch would cost with this lot.
+pub fn batch_cost(original: Original, lot: Lot) -> Cost {
+  // It's the price of the scaled amount, to the nearest cent.
+  claim -500 < result.units * 1000 - amount_needed(original, lot).units * lot.price.units <= 500
+
+  cost_of(amount_needed(original, lot), lot.price)
+}
+
+// What one batch cost with the original.
+pub fn usual_cost(original: Original) -> Cost {
+  claim -500 < result.units * 1000 - original.dose.units * original.price.units <= 500
+
+  cost_of(original.dose, original.price)
+}
+
+fn cost_of(amount: Amount, price: Price) -> Cost {
+  Dollars.units((amount.units * price.units + 500) / 1000)
+}
