@@ -1,0 +1,86 @@
+// Marks a lot out of ten on each criterion. A mark depends only on the lot and the original, so
+// neither a weight nor another lot can change it.
+import ./hops { BatchesWanted, Lot, Note, Original, Score }
+import ./scaling { Cost }
+
+pub type Points = Decimal(1)
+pub type Mark = Points where 0 <= it <= 10
+
+pub table Criterion | label: Str {
+  citrus            | "Citrus"
+  pine              | "Pine"
+  fruit             | "Fruit"
+  earth             | "Earthiness"
+  cost              | "Cost"
+  supply            | "Supply"
+}
+
+pub data Marks { citrus: Mark, pine: Mark, fruit: Mark, earth: Mark, cost: Mark, supply: Mark }
+
+pub fn Marks.of(self, criterion: Criterion) -> Mark {
+  match criterion {
+    :citrus => @citrus
+    :pine => @pine
+    :fruit => @fruit
+    :earth => @earth
+    :cost => @cost
+    :supply => @supply
+  }
+}
+
+pub fn mark_lot(original: Original, lot: Lot) -> Marks {
+  Marks {
+    citrus: aroma_mark(original.aroma.citrus, lot.aroma.citrus),
+    pine: aroma_mark(original.aroma.pine, lot.aroma.pine),
+    fruit: aroma_mark(original.aroma.fruit, lot.aroma.fruit),
+    earth: aroma_mark(original.aroma.earth, lot.aroma.earth),
+    cost: cost_mark(scaling.usual_cost(original), scaling.batch_cost(original, lot)),
+    supply: supply_mark(original.batches_wanted, scaling.batches_covered(original, lot)),
+  }
+}
+
+// A match earns 10, and each step away from it loses 2.
+pub fn aroma_mark(usual: Score, sniffed: Score) -> Mark {
+  claim (result == 10) == (sniffed == usual)
+
+  Points(10 - 2 * (sniffed - usual).abs())
+}
+
+// The usual cost earns 5. The other 5 are gained or lost by the difference, as a share of the
+// dearer of the two, so half the cost earns 7.5 and double earns 2.5.
+pub fn cost_mark(usual: Cost, cost: Cost) -> Mark {
+  claim if cost <= usual { result >= 5 }
+  claim if cost >= usual { result <= 5 }
+
+  if cost == usual { return 5 }
+  if cost < usual { 10 - share_of_five(cost, usual) } else { share_of_five(usual, cost) }
+}
+
+// It's rounded to the nearest tenth.
+fn share_of_five(part: Cost, whole: Cost) -> Mark {
+  require part < whole
+
+  Points.units((100 * part.units + whole.units) / (2 * whole.units))
+}
+
+// Covering every batch that's wanted earns 10, and any more earns nothing extra. The mark is
+// rounded down, so that a lot which falls short never looks as if it didn't.
+pub fn supply_mark(wanted: BatchesWanted, covered: Size) -> Mark {
+  claim (result == 10) == (covered >= wanted)
+
+  Points.units(100 * min(covered, wanted) / wanted)
+}
+
+pub proof fn only_closeness_counts(usual: Score, a: Score, b: Score) {
+  spec (a_off, b_off) = ((a - usual).abs(), (b - usual).abs())
+  claim if a_off == b_off { aroma_mark(usual, a) == aroma_mark(usual, b) }
+  claim if a_off < b_off { aroma_mark(usual, a) > aroma_mark(usual, b) }
+}
+
+pub proof fn cheaper_is_never_worse(usual: Cost, cheaper: Cost, dearer: Cost) {
+  claim if cheaper <= dearer { cost_mark(usual, cheaper) >= cost_mark(usual, dearer) }
+}
+
+pub proof fn more_batches_are_never_worse(wanted: BatchesWanted, fewer: Size, more: Size) {
+  claim if fewer <= more { supply_mark(wanted, fewer) <= supply_mark(wanted, more) }
+}
