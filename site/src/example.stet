@@ -1,5 +1,6 @@
 // The invented hops that a first visit shows. Each lot has a different lesson in it.
 import ./hops { Aroma, Lot, Original }
+import ./weights { Weights }
 
 pub const larkhill_gold = Original {
   name: "Larkhill Gold",
@@ -45,3 +46,6 @@ pub const morning_star = Lot {
   stock: 1.8,
   aroma: Aroma { citrus: 4, pine: 2, fruit: 3, earth: 2 },
 }
+
+pub const lots: List<Lot> = [wrens_early, north_beacon, old_friar, morning_star]
+pub const priorities = Weights { citrus: 7, pine: 4, fruit: 4, earth: 3, cost: 4, supply: 3 }

@@ -1,0 +1,67 @@
+// Decides which lots are in the running, and which of them wins.
+import ./hops { Lot, Original }
+import ./marks { Marks, mark_lot }
+import ./scaling { batches_covered, has_acid_for_a_batch }
+import ./weights { Weights }
+
+// A lot that can cover a batch. `position` is its place in the list of all the lots.
+pub data Contender { position: Size, marks: Marks }
+
+pub fn find_contenders(original: Original, lots: [Lot]) -> List<Contender> {
+  claim every contender in result {
+    contender.position < lots.size
+      and has_acid_for_a_batch(original, lots[contender.position])
+      and contender.marks == mark_lot(original, lots[contender.position])
+  }
+
+  claim every position in 0..lots.size {
+    if has_acid_for_a_batch(original, lots[position]) {
+      result.has(Contender { position, marks: mark_lot(original, lots[position]) })
+    }
+  }
+
+  var contenders = List<Contender>()
+  for position, lot in lots {
+    if batches_covered(original, lot) >= 1 {
+      contenders.push(Contender { position, marks: mark_lot(original, lot) })
+    }
+  }
+
+  contenders
+}
+
+// Whether any contender has more points than a lot with these marks.
+pub fn is_beaten(marks: Marks, contenders: [Contender], weights: Weights) -> Bool {
+  contenders.any(rival => weights.total(rival.marks) > weights.total(marks))
+}
+
+// The contenders with the most points. There are several only in a tie.
+pub fn leaders(contenders: [Contender], weights: Weights) -> List<Contender> {
+  claim result.is_empty() == contenders.is_empty()
+  claim every leader in result { not is_beaten(leader.marks, contenders, weights) }
+  claim every contender in contenders {
+    result.has(contender) or is_beaten(contender.marks, contenders, weights)
+  }
+
+  best = contenders.max_by(contender => weights.total(contender.marks)) else return []
+  contenders.filter(contender => weights.total(contender.marks) == weights.total(best.marks))
+}
+
+// The positions of the lots that win.
+pub fn winners(original: Original, lots: [Lot], weights: Weights) -> List<Size> {
+  // The brewer is never sent to a lot that would leave a batch short of bitterness.
+  claim every winner in result {
+    winner < lots.size and has_acid_for_a_batch(original, lots[winner])
+  }
+
+  // If any lot would do, then one is chosen, and none that would do has more points.
+  claim every lot in lots {
+    if has_acid_for_a_batch(original, lot) {
+      not result.is_empty() and every winner in result {
+        weights.total(mark_lot(original, lots[winner])) >= weights.total(mark_lot(original, lot))
+      }
+    }
+  }
+
+  leaders(find_contenders(original, lots), weights).map(leader => leader.position)
+}

@@ -1,0 +1,71 @@
+// The brewer's priorities, and the points that they make of a lot's marks. A mark times a whole
+// weight needs no rounding, so the figures that are shown are the ones that decide.
+import ./marks { Criterion, Mark, Marks, Points }
+
+pub const max_weight = 10
+
+pub type Weight = Int where 0 <= it <= max_weight
+
+pub data Weights {
+  citrus: Weight,
+  pine: Weight,
+  fruit: Weight,
+  earth: Weight,
+  cost: Weight,
+  supply: Weight,
+}
+
+pub fn Weights.of(self, criterion: Criterion) -> Weight {
+  match criterion {
+    :citrus => @citrus
+    :pine => @pine
+    :fruit => @fruit
+    :earth => @earth
+    :cost => @cost
+    :supply => @supply
+  }
+}
+
+// These weights, with one of them moved.
+pub fn Weights.moved(self, criterion: Criterion, weight: Weight) -> Weights {
+  claim result.of(criterion) == weight
+  claim every other: Criterion { other == criterion or result.of(other) == @of(other) }
+
+  match criterion {
+    :citrus => Weights { ..self, citrus: weight }
+    :pine => Weights { ..self, pine: weight }
+    :fruit => Weights { ..self, fruit: weight }
+    :earth => Weights { ..self, earth: weight }
+    :cost => Weights { ..self, cost: weight }
+    :supply => Weights { ..self, supply: weight }
+  }
+}
+
+pub fn Weights.total(self, marks: Marks) -> Points {
+  aroma = marks.citrus * @citrus + marks.pine * @pine + marks.fruit * @fruit + marks.earth * @earth
+  aroma + marks.cost * @cost + marks.supply * @supply
+}
+
+// The total of a lot that has ten for everything.
+pub fn Weights.best_possible(self) -> Int { 10 * Criterion.all.sum(criterion => @of(criterion)) }
+
+pub data Contribution { key criterion: Criterion, mark: Mark, weight: Weight, points: Points }
+
+// A total, and the lines that are shown beneath it.
+pub type Scorecard { pub readonly total: Points, pub readonly lines: List<Contribution> }
+  claim @total.units == @lines.sum(line => line.points.units)
+  claim every line in @lines { line.points == line.mark * line.weight }
+
+pub fn Scorecard.new(marks: Marks, weights: Weights) -> Scorecard {
+  claim result.total == weights.total(marks)
+  claim every line in result.lines {
+    line.mark == marks.of(line.criterion) and line.weight == weights.of(line.criterion)
+  }
+
+  lines = Criterion.all.map(criterion => {
+    (mark, weight) = (marks.of(criterion), weights.of(criterion))
+    Contribution { criterion, mark, weight, points: mark * weight }
+  })
+
+  Scorecard { total: weights.total(marks), lines }
+}
