@@ -41,6 +41,11 @@ pub fn Weights.moved(self, criterion: Criterion, weight: Weight) -> Weights {
   }
 }
 
+// How many notches the sliders have to be moved, in all, to reach the other weights.
+pub fn Weights.notches_to(self, other: Weights) -> Int {
+  Criterion.all.sum(criterion => (other.of(criterion) - @of(criterion)).abs())
+}
+
 pub fn Weights.total(self, marks: Marks) -> Points {
   aroma = marks.citrus * @citrus + marks.pine * @pine + marks.fruit * @fruit + marks.earth * @earth
   aroma + marks.cost * @cost + marks.supply * @supply

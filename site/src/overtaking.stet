@@ -1,0 +1,123 @@
+// Finds the fewest notches that would put one lot ahead of another.
+//
+// There are nearly two million settings of the sliders, which is too many to try as one is dragged.
+// But every notch of a slider gains the same number of points, so it's enough to keep turning the
+// slider that gains the most, until it reaches its end or the challenger is ahead.
+import ./marks { Criterion, Marks }
+import ./weights { Weights, max_weight }
+
+pub data Duel { leader: Marks, challenger: Marks }
+
+pub fn Duel.is_overtaken(self, weights: Weights) -> Bool {
+  weights.total(@challenger) > weights.total(@leader)
+}
+
+// The weights nearest to `start` at which the challenger is ahead, if there are any.
+pub fn Duel.nearest_overtaking(self, start: Weights) -> Weights? {
+  claim if result is some(found) { @is_overtaken(found) }
+  claim every other: Weights {
+    if @is_overtaken(other) {
+      result is some(found) and start.notches_to(found) <= start.notches_to(other)
+    }
+  }
+
+  var weights = start
+  while not @is_overtaken(weights) {
+    invariant @is_best_first(start, weights)
+    invariant every other: Weights {
+      if @is_overtaken(other) { start.notches_to(weights) <= start.notches_to(other) }
+    }
+
+    prove every other: Weights {
+      if @is_overtaken(other) {
+        @best_slider(weights) is not none and start.notches_to(weights) < start.notches_to(other)
+      }
+    } by {
+      needs_another_notch(self, start, weights, other)
+    }
+
+    slider = try @best_slider(weights)
+    weights = weights.moved(slider, weights.of(slider) + if @edge(slider) > 0 { 1 } else { -1 })
+  }
+
+  weights
+}
+
+// What the challenger gains, in tenths of a point, when this weight goes up a notch.
+fn Duel.edge(self, criterion: Criterion) -> Int {
+  @challenger.of(criterion).units - @leader.of(criterion).units
+}
+
+// Whether this slider can go any further in the challenger's favor.
+fn Duel.can_help(self, weights: Weights, criterion: Criterion) -> Bool {
+  (edge, weight) = (@edge(criterion), weights.of(criterion))
+  (edge > 0 and weight < max_weight) or (edge < 0 and weight > 0)
+}
+
+fn Duel.best_slider(self, weights: Weights) -> Criterion? {
+  claim if result is some(best) { @can_help(weights, best) }
+  claim every other: Criterion {
+    if @can_help(weights, other) {
+      result is some(best) and @edge(best).abs() >= @edge(other).abs()
+    }
+  }
+
+  helpful = Criterion.all.filter(criterion => @can_help(weights, criterion))
+  helpful.max_by(criterion => @edge(criterion).abs())
+}
+
+// How far ahead the challenger is, in tenths of a point.
+spec fn Duel.lead(self, weights: Weights) -> Int {
+  Criterion.all.sum(criterion => @edge(criterion) * weights.of(criterion))
+}
+
+// Each slider that has moved went the challenger's way, and gained as much a notch as any that's
+// left.
+spec fn Duel.is_best_first(self, start: Weights, weights: Weights) -> Bool {
+  every used: Criterion {
+    if weights.of(used) != start.of(used) {
+      (if weights.of(used) > start.of(used) { @edge(used) > 0 } else { @edge(used) < 0 })
+        and every left: Criterion {
+          if @can_help(weights, left) { @edge(used).abs() >= @edge(left).abs() }
+        }
+    }
+  }
+}
+
+// If the best notches so far aren't enough, then no others as few would be.
+proof fn needs_another_notch(duel: Duel, start: Weights, weights: Weights, other: Weights) {
+  require duel.is_best_first(start, weights) and not duel.is_overtaken(weights)
+  claim if duel.is_overtaken(other) {
+    duel.best_slider(weights) is not none and start.notches_to(weights) < start.notches_to(other)
+  }
+
+  rate = if duel.best_slider(weights) is some(best) { duel.edge(best).abs() } else { 0 }
+  gains_at_most(duel, start, weights, other, :citrus, rate)
+  gains_at_most(duel, start, weights, other, :pine, rate)
+  gains_at_most(duel, start, weights, other, :fruit, rate)
+  gains_at_most(duel, start, weights, other, :earth, rate)
+  gains_at_most(duel, start, weights, other, :cost, rate)
+  gains_at_most(duel, start, weights, other, :supply, rate)
+  extra_notches = start.notches_to(other) - start.notches_to(weights)
+  prove duel.lead(other) - duel.lead(weights) <= rate * extra_notches
+}
+
+// On each slider, `other` gains no more over `weights` than the best rate that's left, for each
+// extra notch that it spends there.
+proof fn gains_at_most(
+  duel: Duel,
+  start: Weights,
+  weights: Weights,
+  other: Weights,
+  slider: Criterion,
+  rate: Int,
+) {
+  spec (from, here, there) = (start.of(slider), weights.of(slider), other.of(slider))
+
+  require rate >= 0
+  require if here > from { duel.edge(slider) >= rate }
+  require if here < from { -duel.edge(slider) >= rate }
+  require if duel.can_help(weights, slider) { duel.edge(slider).abs() <= rate }
+
+  claim duel.edge(slider) * (there - here) <= rate * ((there - from).abs() - (here - from).abs())
+}
