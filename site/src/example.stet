@@ -1,4 +1,5 @@
 // The invented hops that a first visit shows. Each lot has a different lesson in it.
+import ./bench { Bench }
 import ./hops { Aroma, Lot, Original }
 import ./weights { Weights }
 
@@ -49,3 +50,10 @@ pub const morning_star = Lot {
 
 pub const lots: List<Lot> = [wrens_early, north_beacon, old_friar, morning_star]
 pub const priorities = Weights { citrus: 7, pine: 4, fruit: 4, earth: 3, cost: 4, supply: 3 }
+
+pub fn example_bench() -> Bench {
+  var filled = Bench { original: larkhill_gold, lots: Map(), weights: priorities }
+  for lot in lots { filled.add_lot(lot) }
+
+  filled
+}

@@ -1,0 +1,22 @@
+// All that the brewer has entered. Everything else on the page is worked out from this.
+import ./hops { Lot, Original }
+import ./marks { Criterion }
+import ./weights { Weight, Weights }
+
+// The lots are in the order that they were added, each under an id that stays with it.
+pub data Bench { original: Original, lots: Map<Int, Lot>, weights: Weights }
+
+pub fn Bench.set_weight(edit self, criterion: Criterion, weight: Weight) {
+  // Her scores, and all her other figures, are left as they were.
+  claim identical(self, Bench { ..old self, weights: (old @weights).moved(criterion, weight) })
+
+  @weights = @weights.moved(criterion, weight)
+}
+
+pub fn Bench.add_lot(edit self, take lot: Lot) {
+  claim @lots.size == old @lots.size + 1
+  claim every id, other in old @lots { @lots.get(id) == other }
+
+  id = (@lots.keys().max() else 0) + 1
+  @lots[id] = lot
+}

@@ -1,0 +1,66 @@
+// Works out all that a lot's column shows, so that the views only have to print it.
+import ./bench { Bench }
+import ./contest
+import ./hops { Kilos, Lot }
+import ./marks { Points, mark_lot }
+import ./scaling { Amount, Cost, has_acid_for_a_batch }
+import ./weights { Scorecard }
+
+pub type Standing = wins | tied | behind(Points) | short(Kilos)
+
+pub data Column {
+  key id: Int,
+  position: Size,
+  lot: Lot,
+  amount: Amount,
+  cost: Cost,
+  batches: Size,
+  card: Scorecard,
+  standing: Standing,
+}
+
+pub fn Column.is_winning(self) -> Bool { @standing is :wins | :tied }
+
+pub fn lay_out(bench: Bench) -> List<Column> {
+  // Every lot has a column, which shows it as it was entered.
+  claim result.map(column => column.lot) == bench.lots.values()
+  claim every column in result {
+    (column.standing is :short(_)) == not has_acid_for_a_batch(bench.original, column.lot)
+  }
+
+  claim every column in result {
+    column.amount == scaling.amount_needed(bench.original, column.lot)
+      and column.cost == scaling.batch_cost(bench.original, column.lot)
+      and column.batches == scaling.batches_covered(bench.original, column.lot)
+  }
+
+  // No column that's in the running shows a higher total than a winner's.
+  claim every winner in result {
+    every other in result {
+      if winner.is_winning() and other.standing is not :short(_) {
+        winner.card.total >= other.card.total
+      }
+    }
+  }
+
+  (original, ids, lots) = (bench.original, bench.lots.keys(), bench.lots.values())
+  winners = contest.winners(original, lots, bench.weights)
+  best = winners.first().map(winner => bench.weights.total(mark_lot(original, lots[winner])))
+
+  List.filled_by(lots.size, position => {
+    lot = lots[position]
+    amount = scaling.amount_needed(original, lot)
+    batches = scaling.batches_covered(original, lot)
+    card = Scorecard(mark_lot(original, lot), bench.weights)
+    standing: Standing = if winners.has(position) {
+      if winners.size == 1 { :wins } else { :tied }
+    } else if batches >= 1 and best is some(best_total) {
+      :behind(best_total - card.total)
+    } else {
+      :short(amount - lot.stock)
+    }
+
+    cost = scaling.batch_cost(original, lot)
+    Column { id: ids[position], position, lot, amount, cost, batches, card, standing }
+  })
+}
