@@ -1,0 +1,46 @@
+// The top of each column, which names the hop and says where it stands.
+import ./columns { Column }
+import ./figures { dollars, kilos }
+import ./scaling { usual_cost }
+import ./spread { ink_of }
+import ./state
+
+pub view Heads() {
+  <thead>
+    <tr>
+      <th class="verso" scope="col" colspan="2">
+        <p class="kicker">"The original"</p>
+        <p class="hop-name">{state.original.name}</p>
+        <p class="per-batch">
+          "{kilos(state.original.dose)} a batch, for {dollars(usual_cost(state.original))}"
+        </p>
+        <p class="standing">"Run out"</p>
+      </th>
+      for column in state.lot_columns { <LotHead column={column}/> }
+    </tr>
+  </thead>
+}
+
+view LotHead(column: Column) {
+  <th
+    scope="col"
+    class="lot ink-{ink_of(column.position)}"
+    class.winning={column.is_winning()}
+    class.short={column.standing is :short(_)}
+  >
+    <p class="kicker">"Lot {column.position + 1}"</p>
+    <p class="hop-name">{column.lot.name}</p>
+    <p class="per-batch">"{kilos(column.amount)} a batch, for {dollars(column.cost)}"</p>
+    <p class="standing">
+      match column.standing {
+        :wins => <strong class="stamp">"Best stand-in"</strong>
+        :tied => <strong class="stamp">"Tied for first"</strong>
+        :behind(points) => "{points} points behind"
+        :short(missing) => {
+          <strong>"Can’t cover one batch: "</strong>
+          "its {kilos(column.lot.stock)} is {kilos(missing)} short"
+        }
+      }
+    </p>
+  </th>
+}

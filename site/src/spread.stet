@@ -1,0 +1,54 @@
+// The rows of the open book. It's one table, in which a row's heading and the original's cell are
+// the left-hand page, and the lots' cells are the right-hand one.
+import ./columns { Column }
+import ./state
+
+// How many colors the style sheet has for lots.
+const ink_count = 8
+
+// A group of rows. Its heading repeats the hops' names, as the running head of a book does.
+pub view Chapter(numeral: Str, title: Str, note: Str, children: view(), ...tbody) {
+  <tbody ...>
+    <tr class="chapter">
+      <th class="verso" scope="rowgroup" colspan="2">
+        <h2><span>"{numeral}. "</span>{title}</h2>
+        <p>{note}</p>
+      </th>
+      <LotCells>
+        view cell(column) { <LotName column={column}/> }
+      </LotCells>
+    </tr>
+    children()
+  </tbody>
+}
+
+pub view Row(label: Str, original: view(), lot: view(Column), ...tr) {
+  <tr ...>
+    <th class="verso" scope="row">{label}</th>
+    <td class="verso">original()</td>
+    <LotCells>
+      view cell(column) { lot(column) }
+    </LotCells>
+  </tr>
+}
+
+view LotCells(cell: view(Column)) {
+  for column in state.lot_columns {
+    <td
+      class="lot ink-{ink_of(column.position)}"
+      class.winning={column.is_winning()}
+      class.short={column.standing is :short(_)}
+    >
+      cell(column)
+    </td>
+  }
+}
+
+pub view LotName(column: Column) {
+  <span class="lot-name">
+    <span class="lot-number ink-{ink_of(column.position)}">"{column.position + 1}"</span>
+    " {column.lot.name}"
+  </span>
+}
+
+pub fn ink_of(position: Size) -> Int { position % ink_count + 1 }

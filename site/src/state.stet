@@ -1,0 +1,13 @@
+// The bench as it stands, what follows from it, and every way that the page changes it.
+import ./columns { lay_out }
+import ./example { example_bench }
+import ./marks { Criterion }
+import ./weights { Weight }
+
+var current = example_bench()
+
+pub live original = @current.original
+pub live priorities = @current.weights
+pub live lot_columns = lay_out(@current)
+
+pub fn set_weight(criterion: Criterion, weight: Weight) { @current.set_weight(criterion, weight) }

@@ -1,0 +1,89 @@
+/* The open book. Its left-hand page stays put if there are so many lots that they scroll. */
+.book {
+  --label-width: 9.5rem;
+  --verso-width: clamp(21rem, 33vw, 27rem);
+
+  position: relative;
+  border: 7px solid var(--cloth);
+  border-radius: 7px;
+  background: var(--paper);
+  box-shadow: 0 14px 30px -14px #2b1b08aa;
+}
+
+/* The shadow in the gutter. */
+.book::after {
+  content: "";
+  position: absolute;
+  z-index: 2;
+  inset: 0 auto 0 calc(var(--verso-width) - 2rem);
+  width: 4rem;
+  background: linear-gradient(90deg, #3a240000, #3a240012 34%, #2a180055 50%, #3a240010 62%, #3a240000);
+  pointer-events: none;
+}
+
+.pages { position: relative; overflow-x: auto; scroll-padding-left: var(--verso-width) }
+
+.pages table { width: 100%; border-collapse: separate; border-spacing: 0; font-size: inherit }
+
+:where(.pages) :is(th, td) {
+  height: auto;
+  padding: 0.3rem 1.25rem;
+  border: 0;
+  color: inherit;
+  font: inherit;
+  line-height: 1.25;
+  white-space: normal;
+  vertical-align: middle;
+}
+
+:where(.pages) p { margin: 0 }
+.pages tr { background: none }
+.pages tbody:last-child tr:last-child > * { padding-bottom: 1.5rem }
+
+.verso { position: sticky; z-index: 1; left: 0; background: var(--paper) }
+
+.verso[scope="row"] {
+  width: var(--label-width);
+  min-width: var(--label-width);
+  padding-inline: 1.75rem 0;
+}
+
+td.verso {
+  left: var(--label-width);
+  width: calc(var(--verso-width) - var(--label-width));
+  min-width: calc(var(--verso-width) - var(--label-width));
+  padding-inline: 0 1.75rem;
+}
+
+.verso[colspan] { padding-inline: 1.75rem }
+
+/* The lots share the right-hand page equally, whatever is written in them. */
+.lot { min-width: 11.5rem; max-width: 11.5rem; overflow-wrap: anywhere; transition: background-color 0.25s }
+.lot.winning { background-color: color-mix(in srgb, var(--ink) 11%, transparent) }
+.lot.short { color: var(--faded) }
+
+.chapter {
+  > * { padding-block: 1.1rem 0.35rem; border-bottom: 1px solid var(--faded); vertical-align: bottom }
+  + tr > * { padding-top: 0.6rem }
+  h2 { margin: 0; font-size: 1.2rem; font-weight: 400; font-variant-caps: small-caps; letter-spacing: 0.04em }
+  h2 span { color: var(--rubric) }
+  p { color: var(--faded); font-size: 0.92rem; font-style: italic }
+}
+
+/* The first chapter comes straight after the names, and so needn't repeat them. */
+thead + tbody .lot-name { display: none }
+
+.lot-name { font-variant-caps: small-caps; letter-spacing: 0.02em }
+
+.lot-number {
+  display: inline-block;
+  min-width: 1.15rem;
+  border-radius: 1rem;
+  background: var(--ink);
+  color: var(--paper);
+  font-size: 0.8rem;
+  font-weight: 700;
+  line-height: 1.15rem;
+  text-align: center;
+  vertical-align: 0.08em;
+}

@@ -1,0 +1,28 @@
+.pages thead th { padding-block: 0.9rem 0; text-align: center; vertical-align: top }
+
+.kicker { color: var(--ink); font-size: 0.92rem; font-variant-caps: small-caps; letter-spacing: 0.14em }
+.hop-name { font-size: 1.4rem }
+.per-batch { color: var(--faded); font-size: 0.92rem }
+
+.standing { margin-top: 0.35rem; min-height: 2.5em; font-size: 0.95rem; font-style: italic }
+.short .standing { color: var(--rubric) }
+.short .standing strong { display: block; font-style: normal }
+
+.stamp {
+  display: inline-block;
+  padding: 0.15rem 0.7rem;
+  border: 3px double;
+  color: var(--ink);
+  font-style: normal;
+  font-variant-caps: small-caps;
+  letter-spacing: 0.08em;
+  rotate: -2.5deg;
+}
+
+@media (prefers-reduced-motion: no-preference) {
+  .stamp { animation: stamp 0.2s ease-in }
+}
+
+@keyframes stamp {
+  from { opacity: 0; scale: 1.4 }
+}
