@@ -2,6 +2,7 @@
 @import "./styles/book.css";
 @import "./styles/heads.css";
 @import "./styles/reckoning.css";
+@import "./styles/slip.css";
 
 @palette { color: #8c2f1b; gray: warm }
 

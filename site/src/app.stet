@@ -1,6 +1,7 @@
 // A weighted comparison of hops that might stand in for one that has run out.
 import ./heads { Heads }
 import ./reckoning { Reckoning }
+import ./slip { Slip }
 
 view Page() {
   <main>
@@ -20,5 +21,6 @@ view Page() {
         </table>
       </div>
     </div>
+    <Slip/>
   </main>
 }

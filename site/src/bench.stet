@@ -13,6 +13,12 @@ pub fn Bench.set_weight(edit self, criterion: Criterion, weight: Weight) {
   @weights = @weights.moved(criterion, weight)
 }
 
+pub fn Bench.set_weights(edit self, changed: Weights) {
+  claim identical(self, Bench { ..old self, weights: changed })
+
+  @weights = changed
+}
+
 pub fn Bench.add_lot(edit self, take lot: Lot) {
   claim @lots.size == old @lots.size + 1
   claim every id, other in old @lots { @lots.get(id) == other }

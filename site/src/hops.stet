@@ -63,3 +63,10 @@ pub data Original {
 
 // A hop that might stand in for the original.
 pub data Lot { name: Name, alpha: Alpha, price: Price, stock: Stock, aroma: Aroma }
+
+// Two lots may well be of one variety, and then their numbers tell them apart.
+pub fn distinct_name(lots: [Lot], position: Size) -> Text {
+  name = lots[position].name
+  namesakes = lots.count(lot => lot.name.trim().equals_no_case_ascii(name.trim()))
+  if namesakes > 1 { "{name} (lot {position + 1})" } else { name }
+}

@@ -9,3 +9,5 @@ pub fn standings(tab: BrowserTab) -> List<Text> { tab.texts(css(".lot .standing"
 pub fn beneath_total(tab: BrowserTab, lot_number: Int, part: Str) -> List<Text> {
   tab.texts(css(".contribution td:nth-child({lot_number + 2}) {part}"))
 }
+
+pub fn headline(tab: BrowserTab) -> Text { tab.texts(css(".headline")).join("") }

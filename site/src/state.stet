@@ -2,12 +2,16 @@
 import ./columns { lay_out }
 import ./example { example_bench }
 import ./marks { Criterion }
-import ./weights { Weight }
+import ./verdict { judge }
+import ./weights { Weight, Weights }
 
 var current = example_bench()
 
 pub live original = @current.original
 pub live priorities = @current.weights
 pub live lot_columns = lay_out(@current)
+pub live outcome = judge(@current)
 
 pub fn set_weight(criterion: Criterion, weight: Weight) { @current.set_weight(criterion, weight) }
+
+pub fn set_weights(changed: Weights) { @current.set_weights(changed) }
