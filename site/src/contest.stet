@@ -1,8 +1,8 @@
 // Decides which lots are in the running, and which of them wins.
 import ./hops { Lot, Original }
-import ./marks { Marks, mark_lot }
+import ./marks { Criterion, Marks, mark_lot }
 import ./scaling { batches_covered, has_acid_for_a_batch }
-import ./weights { Weights }
+import ./weights { Weights, max_weight }
 
 // A lot that can cover a batch. `position` is its place in the list of all the lots.
 pub data Contender { position: Size, marks: Marks }
@@ -64,4 +64,13 @@ pub fn winners(original: Original, lots: [Lot], weights: Weights) -> List<Size> 
   }
 
   leaders(find_contenders(original, lots), weights).map(leader => leader.position)
+}
+
+// The position of the lot that would win at each notch of one slider, if the others stayed put.
+// It's none where no lot would win outright.
+pub fn winners_along(contenders: [Contender], weights: Weights, slider: Criterion) -> List<Size?> {
+  List.filled_by(max_weight + 1, weight => {
+    [only] = leaders(contenders, weights.moved(slider, weight)) else return none
+    only.position
+  })
 }

@@ -1,6 +1,7 @@
 // The top of each column, which names the hop and says where it stands.
 import ./columns { Column }
 import ./figures { dollars, kilos }
+import ./hops { letter }
 import ./scaling { usual_cost }
 import ./spread { ink_of }
 import ./state
@@ -28,7 +29,7 @@ view LotHead(column: Column) {
     class.winning={column.is_winning()}
     class.short={column.standing is :short(_)}
   >
-    <p class="kicker">"Lot {column.position + 1}"</p>
+    <p class="kicker">"Lot {letter(column.position)}"</p>
     <p class="hop-name">{column.lot.name}</p>
     <p class="per-batch">"{kilos(column.amount)} a batch, for {dollars(column.cost)}"</p>
     <p class="standing">

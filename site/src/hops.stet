@@ -64,9 +64,17 @@ pub data Original {
 // A hop that might stand in for the original.
 pub data Lot { name: Name, alpha: Alpha, price: Price, stock: Stock, aroma: Aroma }
 
-// Two lots may well be of one variety, and then their numbers tell them apart.
+// Lots are lettered, so that one is never taken for a weight or a score. After Z comes AA.
+pub fn letter(position: Size) -> Text {
+  last = Char(u8(65 + position % 26))
+  if position < 26 { "{last}" } else { "{letter(position / 26 - 1)}{last}" }
+}
+
+expect [0, 25, 26, 52].map(position => letter(position)) == ["A", "Z", "AA", "BA"]
+
+// Two lots may well be of one variety, and then their letters tell them apart.
 pub fn distinct_name(lots: [Lot], position: Size) -> Text {
   name = lots[position].name
   namesakes = lots.count(lot => lot.name.trim().equals_no_case_ascii(name.trim()))
-  if namesakes > 1 { "{name} (lot {position + 1})" } else { name }
+  if namesakes > 1 { "{name} (lot {letter(position)})" } else { name }
 }

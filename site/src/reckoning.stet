@@ -1,6 +1,8 @@
 // Each lot's total, with its contributions beneath it. A weight faces the row that it multiplies.
+import ./contest { winners_along }
+import ./hops { letter }
 import ./marks { Criterion }
-import ./spread { Chapter, Row }
+import ./spread { Chapter, Row, ink_of }
 import ./state
 import ./weights { Contribution, max_weight }
 
@@ -8,7 +10,7 @@ pub view Reckoning() {
   <Chapter
     numeral="I"
     title="The Reckoning"
-    note="Each mark out of ten, times the weight you give it."
+    note="Marks out of ten, times your weights. Slide one: each notch shows which lot would win there."
   >
     <Row label="Total" class="total">
       view original() {
@@ -29,6 +31,7 @@ view WeightSlider(criterion: Criterion) {
   live weight = state.priorities.of(criterion)
 
   <div class="weight">
+    <Track criterion={criterion}/>
     <input
       type="range"
       aria-label="{criterion.label} weight"
@@ -38,6 +41,26 @@ view WeightSlider(criterion: Criterion) {
       on.input={state.set_weight(criterion, value)}
     />
     <span class="multiplier" aria-hidden="true">"× {@weight}"</span>
+  </div>
+}
+
+// Each notch is in the ink of the lot that would win there, and a letter marks where that changes.
+view Track(criterion: Criterion) {
+  live notches = winners_along(state.contenders, state.priorities, criterion)
+
+  <div class="track" aria-hidden="true" data-criterion={criterion.name}>
+    for weight, winner in @notches key weight {
+      is_new = weight == 0 or @notches[weight - 1] != winner
+      if winner is some(position) {
+        <span class="ink-{ink_of(position)}">
+          if is_new { {letter(position)} }
+        </span>
+      } else {
+        <span class="undecided">
+          if is_new and not state.contenders.is_empty() { "=" }
+        </span>
+      }
+    }
   </div>
 }
 

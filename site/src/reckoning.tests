@@ -49,3 +49,22 @@ test "a bar is as long as its points" {
   bars = tab.bounding_boxes(css(".contribution td:nth-child(3) .bar div"))
   expect bars.map(bar => (100.0 * bar.width / full).round()) == [70.0, 40.0, 32.0, 24.0, 16.0, 15.0]
 }
+
+test "a slider's track shows which lot would win at each notch" {
+  tab = open_tab("/")
+  pine = css(".track[data-criterion=pine] span")
+  expect tab.texts(pine) == ["B", "", "", "A", "", "", "", "", "", "", ""]
+  expect tab.count(css(".track[data-criterion=supply] .ink-1")) == 6
+  expect tab.count(css(".track[data-criterion=supply] .ink-3")) == 5
+
+  // North Beacon now leads by 6.5, and loses 4 for each notch of pine above 4.
+  tab.type("Cost weight", "10")
+  expect tab.texts(pine) == ["B", "", "", "", "", "", "A", "", "", "", ""]
+}
+
+test "a notch at which lots would tie is marked as level" {
+  tab = open_tab("/")
+  for criterion in Criterion.all { tab.type("{criterion.label} weight", "0") }
+  expect tab.texts(css(".track[data-criterion=cost] span"))[..3] == ["=", "B", ""]
+  expect standings(tab)[..3] == ["Tied for first", "Tied for first", "Tied for first"]
+}

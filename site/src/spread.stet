@@ -1,6 +1,7 @@
 // The rows of the open book. It's one table, in which a row's heading and the original's cell are
 // the left-hand page, and the lots' cells are the right-hand one.
 import ./columns { Column }
+import ./hops { letter }
 import ./state
 
 // How many colors the style sheet has for lots.
@@ -46,7 +47,7 @@ view LotCells(cell: view(Column)) {
 
 pub view LotName(column: Column) {
   <span class="lot-name">
-    <span class="lot-number ink-{ink_of(column.position)}">"{column.position + 1}"</span>
+    <span class="lot-letter ink-{ink_of(column.position)}">{letter(column.position)}</span>
     " {column.lot.name}"
   </span>
 }

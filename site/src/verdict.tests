@@ -39,7 +39,7 @@ test "a tie is called a tie, and the sentence says how to break it" {
 
 test "lots of one name are told apart, and may take the lead together" {
   sentence = verdict_on([wrens_early, north_beacon, north_beacon]).sentence
-  expect sentence.ends_with("and North Beacon (lot 2) and North Beacon (lot 3) share the win.")
+  expect sentence.ends_with("and North Beacon (lot B) and North Beacon (lot C) share the win.")
 }
 
 test "with every weight at zero, one notch picks a winner" {

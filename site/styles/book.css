@@ -75,7 +75,7 @@ thead + tbody .lot-name { display: none }
 
 .lot-name { font-variant-caps: small-caps; letter-spacing: 0.02em }
 
-.lot-number {
+.lot-letter {
   display: inline-block;
   min-width: 1.15rem;
   border-radius: 1rem;

@@ -14,5 +14,61 @@
 .bar div { height: 100%; background: var(--ink) }
 .short .bar div { opacity: 0.4 }
 
-.weight { display: grid; grid-template-columns: 1fr 2.5rem; align-items: center }
+.weight { display: grid; grid-template-columns: 1fr 2.5rem; align-items: center; container-type: inline-size }
 .multiplier { color: var(--rubric); font-weight: 700; text-align: right; white-space: nowrap }
+
+/* A slider is a frame that moves over the eleven notches of its track, as on a slide rule. */
+.track, .weight input { grid-area: 1 / 1 }
+
+.track {
+  display: grid;
+  grid-template-columns: repeat(11, minmax(0, 1fr));
+  gap: 1px;
+  font-size: 0.75rem;
+  font-weight: 700;
+  line-height: 1rem;
+  text-align: center;
+
+  span { height: 1rem; background: color-mix(in srgb, var(--ink) 48%, var(--paper)); transition: background-color 0.2s }
+  .undecided { background: var(--rule) }
+}
+
+.weight input {
+  --notch-width: calc((100cqw - 2.5rem) / 11);
+
+  width: 100%;
+  height: 1.8rem;
+  margin: 0;
+  padding: 0;
+  background: none;
+  appearance: none;
+  cursor: ew-resize;
+
+  &::-webkit-slider-runnable-track { height: 100%; background: none }
+  &::-moz-range-track, &::-moz-range-progress { background: none }
+
+  &::-webkit-slider-thumb {
+    box-sizing: border-box;
+    width: var(--notch-width);
+    height: 1.8rem;
+    margin: 0;
+    border: solid var(--text);
+    border-width: 6px 2px;
+    border-radius: 4px;
+    background: none;
+    box-shadow: 0 0 0 1.5px var(--paper);
+    clip-path: none;
+    appearance: none;
+  }
+
+  &::-moz-range-thumb {
+    box-sizing: border-box;
+    width: var(--notch-width);
+    height: 1.8rem;
+    border: solid var(--text);
+    border-width: 6px 2px;
+    border-radius: 4px;
+    background: none;
+    box-shadow: 0 0 0 1.5px var(--paper);
+  }
+}
