@@ -3,6 +3,7 @@
 @import "./styles/heads.css";
 @import "./styles/reckoning.css";
 @import "./styles/slip.css";
+@import "./styles/entries.css";
 
 @palette { color: #8c2f1b; gray: warm }
 

@@ -2,6 +2,7 @@
 import ./heads { Heads }
 import ./reckoning { Reckoning }
 import ./slip { Slip }
+import ./sniffing { Sniffing }
 
 view Page() {
   <main>
@@ -18,6 +19,7 @@ view Page() {
         <table aria-label="The original hop, and the lots that might replace it">
           <Heads/>
           <Reckoning/>
+          <Sniffing/>
         </table>
       </div>
     </div>

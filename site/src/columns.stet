@@ -1,7 +1,7 @@
 // Works out all that a lot's column shows, so that the views only have to print it.
 import ./bench { Bench }
 import ./contest
-import ./hops { Kilos, Lot }
+import ./hops { Kilos, Lot, letter }
 import ./marks { Points, mark_lot }
 import ./scaling { Amount, Cost, has_acid_for_a_batch }
 import ./weights { Scorecard }
@@ -18,6 +18,8 @@ pub data Column {
   card: Scorecard,
   standing: Standing,
 }
+
+pub fn Column.label(self) -> Text { "lot {letter(@position)}" }
 
 pub fn Column.is_winning(self) -> Bool { @standing is :wins | :tied }
 

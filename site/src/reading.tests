@@ -1,5 +1,6 @@
 // Helpers that read the page back, for the page tests.
 import test_tabs { BrowserTab, css }
+import ./hops { Note }
 
 pub fn totals(tab: BrowserTab) -> List<Text> { tab.texts(css(".total .lot b")) }
 
@@ -11,3 +12,14 @@ pub fn beneath_total(tab: BrowserTab, lot_number: Int, part: Str) -> List<Text> 
 }
 
 pub fn headline(tab: BrowserTab) -> Text { tab.texts(css(".headline")).join("") }
+
+// The scores that are picked for a hop, such as "lot A", from citrus to earthiness.
+pub fn scores(tab: BrowserTab, hop: Str) -> List<Int> {
+  var picked = List<Int>()
+  for note in Note.all {
+    group = "[aria-label='{note.label} of {hop}']"
+    picked.append(tab.texts(css("{group} input:checked + span")).filter_map(text => text.to_int()))
+  }
+
+  picked
+}

@@ -2,6 +2,7 @@
 import ./columns { lay_out }
 import ./contest { find_contenders }
 import ./example { example_bench }
+import ./hops { Lot, Original }
 import ./marks { Criterion }
 import ./verdict { judge }
 import ./weights { Weight, Weights }
@@ -17,3 +18,9 @@ pub live outcome = judge(@current)
 pub fn set_weight(criterion: Criterion, weight: Weight) { @current.set_weight(criterion, weight) }
 
 pub fn set_weights(changed: Weights) { @current.set_weights(changed) }
+
+pub fn change_original(make_change: fn(edit Original)) { make_change(edit @current.original) }
+
+pub fn change_lot(id: Int, make_change: fn(edit Lot)) {
+  if edit @current.lots.get(id) is some(lot) { make_change(edit lot) }
+}
