@@ -1,6 +1,8 @@
 // A weighted comparison of hops that might stand in for one that has run out.
 import ./heads { Heads }
+import ./particulars { Particulars }
 import ./reckoning { Reckoning }
+import ./scaled { Scaled }
 import ./slip { Slip }
 import ./sniffing { Sniffing }
 
@@ -20,6 +22,8 @@ view Page() {
           <Heads/>
           <Reckoning/>
           <Sniffing/>
+          <Particulars/>
+          <Scaled/>
         </table>
       </div>
     </div>

@@ -1,16 +1,23 @@
 // How numbers are written on the page.
-import ./hops { Dollars, Kilos }
+import ./hops { Dollars, Kilos, Percent }
 
-// Zeros at the end are left off, so 2.400 is "2.4 kg".
 pub fn kilos(amount: Kilos) -> Text {
-  var fraction = ".{(amount.units % 1000).zero_pad(3)}"
-  while fraction.ends_with("0") or fraction == "." { fraction.truncate(fraction.size - 1) }
-
-  "{(amount.units / 1000).with_commas()}{fraction} kg"
+  number = "{(amount.units / 1000).with_commas()}.{(amount.units % 1000).zero_pad(3)}"
+  "{without_last_zeros(number)} kg"
 }
 
 pub fn dollars(sum: Dollars) -> Text {
   "${(sum.units / 100).with_commas()}.{(sum.units % 100).zero_pad(2)}"
+}
+
+// These have no commas or units, and so suit a field.
+pub fn plain_kilos(amount: Kilos) -> Text { without_last_zeros("{amount}") }
+pub fn plain_percent(percent: Percent) -> Text { without_last_zeros("{percent}") }
+
+// The number has to have a decimal point.
+fn without_last_zeros(take number: Text) -> Text {
+  while number.ends_with("0") { number.truncate(number.size - 1) }
+  number.strip_suffix(".") else number
 }
 
 expect kilos(2.4) == "2.4 kg"

@@ -1,20 +1,20 @@
 // What the brewer writes down about each hop. The limits are far beyond any real brewery's figures,
 // and keep the arithmetic exact.
-pub type Percent = Decimal(1)
+pub type Percent = Decimal(2)
 pub type Dollars = Decimal(2)
 
 // Three places make the smallest unit one gram.
 pub type Kilos = Decimal(3)
 
-pub type Name = Text where not it.is_blank(), "Give the hop a name."
-pub type Alpha = Percent where 0.1 <= it <= 100, "Alpha acid goes from 0.1 to 100%."
-pub type Price = Dollars where 0 <= it <= 10_000, "A price goes from $0 to $10,000."
-pub type Stock = Kilos where 0 <= it <= 100_000, "Stock goes from 0 to 100,000 kg."
-pub type Dose = Kilos where 0.001 <= it <= 500, "A batch takes from 0.001 to 500 kg."
-pub type BatchesWanted = Int where 1 <= it <= 999, "Plan for 1 to 999 batches."
+pub type Name = Text where not it.is_blank()
+pub type Alpha = Percent where 0.1 <= it <= 100
+pub type Price = Dollars where 0 <= it <= 10_000
+pub type Stock = Kilos where 0 <= it <= 100_000
+pub type Dose = Kilos where 0.001 <= it <= 500
+pub type BatchesWanted = Int where 1 <= it <= 999
 
 // A lot may be a gift, but the original needs a price, since every cost is judged against it.
-pub type UsualPrice = Dollars where 0.01 <= it <= 10_000, "This price goes from $0.01 to $10,000."
+pub type UsualPrice = Dollars where 0.01 <= it <= 10_000
 
 pub const max_score = 5
 

@@ -23,3 +23,9 @@ pub fn scores(tab: BrowserTab, hop: Str) -> List<Int> {
 
   picked
 }
+
+// Writes over a field, and finishes the entry.
+pub fn enter(tab: BrowserTab, field: Str, text: Str) {
+  tab.type(field, text)
+  tab.press("enter")
+}

@@ -1,7 +1,7 @@
 /* The parts of the book that the brewer fills in. */
 .pages td small { display: block; color: var(--faded); font-size: 0.85rem; font-style: italic }
 
-.sniffed > * { vertical-align: baseline }
+.sniffed > * { vertical-align: top }
 .sniffed small { text-align: center }
 
 .scores {
@@ -34,3 +34,55 @@
 }
 
 .verso .scores { margin-right: 0 }
+
+.blank {
+  display: flex;
+  align-items: baseline;
+  gap: 0.35rem;
+  margin: 0;
+  padding-inline: 0.4rem;
+  border-bottom: 1px dotted var(--faded);
+  background: light-dark(#ffffff70, #ffffff0a);
+  font: inherit;
+
+  &:focus-within { outline: 2px solid var(--rubric) }
+
+  input {
+    flex: 1;
+    width: 0;
+    min-width: 0;
+    height: 1.9rem;
+    min-height: 0;
+    padding: 0;
+    border: 0;
+    outline: 0;
+    background: none;
+    box-shadow: none;
+    color: inherit;
+    font: inherit;
+    text-align: right;
+    text-overflow: ellipsis;
+  }
+
+  span { flex: none; min-width: 1.8rem; color: var(--faded); font-size: 0.9rem }
+}
+
+.verso .blank { max-width: 12rem; margin-left: auto }
+
+.advice { margin: 0; padding-top: 0.2rem; color: var(--rubric); font-size: 0.88rem; line-height: 1.2 }
+
+.figure { text-align: right }
+.figure em { color: var(--faded) }
+:is(.amounts, .costs, .batches) > * { vertical-align: baseline }
+:is(.amounts, .costs, .batches) small { text-align: right }
+
+.casks {
+  display: flex;
+  flex-wrap: wrap;
+  justify-content: end;
+  gap: 2px;
+  margin-top: 0.3rem;
+
+  svg { width: 1rem; height: 1.25rem; fill: none; stroke: var(--faded); stroke-width: 0.8; opacity: 0.45 }
+  .full { fill: color-mix(in srgb, var(--ink) 45%, var(--paper)); stroke: var(--ink); opacity: 1 }
+}

@@ -1,0 +1,30 @@
+// A line in the book to write on.
+import ./entries { Entry }
+
+// An entry counts once it's finished, so that the verdict never follows a half-typed number. If it
+// can't be read, the field goes back to the figure that's in use, and says why.
+pub view Blank<T: Copy + Owned>(label: Str, entry: Entry<T>, held: T, on.enter: T) {
+  var refused: Text? = none
+
+  fn finish(typed: Str) {
+    @refused = none
+    if entry.read(typed) is some(entered) { on.enter(entered) } else { @refused = typed }
+  }
+
+  <label class="blank">
+    <input
+      aria-label={label}
+      inputmode={if entry.unit is none { "text" } else { "decimal" }}
+      autocomplete="off"
+      value={entry.write(held)}
+      on.change={finish(value)}
+    />
+    if entry.unit is some(unit) { <span>{unit}</span> }
+  </label>
+  if @refused is some(typed) {
+    <p class="advice" role="alert">
+      if not typed.is_blank() { "“{typed}” wasn’t kept. " }
+      {entry.advice}
+    </p>
+  }
+}
