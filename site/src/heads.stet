@@ -2,6 +2,7 @@
 import ./columns { Column }
 import ./figures { dollars, kilos }
 import ./hops { letter }
+import ./rose { Rose }
 import ./scaling { usual_cost }
 import ./spread { ink_of }
 import ./state
@@ -12,10 +13,11 @@ pub view Heads() {
       <th class="verso" scope="col" colspan="2">
         <p class="kicker">"The original"</p>
         <p class="hop-name">{state.original.name}</p>
+        <Rose aroma={state.original.aroma}/>
         <p class="per-batch">
           "{kilos(state.original.dose)} a batch, for {dollars(usual_cost(state.original))}"
         </p>
-        <p class="standing">"Run out"</p>
+        <p class="standing">"Run out. Its aroma is traced in dashes over each lot’s."</p>
       </th>
       for column in state.lot_columns { <LotHead column={column}/> }
     </tr>
@@ -31,6 +33,7 @@ view LotHead(column: Column) {
   >
     <p class="kicker">"Lot {letter(column.position)}"</p>
     <p class="hop-name">{column.lot.name}</p>
+    <Rose aroma={column.lot.aroma} usual={state.original.aroma}/>
     <p class="per-batch">"{kilos(column.amount)} a batch, for {dollars(column.cost)}"</p>
     <p class="standing">
       match column.standing {

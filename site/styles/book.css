@@ -72,6 +72,7 @@ td.verso {
 
 /* The first chapter comes straight after the names, and so needn't repeat them. */
 thead + tbody .lot-name { display: none }
+thead + tbody .chapter > * { padding-top: 0 }
 
 .lot-name { font-variant-caps: small-caps; letter-spacing: 0.02em }
 

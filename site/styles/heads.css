@@ -1,4 +1,4 @@
-.pages thead th { padding-block: 0.9rem 0; text-align: center; vertical-align: top }
+.pages thead th { padding: 0.9rem 0.75rem 0; text-align: center; vertical-align: top }
 
 .kicker { color: var(--ink); font-size: 0.92rem; font-variant-caps: small-caps; letter-spacing: 0.14em }
 .hop-name { font-size: 1.4rem }
@@ -7,6 +7,22 @@
 .standing { margin-top: 0.35rem; min-height: 2.5em; font-size: 0.95rem; font-style: italic }
 .short .standing { color: var(--rubric) }
 .short .standing strong { display: block; font-style: normal }
+
+.rose {
+  display: block;
+  width: 100%;
+  max-width: 10.6rem;
+  margin: 0.15rem auto;
+  overflow: visible;
+
+  path { stroke-linejoin: round; vector-effect: non-scaling-stroke }
+  circle { fill: var(--ink) }
+  text { fill: var(--faded); font-size: 13px; font-style: italic }
+}
+
+.bract { fill: color-mix(in srgb, var(--ink) 35%, var(--paper)); stroke: var(--ink) }
+.veins { fill: none; stroke-width: 0.5 }
+.tracing { fill: none; stroke: var(--text); stroke-width: 1.2; stroke-dasharray: 3 3 }
 
 .stamp {
   display: inline-block;

@@ -2,7 +2,7 @@
 .slip {
   position: sticky;
   z-index: 3;
-  bottom: 0.75rem;
+  bottom: 0;
   display: flex;
   align-items: center;
   justify-content: space-between;
