@@ -4,6 +4,7 @@
 @import "./styles/reckoning.css";
 @import "./styles/slip.css";
 @import "./styles/entries.css";
+@import "./styles/new_lot.css";
 
 @palette { color: #8c2f1b; gray: warm }
 
@@ -57,3 +58,7 @@ main {
   h1 { font-size: clamp(1.7rem, 4vw, 2.4rem); font-weight: 400; line-height: 1.1; letter-spacing: 0 }
   p { margin: 0; color: var(--faded); font-style: italic }
 }
+
+.tools { display: flex; flex-wrap: wrap; gap: 0.25rem }
+
+button { font-size: 1rem }

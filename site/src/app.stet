@@ -1,10 +1,13 @@
 // A weighted comparison of hops that might stand in for one that has run out.
+import widgets/toasts
 import ./heads { Heads }
+import ./new_lot { NewLotDialog }
 import ./particulars { Particulars }
 import ./reckoning { Reckoning }
 import ./scaled { Scaled }
 import ./slip { Slip }
 import ./sniffing { Sniffing }
+import ./toolbar { Toolbar }
 
 view Page() {
   <main>
@@ -15,6 +18,7 @@ view Page() {
           "Being a comparison of the lots on the bench, each at the amount the recipe would really need."
         </p>
       </hgroup>
+      <Toolbar/>
     </header>
     <div class="book">
       <div class="pages">
@@ -28,5 +32,7 @@ view Page() {
       </div>
     </div>
     <Slip/>
+    <NewLotDialog/>
+    <toasts.ToastList/>
   </main>
 }

@@ -11,20 +11,19 @@ pub view Blank<T: Copy + Owned>(label: Str, entry: Entry<T>, held: T, on.enter: 
     if entry.read(typed) is some(entered) { on.enter(entered) } else { @refused = typed }
   }
 
-  <label class="blank">
-    <input
-      aria-label={label}
-      inputmode={if entry.unit is none { "text" } else { "decimal" }}
-      autocomplete="off"
-      value={entry.write(held)}
-      on.change={finish(value)}
-    />
-    if entry.unit is some(unit) { <span>{unit}</span> }
-  </label>
+  <Line entry={entry} aria-label={label} value={entry.write(held)} on.change={finish(value)}/>
   if @refused is some(typed) {
     <p class="advice" role="alert">
       if not typed.is_blank() { "“{typed}” wasn’t kept. " }
       {entry.advice}
     </p>
   }
+}
+
+// The field itself, with its unit printed after it.
+pub view Line<T: Copy + Owned>(entry: Entry<T>, ...input) {
+  <label class="blank">
+    <input inputmode={if entry.unit is none { "text" } else { "decimal" }} autocomplete="off" .../>
+    if entry.unit is some(unit) { <span>{unit}</span> }
+  </label>
 }

@@ -29,3 +29,14 @@ pub fn enter(tab: BrowserTab, field: Str, text: Str) {
   tab.type(field, text)
   tab.press("enter")
 }
+
+pub fn lot_names(tab: BrowserTab) -> List<Text> { tab.texts(css(".lot .hop-name")) }
+
+// Fills in the open form for a lot that takes 2 kg a batch, for $72, and covers 8 batches.
+pub fn describe_tinker(tab: BrowserTab) {
+  tab.type("Name", "Tinker")
+  tab.type("Alpha acid", "10.8")
+  tab.type("Price", "36")
+  tab.type("Stock", "16")
+  for score in ["Citrus: 4", "Pine: 2", "Fruit: 3", "Earthiness: 0"] { tab.click(score) }
+}

@@ -46,7 +46,6 @@ pub view ScorePicker(label: Str, score: Score?, usual: Score? = none, on.pick: S
           type="radio"
           name="score-{@group}"
           aria-label="{label}: {choice}"
-          required
           checked={choice == score}
           on.change={on.pick(choice)}
         />

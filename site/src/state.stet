@@ -24,3 +24,5 @@ pub fn change_original(make_change: fn(edit Original)) { make_change(edit @curre
 pub fn change_lot(id: Int, make_change: fn(edit Lot)) {
   if edit @current.lots.get(id) is some(lot) { make_change(edit lot) }
 }
+
+pub fn add_lot(lot: Lot) { @current.add_lot(lot) }

@@ -25,3 +25,5 @@
 
 /* A control that takes the focus is scrolled clear of the slip. */
 .book :is(input, button, textarea) { scroll-margin-bottom: 10rem }
+
+.toasts { --toasts-inset: auto 1rem 8.5rem auto }
