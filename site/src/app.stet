@@ -7,6 +7,7 @@ import ./reckoning { Reckoning }
 import ./scaled { Scaled }
 import ./slip { Slip }
 import ./sniffing { Sniffing }
+import ./state
 import ./toolbar { Toolbar }
 
 view Page() {
@@ -20,6 +21,11 @@ view Page() {
       </hgroup>
       <Toolbar/>
     </header>
+    if state.is_save_unreadable {
+      <p class="alert warning" role="alert">
+        "What this browser had saved couldn’t be read, so here is the example instead."
+      </p>
+    }
     <div class="book">
       <div class="pages">
         <table aria-label="The original hop, and the lots that might replace it">

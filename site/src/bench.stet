@@ -1,10 +1,12 @@
 // All that the brewer has entered. Everything else on the page is worked out from this.
+import json { Json }
 import ./hops { Lot, Original }
 import ./marks { Criterion }
 import ./weights { Weight, Weights }
 
 // The lots are in the order that they were added, each under an id that stays with it.
 pub data Bench { original: Original, lots: Map<Int, Lot>, weights: Weights }
+pub Bench is Json
 
 pub fn Bench.set_weight(edit self, criterion: Criterion, weight: Weight) {
   // Her scores, and all her other figures, are left as they were.
