@@ -1,5 +1,6 @@
 // A weighted comparison of hops that might stand in for one that has run out.
 import widgets/toasts
+import widgets/tooltips
 import ./heads { Heads }
 import ./new_lot { NewLotDialog }
 import ./particulars { Particulars }
@@ -40,5 +41,6 @@ view Page() {
     <Slip/>
     <NewLotDialog/>
     <toasts.ToastList/>
+    <tooltips.Tooltips/>
   </main>
 }

@@ -38,7 +38,8 @@ view WeightSlider(criterion: Criterion) {
       min="0"
       max={max_weight}
       value={@weight}
-      on.input={state.set_weight(criterion, value)}
+      on.input={state.slide(criterion, value)}
+      on.change={state.release_slider()}
     />
     <span class="multiplier" aria-hidden="true">"× {@weight}"</span>
   </div>

@@ -1,5 +1,6 @@
 // The bench as it stands, what follows from it, and every way that the page changes it.
 import storage
+import extra/undo { History }
 import ./bench { Bench }
 import ./columns { lay_out }
 import ./contest { find_contenders }
@@ -9,7 +10,12 @@ import ./marks { Criterion }
 import ./verdict { judge }
 import ./weights { Weight, Weights }
 
-live saved = storage.slot("stand-in-hop", example_bench())
+var history = History<Bench>.new()
+
+// The slider that's being dragged. All of one drag is a single step to undo.
+var held_slider: Criterion? = none
+
+live saved = storage.slot("stand-in-hop", example_bench(), on.outside_change: forget_history())
 live current = @saved.value
 
 pub live is_save_unreadable = @saved.is_unreadable
@@ -18,20 +24,50 @@ pub live priorities = @current.weights
 pub live lot_columns = lay_out(@current)
 pub live contenders = find_contenders(@original, @current.lots.values())
 pub live outcome = judge(@current)
+pub live can_undo = @history.can_undo()
+pub live can_redo = @history.can_redo()
 
-pub fn set_weight(criterion: Criterion, weight: Weight) {
-  @saved.change(it => it.set_weight(criterion, weight))
+pub fn slide(criterion: Criterion, weight: Weight) {
+  change(it => it.set_weight(criterion, weight), is_new_step: @held_slider != criterion)
+  @held_slider = criterion
 }
 
-pub fn set_weights(changed: Weights) { @saved.change(it => it.set_weights(changed)) }
+pub fn release_slider() { @held_slider = none }
+
+pub fn set_weights(changed: Weights) { change(it => it.set_weights(changed)) }
 
 pub fn change_original(make_change: pure fn(edit Original)) {
-  @saved.change(it => make_change(edit it.original))
+  change(it => make_change(edit it.original))
 }
 
 // Another tab may have removed the lot, and then nothing happens.
 pub fn change_lot(id: Int, make_change: pure fn(edit Lot)) {
-  @saved.change(it => if edit it.lots.get(id) is some(lot) { make_change(edit lot) })
+  change(it => if edit it.lots.get(id) is some(lot) { make_change(edit lot) })
 }
 
-pub fn add_lot(lot: Lot) { @saved.change(it => it.add_lot(lot)) }
+pub fn add_lot(lot: Lot) { change(it => it.add_lot(lot)) }
+
+pub fn go_back() {
+  var restored = copy @current
+  if @history.undo(edit restored) { @saved.set(restored) }
+  release_slider()
+}
+
+pub fn go_forward() {
+  var restored = copy @current
+  if @history.redo(edit restored) { @saved.set(restored) }
+  release_slider()
+}
+
+fn change(make_change: pure fn(edit Bench), is_new_step: Bool = true) {
+  before = copy @current
+  @saved.change(make_change)
+  if is_new_step and @current != before { @history.record(before) }
+  release_slider()
+}
+
+// Once another tab has changed the bench, undoing here would erase that tab's work.
+fn forget_history() {
+  @history.clear()
+  release_slider()
+}

@@ -38,3 +38,40 @@ test "the comparison still works when nothing can be saved" {
   expect totals(tab) == ["231.6", "241.8", "254.4", "201.2"]
   expect tab.has_text(css("#notices"), "save")
 }
+
+test "Undo and Redo go through the changes one at a time" {
+  tab = open_tab("/")
+  tab.click("Try it")
+  tab.click("Pine of lot B: 1")
+  tab.click("Undo")
+  expect scores(tab, "lot B") == [5, 4, 2, 2] and tab.value("Pine weight") == "2"
+  tab.click("Undo")
+  expect tab.value("Pine weight") == "4" and tab.is_disabled("Undo")
+  tab.click("Redo")
+  tab.reload()
+  expect scores(tab, "lot B") == [5, 4, 2, 2] and tab.value("Pine weight") == "2"
+}
+
+test "the totals follow a slider as it's dragged, and each drag is one step to undo" {
+  tab = open_tab("/")
+  tab.resize(1280, 900)
+  tab.type("Cost weight", "1")
+  notch = tab.bounding_box("Cost weight").width / 11.0
+  tab.point_at("Cost weight", 1.5 * notch, 14.0)
+  tab.pointer_down()
+  tab.point_at("Cost weight", 6.5 * notch, 14.0)
+  tab.point_at("Cost weight", 9.5 * notch, 14.0)
+  expect totals(tab) == ["216.1", "220.3", "202.4", "227.7"]
+
+  tab.pointer_up()
+  tab.click("Undo")
+  expect tab.value("Cost weight") == "1"
+}
+
+test "Undo never erases another tab's work" {
+  (first, second) = (open_tab("/"), open_tab("/"))
+  first.click("Try it")
+  expect first.is_enabled("Undo")
+  second.click("Pine of lot B: 1")
+  expect first.is_disabled("Undo")
+}
