@@ -1,7 +1,10 @@
 // The top of each column, which names the hop and says where it stands.
+import icons { Icon }
+import widgets/toasts
 import ./columns { Column }
 import ./figures { dollars, kilos }
 import ./hops { letter }
+import ./new_lot
 import ./rose { Rose }
 import ./scaling { usual_cost }
 import ./spread { ink_of }
@@ -9,7 +12,7 @@ import ./state
 
 pub view Heads() {
   <thead>
-    <tr>
+    <tr tabindex="-1">
       <th class="verso" scope="col" colspan="2">
         <p class="kicker">"The original"</p>
         <p class="hop-name">{state.original.name}</p>
@@ -20,6 +23,7 @@ pub view Heads() {
         <p class="standing">"Run out. Its aroma is traced in dashes over each lot’s."</p>
       </th>
       for column in state.lot_columns { <LotHead column={column}/> }
+      if state.lot_columns.is_empty() { <EmptyBench/> }
     </tr>
   </thead>
 }
@@ -31,6 +35,7 @@ view LotHead(column: Column) {
     class.winning={column.is_winning()}
     class.short={column.standing is :short(_)}
   >
+    <RemoveButton column={column}/>
     <p class="kicker">"Lot {letter(column.position)}"</p>
     <p class="hop-name">{column.lot.name}</p>
     <Rose aroma={column.lot.aroma} usual={state.original.aroma}/>
@@ -47,4 +52,34 @@ view LotHead(column: Column) {
       }
     </p>
   </th>
+}
+
+view RemoveButton(column: Column) {
+  fn remove() {
+    toasts.show("Removed {column.lot.name}. Undo brings it back.")
+    state.remove_lot(column.id)
+  }
+
+  // By the second half of a double click, the next lot's button may be under the pointer.
+  <button
+    class="ghost icon small remove"
+    aria-label="Remove {column.label()}"
+    data-tip="Remove this lot"
+    on.click={if event.click_count <= 1 { remove() }}
+  >
+    <Icon name={icons.x}/>
+  </button>
+}
+
+view EmptyBench() {
+  <td class="empty-bench">
+    <p class="hop-name">"The bench is clear."</p>
+    <p class="instruction">
+      "Write your own hop over the original, in parts II to IV below. Then add each sample."
+    </p>
+    <div class="row">
+      <button class="primary" on.click={new_lot.open()}>"Add the first lot"</button>
+      <button class="ghost" on.click={state.restore_example()}>"Bring back the example"</button>
+    </div>
+  </td>
 }

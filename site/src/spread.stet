@@ -34,6 +34,7 @@ pub view Row(label: Str, original: view(), lot: view(Column), ...tr) {
 }
 
 view LotCells(cell: view(Column)) {
+  if state.lot_columns.is_empty() { <td></td> }
   for column in state.lot_columns {
     <td
       class="lot ink-{ink_of(column.position)}"

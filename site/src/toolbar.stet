@@ -1,5 +1,6 @@
 // The buttons that act on the whole bench.
 import icons { Icon }
+import widgets/toasts
 import ./new_lot
 import ./state
 
@@ -23,6 +24,14 @@ pub view Toolbar() {
     >
       <Icon name={icons.redo_2}/>
     </button>
+    <button class="ghost" disabled={state.lot_columns.is_empty()} on.click={clear()}>
+      "Clear the bench"
+    </button>
     <button class="primary" on.click={new_lot.open()}><Icon name={icons.plus}/>"Add a lot"</button>
   </div>
+}
+
+fn clear() {
+  state.remove_all_lots()
+  toasts.show("Removed every lot. Undo brings them back.")
 }

@@ -42,3 +42,10 @@
 @keyframes stamp {
   from { opacity: 0; scale: 1.4 }
 }
+
+thead tr { outline: none }
+thead .lot { position: relative }
+.remove { position: absolute; top: 0.4rem; right: 0.3rem; color: var(--faded) }
+
+.empty-bench { text-align: center }
+.empty-bench .row { justify-content: center; margin-top: 1rem }
