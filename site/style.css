@@ -1,10 +1,12 @@
 @import "stet/look";
+@import "./styles/page.css";
 @import "./styles/book.css";
 @import "./styles/heads.css";
 @import "./styles/reckoning.css";
 @import "./styles/slip.css";
 @import "./styles/entries.css";
 @import "./styles/new_lot.css";
+@import "./styles/narrow.css";
 
 @palette { color: #8c2f1b; gray: warm }
 
@@ -35,30 +37,3 @@
 .ink-6 { --ink: light-dark(#a8323e, #f2989f) }
 .ink-7 { --ink: light-dark(#4b479b, #b0adf0) }
 .ink-8 { --ink: light-dark(#4f5560, #bcc3cf) }
-
-body {
-  color: var(--text);
-  font-variant-numeric: lining-nums tabular-nums;
-}
-
-main {
-  max-width: 82rem;
-  margin-inline: auto;
-  padding: 1.1rem 1.5rem 0;
-}
-
-.masthead {
-  display: flex;
-  flex-wrap: wrap;
-  align-items: end;
-  justify-content: space-between;
-  gap: 0.6rem 1.5rem;
-  margin-bottom: 0.9rem;
-
-  h1 { font-size: clamp(1.7rem, 4vw, 2.4rem); font-weight: 400; line-height: 1.1; letter-spacing: 0 }
-  p { margin: 0; color: var(--faded); font-style: italic }
-}
-
-.tools { display: flex; flex-wrap: wrap; gap: 0.25rem }
-
-button { font-size: 1rem }

@@ -1,13 +1,9 @@
 // A weighted comparison of hops that might stand in for one that has run out.
 import widgets/toasts
 import widgets/tooltips
-import ./heads { Heads }
+import ./book { Book }
 import ./new_lot { NewLotDialog }
-import ./particulars { Particulars }
-import ./reckoning { Reckoning }
-import ./scaled { Scaled }
 import ./slip { Slip }
-import ./sniffing { Sniffing }
 import ./state
 import ./toolbar { Toolbar }
 
@@ -27,17 +23,7 @@ view Page() {
         "What this browser had saved couldn’t be read, so here is the example instead."
       </p>
     }
-    <div class="book">
-      <div class="pages">
-        <table aria-label="The original hop, and the lots that might replace it">
-          <Heads/>
-          <Reckoning/>
-          <Sniffing/>
-          <Particulars/>
-          <Scaled/>
-        </table>
-      </div>
-    </div>
+    <Book/>
     <Slip/>
     <NewLotDialog/>
     <toasts.ToastList/>

@@ -2,6 +2,7 @@
 import icons { Icon }
 import widgets/toasts
 import ./columns { Column }
+import ./facing
 import ./figures { dollars, kilos }
 import ./hops { letter }
 import ./new_lot
@@ -30,8 +31,10 @@ pub view Heads() {
 
 view LotHead(column: Column) {
   <th
+    id="lot-{column.id}"
     scope="col"
     class="lot ink-{ink_of(column.position)}"
+    class.facing={column.position == facing.position}
     class.winning={column.is_winning()}
     class.short={column.standing is :short(_)}
   >

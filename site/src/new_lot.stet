@@ -3,6 +3,7 @@
 import widgets/dialog
 import widgets/toasts
 import ./entries { Entry }
+import ./facing
 import ./hops { Aroma, Lot, Note, Score }
 import ./sniffing { ScorePicker }
 import ./state
@@ -47,6 +48,7 @@ fn submit() {
   state.add_lot(lot)
   toasts.show("{lot.name} is on the bench.")
   close_and_clear()
+  if state.lot_columns.last() is some(added) { facing.turn_to(added.id) }
 }
 
 pub view NewLotDialog() {

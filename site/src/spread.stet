@@ -1,6 +1,7 @@
 // The rows of the open book. It's one table, in which a row's heading and the original's cell are
 // the left-hand page, and the lots' cells are the right-hand one.
 import ./columns { Column }
+import ./facing
 import ./hops { letter }
 import ./state
 
@@ -38,6 +39,7 @@ view LotCells(cell: view(Column)) {
   for column in state.lot_columns {
     <td
       class="lot ink-{ink_of(column.position)}"
+      class.facing={column.position == facing.position}
       class.winning={column.is_winning()}
       class.short={column.standing is :short(_)}
     >

@@ -4,6 +4,8 @@
   --verso-width: clamp(21rem, 33vw, 27rem);
 
   position: relative;
+  margin: 0;
+  padding: 0;
   border: 7px solid var(--cloth);
   border-radius: 7px;
   background: var(--paper);
@@ -17,7 +19,7 @@
   z-index: 2;
   inset: 0 auto 0 calc(var(--verso-width) - 2rem);
   width: 4rem;
-  background: linear-gradient(90deg, #3a240000, #3a240012 34%, #2a180055 50%, #3a240010 62%, #3a240000);
+  background: linear-gradient(90deg, #0e070000, #0e070010 34%, #0e070050 50%, #0e07000e 62%, #0e070000);
   pointer-events: none;
 }
 
@@ -40,7 +42,8 @@
 .pages tr { background: none }
 .pages tbody:last-child tr:last-child > * { padding-bottom: 1.5rem }
 
-.verso { position: sticky; z-index: 1; left: 0; background: var(--paper) }
+/* The shadow fills any hairline between rows, through which a lot beneath would show. */
+.verso { position: sticky; z-index: 1; left: 0; background: var(--paper); box-shadow: 0 1px var(--paper) }
 
 .verso[scope="row"] {
   width: var(--label-width);

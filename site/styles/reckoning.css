@@ -14,7 +14,14 @@
 .bar div { height: 100%; background: var(--ink) }
 .short .bar div { opacity: 0.4 }
 
-.weight { display: grid; grid-template-columns: 1fr 2.5rem; align-items: center; container-type: inline-size }
+.weight {
+  --multiplier-width: 2.5rem;
+
+  display: grid;
+  grid-template-columns: minmax(0, 1fr) var(--multiplier-width);
+  align-items: center;
+  container-type: inline-size;
+}
 .multiplier { color: var(--rubric); font-weight: 700; text-align: right; white-space: nowrap }
 
 /* A slider is a frame that moves over the eleven notches of its track, as on a slide rule. */
@@ -34,7 +41,7 @@
 }
 
 .weight input {
-  --notch-width: calc((100cqw - 2.5rem) / 11);
+  --notch-width: calc((100cqw - var(--multiplier-width)) / 11);
 
   width: 100%;
   height: 1.8rem;

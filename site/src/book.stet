@@ -1,0 +1,53 @@
+// The open book, under a thumb index for turning to a lot that's out of sight.
+import widgets/tabs
+import ./facing
+import ./heads { Heads }
+import ./particulars { Particulars }
+import ./reckoning { Reckoning }
+import ./scaled { Scaled }
+import ./sniffing { Sniffing }
+import ./spread { LotName }
+import ./state
+
+// This many lots fit a wide window, which then has no need of the index.
+const lots_that_fit = 4
+
+pub view Book() {
+  if not state.lot_columns.is_empty() { <ThumbIndex/> }
+  <tabs.Panel id="lots" class="book">
+    <div class="pages">
+      <table aria-label="The original hop, and the lots that might replace it">
+        <Heads/>
+        <Reckoning/>
+        <Sniffing/>
+        <Particulars/>
+        <Scaled/>
+      </table>
+    </div>
+  </tabs.Panel>
+}
+
+view ThumbIndex() {
+  <div class="thumb-index" class.spare={state.lot_columns.size <= lots_that_fit}>
+    <tabs.Tabs
+      id="lots"
+      aria-label="Turn to a lot"
+      items={state.lot_columns.map(column => column.position)}
+      selected={facing.position}
+      on.select={facing.turn_to(state.lot_columns[value].id)}
+    >
+      view label(position) {
+        column = state.lot_columns.get(position) else return
+        <LotName column={column}/>
+        <small>
+          match column.standing {
+            :wins => "{column.card.total}, the best"
+            :tied => "{column.card.total}, tied"
+            :behind(_) => "{column.card.total}"
+            :short(_) => "can’t cover a batch"
+          }
+        </small>
+      }
+    </tabs.Tabs>
+  </div>
+}
