@@ -2,6 +2,8 @@
 import widgets/toasts
 import widgets/tooltips
 import ./book { Book }
+import ./cone { Cone }
+import ./method { Method }
 import ./new_lot { NewLotDialog }
 import ./slip { Slip }
 import ./state
@@ -10,6 +12,7 @@ import ./toolbar { Toolbar }
 view Page() {
   <main>
     <header class="masthead">
+      <Cone/>
       <hgroup>
         <h1>"Choosing a Stand-In Hop"</h1>
         <p>
@@ -25,6 +28,7 @@ view Page() {
     }
     <Book/>
     <Slip/>
+    <Method/>
     <NewLotDialog/>
     <toasts.ToastList/>
     <tooltips.Tooltips/>

@@ -43,3 +43,21 @@ test "Escape keeps what was typed, and Cancel clears it" {
   tab.click("Add a lot")
   expect tab.value("Name") == "" and not tab.is_checked("Citrus: 4")
 }
+
+test "a double click on Add doesn't go through to a score beneath the form" {
+  tab = open_tab("/")
+  tab.resize(1280, 1140)
+  tab.click("Add a lot")
+  describe_tinker(tab)
+
+  // The form is centered, so the window's height can bring its button over a score.
+  score = tab.bounding_box(css("[aria-label='Pine of lot B: 2']"))
+  offset = (score.y - tab.bounding_box("Add to the bench").y).to_int_clamped(-200, 200)
+  tab.resize(1280, 1140 + 2 * offset)
+  button = tab.bounding_box("Add to the bench")
+  expect button.overlaps(score)
+
+  tab.point_at("Add to the bench", score.x + 12.0 - button.x, 12.0)
+  tab.double_click("Add to the bench")
+  expect totals(tab) == ["196.6", "189.3", "184.4", "201.2", "218.0"]
+}

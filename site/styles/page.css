@@ -13,15 +13,37 @@ main {
   display: flex;
   flex-wrap: wrap;
   align-items: end;
-  justify-content: space-between;
-  gap: 0.6rem 1.5rem;
+  gap: 0.6rem 0.8rem;
   margin-bottom: 0.9rem;
 
-  h1 { font-size: clamp(1.7rem, 4vw, 2.4rem); font-weight: 400; line-height: 1.1; letter-spacing: 0 }
-  p { margin: 0; color: var(--faded); font-style: italic }
+  hgroup { flex: 1 1 15rem }
+  h1 { font-size: clamp(1.6rem, 4vw, 2.4rem); font-weight: 400; line-height: 1.1; letter-spacing: 0 }
+  p { margin: 0; color: var(--faded); font-style: italic; line-height: 1.3 }
 }
+
+.cone { --ink: light-dark(#476b22, #a3c873); flex: none; width: 2.8rem; height: 4.1rem }
+.stalk { fill: none; stroke: var(--ink); stroke-width: 1.6; stroke-linecap: round }
 
 .tools { display: flex; flex-wrap: wrap; gap: 0.25rem }
 
 button { font-size: 1rem }
 .ghost:disabled { background: none }
+
+main > .alert { margin-bottom: 0.9rem }
+
+.method {
+  padding: 0.75rem 1.75rem 3rem;
+
+  h2 { margin: 0 0 0.75rem; font-size: 1.2rem; font-weight: 400; font-variant-caps: small-caps; letter-spacing: 0.06em; text-align: center }
+  dl { display: grid; grid-template-columns: repeat(auto-fit, minmax(15rem, 1fr)); gap: 1rem 2.25rem; margin: 0 }
+  dl div { display: block }
+  dt { color: var(--rubric); font-size: 1.05rem; font-style: italic }
+  dd { margin: 0; font-size: 1rem; line-height: 1.35 }
+}
+
+@media print {
+  :root { background: none; font-size: 10px; print-color-adjust: exact }
+  main :is(.tools, .remove, .thumb-index, .slip button) { display: none }
+  main .slip { position: static }
+  main .lot { min-width: 0; padding-inline: 0.5rem }
+}
