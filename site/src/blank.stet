@@ -11,7 +11,13 @@ pub view Blank<T: Copy + Owned>(label: Str, entry: Entry<T>, held: T, on.enter: 
     if entry.read(typed) is some(entered) { on.enter(entered) } else { @refused = typed }
   }
 
-  <Line entry={entry} aria-label={label} value={entry.write(held)} on.change={finish(value)}/>
+  <Line
+    entry={entry}
+    aria-label={label}
+    value={entry.write(held)}
+    on.focus={@refused = none}
+    on.change={finish(value)}
+  />
   if @refused is some(typed) {
     <p class="advice" role="alert">
       if not typed.is_blank() { "“{typed}” wasn’t kept. " }

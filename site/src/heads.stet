@@ -63,12 +63,11 @@ view RemoveButton(column: Column) {
     state.remove_lot(column.id)
   }
 
-  // By the second half of a double click, the next lot's button may be under the pointer.
   <button
     class="ghost icon small remove"
     aria-label="Remove {column.label()}"
     data-tip="Remove this lot"
-    on.click={if event.click_count <= 1 { remove() }}
+    on.click={remove()}
   >
     <Icon name={icons.x}/>
   </button>

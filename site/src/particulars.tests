@@ -62,3 +62,20 @@ test "the advice goes once the entry is put right" {
   enter(tab, "Stock of lot A", "30 kg")
   expect tab.count(css(".advice")) == 0 and tab.value("Stock of lot A") == "30"
 }
+
+test "the advice goes on returning to the field, for someone who keeps the old figure" {
+  tab = open_tab("/")
+  enter(tab, "Stock of lot A", "lots")
+  tab.press("tab")
+  expect tab.count(css(".advice")) == 1
+  tab.focus("Stock of lot A")
+  expect tab.count(css(".advice")) == 0 and tab.value("Stock of lot A") == "12"
+}
+
+test "an entry counts only once it's left, and isn't lost by a click elsewhere" {
+  tab = open_tab("/")
+  tab.type("Stock of lot D", "20")
+  expect headline(tab) == "Wren’s Early is the best stand-in."
+  tab.click("Pine of lot B: 1")
+  expect headline(tab) == "Morning Star is the best stand-in."
+}
