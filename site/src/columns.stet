@@ -36,7 +36,17 @@ pub fn lay_out(bench: Bench) -> List<Column> {
       and column.batches == scaling.batches_covered(bench.original, column.lot)
   }
 
-  // No column that's in the running shows a higher total than a winner's.
+  // A weight multiplies a mark, and has no part in making it.
+  claim every column in result {
+    every line in column.card.lines {
+      line.mark == mark_lot(bench.original, column.lot).of(line.criterion)
+        and line.weight == bench.weights.of(line.criterion)
+    }
+  }
+
+  // Unless every lot is short there's a winner, and no lot in the running shows a higher total.
+  claim result.all(column => column.standing is :short(_))
+    or result.any(column => column.is_winning())
   claim every winner in result {
     every other in result {
       if winner.is_winning() and other.standing is not :short(_) {

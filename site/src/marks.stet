@@ -29,6 +29,13 @@ pub fn Marks.of(self, criterion: Criterion) -> Mark {
 }
 
 pub fn mark_lot(original: Original, lot: Lot) -> Marks {
+  claim if lot.aroma == original.aroma {
+    result.citrus == 10 and result.pine == 10 and result.fruit == 10 and result.earth == 10
+  }
+
+  // A low price by the kilogram never hides a batch that's dearer than usual.
+  claim if scaling.batch_cost(original, lot) > scaling.usual_cost(original) { result.cost <= 5 }
+
   Marks {
     citrus: aroma_mark(original.aroma.citrus, lot.aroma.citrus),
     pine: aroma_mark(original.aroma.pine, lot.aroma.pine),

@@ -1,5 +1,6 @@
 import ./example { example_bench, morning_star, north_beacon, old_friar, priorities, wrens_early }
 import ./hops { Aroma, Lot }
+import ./columns
 
 const opening = "The smallest change that gives a different winner is"
 const no_change = "No change of priorities would give a different winner:"
@@ -64,4 +65,10 @@ test "when nothing would change the winner, the sentence says why" {
 test "there may be no winner" {
   expect verdict_on([morning_star]).headline == "No lot can cover one batch."
   expect verdict_on([]).headline == "There’s nothing to compare yet."
+}
+
+test "on any bench, following the suggestion takes the stamp off a winner" (given: Bench) {
+  changed = judge(given).suggestion else return
+  (before, after) = (columns.lay_out(given), columns.lay_out(Bench { ..given, weights: changed }))
+  expect before.any(column => column.is_winning() and not after[column.position].is_winning())
 }
