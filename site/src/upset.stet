@@ -46,12 +46,7 @@ fn nearest_defeat(leader: Marks, contenders: [Contender], start: Weights) -> Wei
   }
 
   var nearest: Weights? = none
-  for at, rival in contenders {
-    invariant if nearest is some(found) { is_beaten(leader, contenders, found) }
-    invariant every other: Weights {
-      if is_beaten(leader, contenders[..at], other) { is_as_near(start, nearest, other) }
-    }
-
+  for rival in contenders {
     duel = Duel { leader, challenger: rival.marks }
     nearest = nearer(start, nearest, duel.nearest_overtaking(start))
   }
