@@ -22,6 +22,9 @@ test "after a removal, an entry goes to the lot that it's written under" {
   tab.click("Citrus of lot D: 1")
   expect lot_names(tab) == ["Wren’s Early", "Young Friar", "Morning Star", "Tinker"]
   expect scores(tab, "lot C") == [4, 2, 3, 2] and scores(tab, "lot D") == [1, 2, 3, 0]
+
+  for field in ["Alpha acid", "Price", "Stock"] { enter(tab, "{field} of lot B", "9") }
+  expect tab.texts(css(".ink-2 .figure")) == ["2.4 kg", "$21.60", "3 covered"]
 }
 
 test "a cleared bench keeps the original, and takes a first lot" {

@@ -28,6 +28,8 @@ test "moving a weight changes the totals and the winner" {
   tab.type("Supply weight", "10")
   expect totals(tab) == ["231.6", "241.8", "254.4", "201.2"]
   expect standings(tab)[..3] == ["22.8 points behind", "12.6 points behind", "Best stand-in"]
+  expect tab.texts(css(".total .winning")) == ["254.4"]
+  expect tab.texts(css(".winning .hop-name")) == ["Old Friar"]
   expect tab.texts(css(".multiplier")) == ["× 7", "× 4", "× 4", "× 3", "× 4", "× 10"]
 }
 
