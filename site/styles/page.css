@@ -42,7 +42,7 @@ main > .alert { margin-bottom: 0.9rem }
 }
 
 @media print {
-  :root { background: none; font-size: 10px; print-color-adjust: exact }
+  html:root { background: none; font-size: 10px; print-color-adjust: exact }
   main :is(.tools, .remove, .thumb-index, .slip button) { display: none }
   main .slip { position: static }
   main .lot { min-width: 0; padding-inline: 0.5rem }
