@@ -1,7 +1,7 @@
 // Marks a lot out of ten on each criterion. A mark depends only on the lot and the original, so
 // neither a weight nor another lot can change it.
 import ./hops { BatchesWanted, Lot, Note, Original, Score }
-import ./scaling { Cost }
+import ./scaling { Cost, batch_cost, batches_covered, usual_cost }
 
 pub type Points = Decimal(1)
 pub type Mark = Points where 0 <= it <= 10
@@ -29,26 +29,35 @@ pub fn Marks.of(self, criterion: Criterion) -> Mark {
 }
 
 pub fn mark_lot(original: Original, lot: Lot) -> Marks {
+  // Each aroma mark comes from its own note. Cost and supply come from the scaled amount.
+  claim result.of(:citrus) == aroma_mark(original.aroma.citrus, lot.aroma.citrus)
+  claim result.of(:pine) == aroma_mark(original.aroma.pine, lot.aroma.pine)
+  claim result.of(:fruit) == aroma_mark(original.aroma.fruit, lot.aroma.fruit)
+  claim result.of(:earth) == aroma_mark(original.aroma.earth, lot.aroma.earth)
+  claim result.of(:cost) == cost_mark(usual_cost(original), batch_cost(original, lot))
+  claim result.of(:supply) == supply_mark(original.batches_wanted, batches_covered(original, lot))
+
   claim if lot.aroma == original.aroma {
     result.citrus == 10 and result.pine == 10 and result.fruit == 10 and result.earth == 10
   }
 
   // A low price by the kilogram never hides a batch that's dearer than usual.
-  claim if scaling.batch_cost(original, lot) > scaling.usual_cost(original) { result.cost <= 5 }
+  claim if batch_cost(original, lot) > usual_cost(original) { result.cost <= 5 }
 
   Marks {
     citrus: aroma_mark(original.aroma.citrus, lot.aroma.citrus),
     pine: aroma_mark(original.aroma.pine, lot.aroma.pine),
     fruit: aroma_mark(original.aroma.fruit, lot.aroma.fruit),
     earth: aroma_mark(original.aroma.earth, lot.aroma.earth),
-    cost: cost_mark(scaling.usual_cost(original), scaling.batch_cost(original, lot)),
-    supply: supply_mark(original.batches_wanted, scaling.batches_covered(original, lot)),
+    cost: cost_mark(usual_cost(original), batch_cost(original, lot)),
+    supply: supply_mark(original.batches_wanted, batches_covered(original, lot)),
   }
 }
 
 // A match earns 10, and each step away from it loses 2.
 pub fn aroma_mark(usual: Score, sniffed: Score) -> Mark {
   claim (result == 10) == (sniffed == usual)
+  claim result.units == 100 - 20 * (max(usual, sniffed) - min(usual, sniffed))
 
   Points(10 - 2 * (sniffed - usual).abs())
 }
@@ -58,6 +67,11 @@ pub fn aroma_mark(usual: Score, sniffed: Score) -> Mark {
 pub fn cost_mark(usual: Cost, cost: Cost) -> Mark {
   claim if cost <= usual { result >= 5 }
   claim if cost >= usual { result <= 5 }
+
+  // It's 5 + 5 × saving ÷ dearer, to the nearest tenth.
+  spec saving = usual.units - cost.units
+  spec dearer = max(usual.units, cost.units)
+  claim 2 * ((result.units - 50) * dearer - 50 * saving).abs() <= dearer
 
   if cost == usual { return 5 }
   if cost < usual { 10 - share_of_five(cost, usual) } else { share_of_five(usual, cost) }
@@ -74,6 +88,9 @@ fn share_of_five(part: Cost, whole: Cost) -> Mark {
 // rounded down, so that a lot which falls short never looks as if it didn't.
 pub fn supply_mark(wanted: BatchesWanted, covered: Size) -> Mark {
   claim (result == 10) == (covered >= wanted)
+  claim if covered < wanted {
+    result.units * wanted <= 100 * covered < (result.units + 1) * wanted
+  }
 
   Points.units(100 * min(covered, wanted) / wanted)
 }
@@ -90,4 +107,47 @@ pub proof fn cheaper_is_never_worse(usual: Cost, cheaper: Cost, dearer: Cost) {
 
 pub proof fn more_batches_are_never_worse(wanted: BatchesWanted, fewer: Size, more: Size) {
   claim if fewer <= more { supply_mark(wanted, fewer) <= supply_mark(wanted, more) }
+}
+
+// Of two lots, the one that's closer on a note has the better mark for it, whichever way each is
+// off.
+pub proof fn the_closer_lot_is_marked_higher(original: Original, a: Lot, b: Lot, note: Note) {
+  spec usual = original.aroma.score(note)
+  spec (a_off, b_off) = ((a.aroma.score(note) - usual).abs(), (b.aroma.score(note) - usual).abs())
+  spec row = criterion_for(note)
+  claim row.label == note.label
+  claim (mark_lot(original, a).of(row) > mark_lot(original, b).of(row)) == (a_off < b_off)
+}
+
+// Rounding never marks a lot down for being stronger, cheaper by the kilogram or more plentiful.
+pub proof fn the_better_buy_is_never_marked_lower(original: Original, better: Lot, worse: Lot) {
+  spec (high, low) = (mark_lot(original, better), mark_lot(original, worse))
+  claim if better.alpha >= worse.alpha and better.price <= worse.price {
+    high.of(:cost) >= low.of(:cost)
+  }
+
+  claim if better.alpha >= worse.alpha and better.stock >= worse.stock {
+    high.of(:supply) >= low.of(:supply)
+  }
+
+  scaling.a_stronger_lot_goes_further(original, better, worse)
+  cheaper_is_never_worse(
+    usual_cost(original),
+    batch_cost(original, better),
+    batch_cost(original, worse),
+  )
+  more_batches_are_never_worse(
+    original.batches_wanted,
+    batches_covered(original, worse),
+    batches_covered(original, better),
+  )
+}
+
+spec fn criterion_for(note: Note) -> Criterion {
+  match note {
+    :citrus => :citrus
+    :pine => :pine
+    :fruit => :fruit
+    :earth => :earth
+  }
 }

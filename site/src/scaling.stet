@@ -48,3 +48,17 @@ pub fn usual_cost(original: Original) -> Cost {
 fn cost_of(amount: Amount, price: Price) -> Cost {
   Dollars.units((amount.units * price.units + 500) / 1000)
 }
+
+pub proof fn a_stronger_lot_goes_further(original: Original, strong: Lot, weak: Lot) {
+  claim if strong.alpha >= weak.alpha {
+    amount_needed(original, strong) <= amount_needed(original, weak)
+  }
+
+  claim if strong.alpha >= weak.alpha and strong.price <= weak.price {
+    batch_cost(original, strong) <= batch_cost(original, weak)
+  }
+
+  claim if strong.alpha >= weak.alpha and strong.stock >= weak.stock {
+    batches_covered(original, strong) >= batches_covered(original, weak)
+  }
+}
