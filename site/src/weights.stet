@@ -43,7 +43,23 @@ pub fn Weights.moved(self, criterion: Criterion, weight: Weight) -> Weights {
 
 // How many notches the sliders have to be moved, in all, to reach the other weights.
 pub fn Weights.notches_to(self, other: Weights) -> Int {
+  claim result >= 0 and (result == 0) == (other == self)
+
   Criterion.all.sum(criterion => (other.of(criterion) - @of(criterion)).abs())
+}
+
+// The claims about the smallest change measure it by `notches_to`, so this checks that measure.
+// Each notch that a slider takes away from where it started, up or down, counts as exactly one.
+pub proof fn each_notch_counts_once(
+  start: Weights,
+  here: Weights,
+  slider: Criterion,
+  next: Weight,
+) {
+  spec (from, at) = (start.of(slider), here.of(slider))
+  claim if (at >= from and next == at + 1) or (at <= from and next == at - 1) {
+    start.notches_to(here.moved(slider, next)) == start.notches_to(here) + 1
+  }
 }
 
 pub fn Weights.total(self, marks: Marks) -> Points {
@@ -52,7 +68,13 @@ pub fn Weights.total(self, marks: Marks) -> Points {
 }
 
 // The total of a lot that has ten for everything.
-pub fn Weights.best_possible(self) -> Int { 10 * Criterion.all.sum(criterion => @of(criterion)) }
+pub fn Weights.best_possible(self) -> Int {
+  spec perfect = Marks { citrus: 10, pine: 10, fruit: 10, earth: 10, cost: 10, supply: 10 }
+  claim @total(perfect).units == 10 * result
+  claim every marks: Marks { @total(marks).units <= 10 * result }
+
+  10 * Criterion.all.sum(criterion => @of(criterion))
+}
 
 pub data Contribution { key criterion: Criterion, mark: Mark, weight: Weight, points: Points }
 
@@ -60,6 +82,8 @@ pub data Contribution { key criterion: Criterion, mark: Mark, weight: Weight, po
 pub type Scorecard { pub readonly total: Points, pub readonly lines: List<Contribution> }
   claim @total.units == @lines.sum(line => line.points.units)
   claim every line in @lines { line.points == line.mark * line.weight }
+  // There's one line for each criterion, in order, since the page finds a row's line by position.
+  claim @lines.map(line => line.criterion) == Criterion.all
 
 pub fn Scorecard.new(marks: Marks, weights: Weights) -> Scorecard {
   claim result.total == weights.total(marks)
