@@ -7,6 +7,26 @@ import ./weights { Weights, max_weight }
 // A lot that can cover a batch. `position` is its place in the list of all the lots.
 pub data Contender { position: Size, marks: Marks }
 
+// What it means to win, which the stamps, the slip and the sliders' tracks are all held to. The lot
+// has acid for a batch, and no other that has earns more points.
+pub spec fn is_winner(original: Original, lots: [Lot], weights: Weights, position: Int) -> Bool {
+  0 <= position < lots.size
+    and has_acid_for_a_batch(original, lots[position])
+    and every rival in lots {
+      if has_acid_for_a_batch(original, rival) {
+        weights.total(mark_lot(original, rival))
+          <= weights.total(mark_lot(original, lots[position]))
+      }
+    }
+}
+
+// They're in the order of their lots, and none is there twice.
+pub spec fn are_in_order(contenders: [Contender]) -> Bool {
+  every later in 0..contenders.size {
+    every earlier in 0..later { contenders[earlier].position < contenders[later].position }
+  }
+}
+
 pub fn find_contenders(original: Original, lots: [Lot]) -> List<Contender> {
   claim every contender in result {
     contender.position < lots.size
@@ -19,6 +39,8 @@ pub fn find_contenders(original: Original, lots: [Lot]) -> List<Contender> {
       result.has(Contender { position, marks: mark_lot(original, lots[position]) })
     }
   }
+
+  claim are_in_order(result)
 
   var contenders = List<Contender>()
   for position, lot in lots {
@@ -43,12 +65,24 @@ pub fn leaders(contenders: [Contender], weights: Weights) -> List<Contender> {
     result.has(contender) or is_beaten(contender.marks, contenders, weights)
   }
 
+  claim every leader in result { contenders.has(leader) }
+  claim if are_in_order(contenders) { are_in_order(result) }
+
   best = contenders.max_by(contender => weights.total(contender.marks)) else return []
   contenders.filter(contender => weights.total(contender.marks) == weights.total(best.marks))
 }
 
 // The positions of the lots that win.
 pub fn winners(original: Original, lots: [Lot], weights: Weights) -> List<Size> {
+  // It lists every winner, once and in order, and no other lot.
+  claim every position in 0..lots.size {
+    result.has(position) == is_winner(original, lots, weights, position)
+  }
+
+  claim every later in 0..result.size {
+    every earlier in 0..later { result[earlier] < result[later] }
+  }
+
   // The brewer is never sent to a lot that would leave a batch short of bitterness.
   claim every winner in result {
     winner < lots.size and has_acid_for_a_batch(original, lots[winner])
