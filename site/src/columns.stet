@@ -1,6 +1,6 @@
 // Works out all that a lot's column shows, so that the views only have to print it.
 import ./bench { Bench }
-import ./contest
+import ./contest { is_only_winner, is_winner }
 import ./hops { Kilos, Lot, letter }
 import ./marks { Points, mark_lot }
 import ./scaling { Amount, Cost, has_acid_for_a_batch }
@@ -21,11 +21,20 @@ pub data Column {
 
 pub fn Column.label(self) -> Text { "lot {letter(@position)}" }
 
-pub fn Column.is_winning(self) -> Bool { @standing is :wins | :tied }
+pub fn Column.is_winning(self) -> Bool {
+  claim result == (@standing is not :behind(_) and @standing is not :short(_))
+
+  @standing is :wins | :tied
+}
 
 pub fn lay_out(bench: Bench) -> List<Column> {
   // Every lot has a column, which shows it as it was entered.
   claim result.map(column => column.lot) == bench.lots.values()
+
+  // An entry is sent to a lot by its column's id, and a lot is lettered by its column's position.
+  claim result.map(column => column.id) == bench.lots.keys()
+  claim every position, column in result { column.position == position }
+
   claim every column in result {
     (column.standing is :short(_)) == not has_acid_for_a_batch(bench.original, column.lot)
   }
@@ -52,6 +61,41 @@ pub fn lay_out(bench: Bench) -> List<Column> {
       if winner.is_winning() and other.standing is not :short(_) {
         winner.card.total >= other.card.total
       }
+    }
+  }
+
+  // Every winner is stamped, and it's called tied exactly when there's another.
+  spec entered = bench.lots.values()
+  claim every position, column in result {
+    column.is_winning() == is_winner(bench.original, entered, bench.weights, position)
+      and (column.standing == :wins)
+        == is_only_winner(bench.original, entered, bench.weights, position)
+  }
+
+  // The brewer never sees "Best stand-in" while another lot in the running shows as many points.
+  claim every best in result {
+    every other in result {
+      if best.standing == :wins and other.position != best.position {
+        other.standing is :short(_) or other.card.total < best.card.total
+      }
+    }
+  }
+
+  // A lot is behind by what its total lacks of the winner's, and that's never nothing.
+  claim every column in result {
+    if column.standing is :behind(points) {
+      points > 0 and every winner in result {
+        if winner.is_winning() {
+          column.card.total.units + points.units == winner.card.total.units
+        }
+      }
+    }
+  }
+
+  // A lot is short by what its stock lacks of one batch's amount, and that's never nothing.
+  claim every column in result {
+    if column.standing is :short(missing) {
+      missing > 0 and column.lot.stock.units + missing.units == column.amount.units
     }
   }
 

@@ -20,6 +20,17 @@ pub spec fn is_winner(original: Original, lots: [Lot], weights: Weights, positio
     }
 }
 
+pub spec fn is_only_winner(
+  original: Original,
+  lots: [Lot],
+  weights: Weights,
+  position: Int,
+) -> Bool {
+  is_winner(original, lots, weights, position) and every other in 0..lots.size {
+    other == position or not is_winner(original, lots, weights, other)
+  }
+}
+
 // They're in the order of their lots, and none is there twice.
 pub spec fn are_in_order(contenders: [Contender]) -> Bool {
   every later in 0..contenders.size {
@@ -83,6 +94,10 @@ pub fn winners(original: Original, lots: [Lot], weights: Weights) -> List<Size> 
     every earlier in 0..later { result[earlier] < result[later] }
   }
 
+  claim every winner in result {
+    (result.size == 1) == is_only_winner(original, lots, weights, winner)
+  }
+
   // The brewer is never sent to a lot that would leave a batch short of bitterness.
   claim every winner in result {
     winner < lots.size and has_acid_for_a_batch(original, lots[winner])
@@ -97,7 +112,17 @@ pub fn winners(original: Original, lots: [Lot], weights: Weights) -> List<Size> 
     }
   }
 
-  leaders(find_contenders(original, lots), weights).map(leader => leader.position)
+  positions = leaders(find_contenders(original, lots), weights).map(leader => leader.position)
+  prove every winner in positions { is_winner(original, lots, weights, winner) }
+
+  // In a tie, the first two show that no winner is alone.
+  prove if positions.size > 1 {
+    positions[0] != positions[1]
+      and is_winner(original, lots, weights, positions[0])
+      and is_winner(original, lots, weights, positions[1])
+  }
+
+  positions
 }
 
 // The position of the lot that would win at each notch of one slider, if the others stayed put.
