@@ -2,9 +2,9 @@
 import ./bench { Bench }
 import ./contest { is_only_winner, is_winner }
 import ./hops { Kilos, Lot, letter }
-import ./marks { Points, mark_lot }
+import ./marks { Criterion, Points, mark_lot }
 import ./scaling { Amount, Cost, has_acid_for_a_batch }
-import ./weights { Scorecard }
+import ./weights { Scorecard, Weight }
 
 pub type Standing = wins | tied | behind(Points) | short(Kilos)
 
@@ -119,4 +119,17 @@ pub fn lay_out(bench: Bench) -> List<Column> {
     cost = scaling.batch_cost(original, lot)
     Column { id: ids[position], position, lot, amount, cost, batches, card, standing }
   })
+}
+
+// A notch shows a lot exactly when sliding there would stamp that lot "Best stand-in".
+pub proof fn a_notch_foretells_the_stamp(
+  bench: Bench,
+  slider: Criterion,
+  notch: Weight,
+  position: Size,
+) {
+  spec contenders = contest.find_contenders(bench.original, bench.lots.values())
+  spec shown = contest.winners_along(contenders, bench.weights, slider)[notch]
+  spec slid = lay_out(Bench { ..bench, weights: bench.weights.moved(slider, notch) })
+  claim (shown == position) == (position < slid.size and slid[position].standing == :wins)
 }

@@ -2,7 +2,7 @@
 import ./hops { Lot, Original }
 import ./marks { Criterion, Marks, mark_lot }
 import ./scaling { batches_covered, has_acid_for_a_batch }
-import ./weights { Weights, max_weight }
+import ./weights { Weight, Weights, max_weight }
 
 // A lot that can cover a batch. `position` is its place in the list of all the lots.
 pub data Contender { position: Size, marks: Marks }
@@ -128,6 +128,12 @@ pub fn winners(original: Original, lots: [Lot], weights: Weights) -> List<Size> 
 // The position of the lot that would win at each notch of one slider, if the others stayed put.
 // It's none where no lot would win outright.
 pub fn winners_along(contenders: [Contender], weights: Weights, slider: Criterion) -> List<Size?> {
+  claim result.size == max_weight + 1
+  claim every notch: Weight {
+    spec ahead = leaders(contenders, weights.moved(slider, notch))
+    if ahead.size == 1 { result[notch] == ahead[0].position } else { result[notch] is none }
+  }
+
   List.filled_by(max_weight + 1, weight => {
     [only] = leaders(contenders, weights.moved(slider, weight)) else return none
     only.position
