@@ -74,6 +74,9 @@ expect [0, 25, 26, 52].map(position => letter(position)) == ["A", "Z", "AA", "BA
 
 // Two lots may well be of one variety, and then their letters tell them apart.
 pub fn distinct_name(lots: [Lot], position: Size) -> Text {
+  spec own = lots[position].name
+  claim result == own or result == "{own} (lot {letter(position)})"
+
   name = lots[position].name
   namesakes = lots.count(lot => lot.name.trim().equals_no_case_ascii(name.trim()))
   if namesakes > 1 { "{name} (lot {letter(position)})" } else { name }

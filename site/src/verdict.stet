@@ -1,15 +1,45 @@
 // Puts the result into words: which lot wins, and the smallest change that would pick another.
 import ./bench { Bench }
-import ./contest { Contender, find_contenders, leaders }
+import ./columns { lay_out }
+import ./contest { Contender, find_contenders, is_winner }
 import ./hops
-import ./marks { Criterion }
-import ./upset { smallest_upset }
+import ./marks { Criterion, mark_lot }
+import ./scaling
+import ./upset { is_upset, smallest_upset }
 import ./weights { Weights }
 
 // `suggestion` has the weights that the sentence describes, if it describes any.
 pub data Verdict { headline: Text, sentence: Text, suggestion: Weights? = none }
 
 pub fn judge(bench: Bench) -> Verdict {
+  // The headline names the winners, and no other lot.
+  spec winning = winners_at(bench, bench.weights)
+  claim result.headline == match winning.size {
+    0 if bench.lots.is_empty() => "There’s nothing to compare yet."
+    0 => "No lot can cover one batch."
+    1 => "{names(bench, winning)} is the best stand-in."
+    _ if bench.weights.best_possible() == 0 => "With every weight at zero, it’s a tie."
+    else => "{names(bench, winning)} tie for first."
+  }
+
+  // The suggestion unseats a winner. There's one whenever that can be done, and none is nearer.
+  claim if result.suggestion is some(changed) { unseats(bench, changed) }
+  claim every other: Weights {
+    if unseats(bench, other) {
+      result.suggestion is some(changed)
+        and bench.weights.notches_to(changed) <= bench.weights.notches_to(other)
+    }
+  }
+
+  // The sentence is about the change that "Try it" makes.
+  claim if result.suggestion is some(changed) { result.sentence == describe_upset(bench, changed) }
+  claim if result.suggestion is none and not winning.is_empty() {
+    result.sentence.starts_with("No change of priorities would give a different winner: ")
+  }
+
+  // The only recursion is in `letter`, which goes one call deeper for each letter.
+  claim never panics except ["deep recursion"]
+
   if bench.lots.is_empty() {
     return Verdict {
       headline: "There’s nothing to compare yet.",
@@ -25,16 +55,48 @@ pub fn judge(bench: Bench) -> Verdict {
     }
   }
 
+  prove every other: Weights {
+    unseats(bench, other) == is_upset(contenders, bench.weights, other)
+  } by {
+    an_upset_unseats(bench, other)
+  }
+
   suggestion = smallest_upset(contenders, bench.weights)
   sentence = match suggestion {
-    some(changed) => describe_upset(bench, contenders, changed)
+    some(changed) => describe_upset(bench, changed)
     none => "No change of priorities would give a different winner: {why_settled(contenders)}."
   }
 
-  Verdict { headline: announce(bench, leaders(contenders, bench.weights)), sentence, suggestion }
+  Verdict { headline: announce(bench, winners_at(bench, bench.weights)), sentence, suggestion }
 }
 
-fn announce(bench: Bench, winners: [Contender]) -> Text {
+// Whether a lot that wins now wouldn't at the changed weights.
+spec fn unseats(bench: Bench, changed: Weights) -> Bool {
+  any position in 0..bench.lots.size {
+    is_winner(bench.original, bench.lots.values(), bench.weights, position)
+      and not is_winner(bench.original, bench.lots.values(), changed, position)
+  }
+}
+
+proof fn an_upset_unseats(bench: Bench, changed: Weights) {
+  spec contenders = find_contenders(bench.original, bench.lots.values())
+  claim unseats(bench, changed) == is_upset(contenders, bench.weights, changed)
+}
+
+// The positions of the lots that would carry a stamp at these weights.
+fn winners_at(bench: Bench, weighted: Weights) -> List<Size> {
+  spec shown = lay_out(Bench { ..bench, weights: weighted })
+  claim every position, column in shown { result.has(position) == column.is_winning() }
+
+  // The slip never sends the brewer to a lot whose column says that it's short.
+  claim every winner in result {
+    winner < shown.size and shown[winner].standing is not :short(_)
+  }
+
+  contest.winners(bench.original, bench.lots.values(), weighted)
+}
+
+fn announce(bench: Bench, winners: [Size]) -> Text {
   if winners.size == 1 { return "{names(bench, winners)} is the best stand-in." }
   if bench.weights.best_possible() == 0 { return "With every weight at zero, it’s a tie." }
   "{names(bench, winners)} tie for first."
@@ -45,10 +107,16 @@ fn why_settled(contenders: [Contender]) -> Text {
   "no other lot that covers a batch has a better mark for anything"
 }
 
-fn describe_upset(bench: Bench, contenders: [Contender], changed: Weights) -> Text {
+fn describe_upset(bench: Bench, changed: Weights) -> Text {
+  spec winning = winners_at(bench, changed)
+  spec verb = if winning.size == 1 { "wins" } else { "share the win" }
+  spec notches = bench.weights.notches_to(changed).with_noun("notch", "notches")
+  claim result.starts_with("The smallest change that gives a different winner is {notches}: ")
+  claim result.ends_with(", and {names(bench, winning)} {verb}.")
+
   size = bench.weights.notches_to(changed).with_noun("notch", "notches")
   moves = in_a_list(describe_moves(bench.weights, changed))
-  winners = leaders(contenders, changed)
+  winners = winners_at(bench, changed)
   outcome = "{names(bench, winners)} {if winners.size == 1 { "wins" } else { "share the win" }}"
   "The smallest change that gives a different winner is {size}: {moves}, and {outcome}."
 }
@@ -62,12 +130,53 @@ fn describe_moves(start: Weights, changed: Weights) -> List<Text> {
   })
 }
 
-fn names(bench: Bench, winners: [Contender]) -> Text {
+fn names(bench: Bench, winners: [Size]) -> Text {
+  require winners.all(winner => winner < bench.lots.size)
+  claim if winners is [only] { result == hops.distinct_name(bench.lots.values(), only) }
+
   lots = bench.lots.values()
-  in_a_list(winners.map(winner => hops.distinct_name(lots, winner.position)))
+  in_a_list(winners.map(winner => hops.distinct_name(lots, winner)))
 }
 
 fn in_a_list(items: [Text]) -> Text {
   if items.size <= 1 { return items.join("") }
   "{items[..items.size - 1].join(", ")} and {items[items.size - 1]}"
+}
+
+pub proof fn the_slip_names_the_best_stand_in(bench: Bench, position: Size) {
+  spec shown = lay_out(bench)
+  spec is_stamped = position < shown.size and shown[position].standing == :wins
+  claim if judge(bench) returns slip {
+    if is_stamped {
+      slip.headline == "{hops.distinct_name(bench.lots.values(), position)} is the best stand-in."
+    }
+  }
+
+  if is_stamped {
+    winning = winners_at(bench, bench.weights)
+    prove winning.has(position)
+    prove winning.size == 1 and winning[0] == position
+  }
+}
+
+// This is the reason that the sentence gives when there's nothing to suggest.
+pub proof fn a_settled_winner_is_outmarked_in_nothing(
+  bench: Bench,
+  winner: Size,
+  rival: Size,
+  criterion: Criterion,
+) {
+  spec original = bench.original
+  spec lots = bench.lots.values()
+
+  require is_winner(original, lots, bench.weights, winner)
+  require rival < lots.size and scaling.has_acid_for_a_batch(original, lots[rival])
+
+  claim if judge(bench).suggestion is none {
+    mark_lot(original, lots[rival]).of(criterion) <= mark_lot(original, lots[winner]).of(criterion)
+  }
+
+  // Otherwise the rival would be ahead with all the weight on that one criterion.
+  nothing = Weights { citrus: 0, pine: 0, fruit: 0, earth: 0, cost: 0, supply: 0 }
+  prove if judge(bench).suggestion is none { not unseats(bench, nothing.moved(criterion, 1)) }
 }

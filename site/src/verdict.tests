@@ -1,6 +1,5 @@
 import ./example { example_bench, morning_star, north_beacon, old_friar, priorities, wrens_early }
 import ./hops { Aroma, Lot }
-import ./columns
 
 const opening = "The smallest change that gives a different winner is"
 const no_change = "No change of priorities would give a different winner:"
