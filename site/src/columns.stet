@@ -99,6 +99,9 @@ pub fn lay_out(bench: Bench) -> List<Column> {
     }
   }
 
+  claim never panics
+  claim terminates
+
   (original, ids, lots) = (bench.original, bench.lots.keys(), bench.lots.values())
   winners = contest.winners(original, lots, bench.weights)
   best = winners.first().map(winner => bench.weights.total(mark_lot(original, lots[winner])))

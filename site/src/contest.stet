@@ -134,6 +134,9 @@ pub fn winners_along(contenders: [Contender], weights: Weights, slider: Criterio
     if ahead.size == 1 { result[notch] == ahead[0].position } else { result[notch] is none }
   }
 
+  claim never panics
+  claim terminates
+
   List.filled_by(max_weight + 1, weight => {
     [only] = leaders(contenders, weights.moved(slider, weight)) else return none
     only.position

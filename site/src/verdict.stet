@@ -39,6 +39,7 @@ pub fn judge(bench: Bench) -> Verdict {
 
   // The only recursion is in `letter`, which goes one call deeper for each letter.
   claim never panics except ["deep recursion"]
+  claim terminates
 
   if bench.lots.is_empty() {
     return Verdict {
