@@ -2,7 +2,7 @@
 import ./contest { Contender, is_beaten, leaders }
 import ./marks { Criterion, Marks }
 import ./overtaking { Duel }
-import ./weights { Weights, max_weight }
+import ./weights { Weight, Weights, max_weight }
 
 // Whether a lot that wins at `start` would lose at `changed`. Being caught in a tie isn't losing.
 pub fn is_upset(contenders: [Contender], start: Weights, changed: Weights) -> Bool {
@@ -14,6 +14,19 @@ pub fn smallest_upset(contenders: [Contender], start: Weights) -> Weights? {
   claim if result is some(found) { is_upset(contenders, start, found) }
   claim every other: Weights {
     if is_upset(contenders, start, other) { is_as_near(start, result, other) }
+  }
+
+  // If one slider can do it in as few notches, then only one is moved.
+  claim if result is some(found) {
+    every slider: Criterion {
+      every notch: Weight {
+        spec other = start.moved(slider, notch)
+        if is_upset(contenders, start, other)
+            and start.notches_to(other) == start.notches_to(found) {
+          moves_one_slider(start, found)
+        }
+      }
+    }
   }
 
   // The brewer never follows the advice, only to find that nothing has changed.
@@ -62,6 +75,12 @@ fn nearer(start: Weights, first: Weights?, second: Weights?) -> Weights? {
 
 // Every setting that one slider can reach.
 fn single_moves(start: Weights) -> List<Weights> {
+  claim every slider: Criterion {
+    every notch: Weight { result.has(start.moved(slider, notch)) }
+  }
+
+  claim every moved in result { moves_one_slider(start, moved) }
+
   var moves = List<Weights>()
   for criterion in Criterion.all {
     for weight in 0..=max_weight { moves.push(start.moved(criterion, weight)) }
@@ -72,4 +91,8 @@ fn single_moves(start: Weights) -> List<Weights> {
 
 spec fn is_as_near(start: Weights, answer: Weights?, other: Weights) -> Bool {
   answer is some(found) and start.notches_to(found) <= start.notches_to(other)
+}
+
+spec fn moves_one_slider(start: Weights, changed: Weights) -> Bool {
+  any slider: Criterion { changed == start.moved(slider, changed.of(slider)) }
 }

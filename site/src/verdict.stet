@@ -31,6 +31,10 @@ pub fn judge(bench: Bench) -> Verdict {
     }
   }
 
+  // Of changes that are equally small, it's the one that `smallest_upset` prefers.
+  claim result.suggestion
+    == smallest_upset(find_contenders(bench.original, bench.lots.values()), bench.weights)
+
   // The sentence is about the change that "Try it" makes.
   claim if result.suggestion is some(changed) { result.sentence == describe_upset(bench, changed) }
   claim if result.suggestion is none and not winning.is_empty() {
