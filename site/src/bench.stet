@@ -25,6 +25,18 @@ pub fn Bench.add_lot(edit self, take lot: Lot) {
   claim @lots.size == old @lots.size + 1
   claim every id, other in old @lots { @lots.get(id) == other }
 
+  // It comes last, as it was entered, so the other lots keep their letters.
+  claim @lots.values() == old @lots.values() + [lot]
+  claim identical(self, Bench { ..old self, lots: @lots })
+
   id = (@lots.keys().max() else 0) + 1
   @lots[id] = lot
+}
+
+pub fn Bench.remove_lot(edit self, id: Int) {
+  claim not @lots.has(id)
+  claim every other: Int { other == id or @lots.get(other) == (old @lots).get(other) }
+  claim identical(self, Bench { ..old self, lots: @lots })
+
+  @lots.retain((other, _) => other != id)
 }

@@ -47,7 +47,7 @@ pub fn change_lot(id: Int, make_change: pure fn(edit Lot)) {
 
 pub fn add_lot(lot: Lot) { change(it => it.add_lot(lot)) }
 
-pub fn remove_lot(id: Int) { change(it => it.lots.retain((other, _) => other != id)) }
+pub fn remove_lot(id: Int) { change(it => it.remove_lot(id)) }
 
 pub fn remove_all_lots() { change(it => it.lots.clear()) }
 
