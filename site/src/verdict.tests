@@ -1,3 +1,4 @@
+import ./by_hand { close_bench, slid, sliders }
 import ./example { example_bench, morning_star, north_beacon, old_friar, priorities, wrens_early }
 import ./hops { Aroma, Lot }
 
@@ -42,6 +43,11 @@ test "lots of one name are told apart, and may take the lead together" {
   expect sentence.ends_with("and North Beacon (lot B) and North Beacon (lot C) share the win.")
 }
 
+test "namesakes are told apart even if one is short, or is written in capitals" {
+  namesake = Lot { ..morning_star, name: "OLD FRIAR" }
+  expect verdict_on([namesake, old_friar]).headline == "Old Friar (lot B) is the best stand-in."
+}
+
 test "with every weight at zero, one notch picks a winner" {
   nothing = Weights { citrus: 0, pine: 0, fruit: 0, earth: 0, cost: 0, supply: 0 }
   found = verdict_on([old_friar, wrens_early], weighted: nothing)
@@ -70,4 +76,114 @@ test "on any bench, following the suggestion takes the stamp off a winner" (give
   changed = judge(given).suggestion else return
   (before, after) = (columns.lay_out(given), columns.lay_out(Bench { ..given, weights: changed }))
   expect before.any(column => column.is_winning() and not after[column.position].is_winning())
+}
+
+test "on any bench, the slip says what the plain model does" (given: Bench) { check_slip(given) }
+
+test "on a close bench, the slip says what the plain model does" (seed: u64) {
+  check_slip(close_bench(seed))
+}
+
+test "close benches bring out every kind of verdict, and each is right" {
+  var said = ""
+  for seed in 0..2000 {
+    given = close_bench(u64(seed))
+    check_slip(given)
+    said.add("{judge(given).headline} {judge(given).sentence} ")
+  }
+
+  for words in [
+    "nothing to compare",
+    "No lot can cover",
+    "is the best stand-in",
+    "tie for first",
+    "every weight at zero",
+    "no other lot can cover",
+    "a better mark for anything",
+    "1 notch:",
+    "share the win",
+    " and lower the",
+    ", raise the",
+    "Ash, Birch and",
+  ] {
+    expect said.contains(words)
+  }
+}
+
+fn check_slip(given: Bench) {
+  (slip, start) = (judge(given), sliders(given.weights))
+  winning = by_hand.winners(given, start)
+  expect slip.headline == match winning.size {
+    0 if given.lots.is_empty() => "There’s nothing to compare yet."
+    0 => "No lot can cover one batch."
+    1 => "{listed_names(given, winning)} is the best stand-in."
+    _ if start.sum() == 0 => "With every weight at zero, it’s a tie."
+    else => "{listed_names(given, winning)} tie for first."
+  }
+
+  expect (slip.suggestion is none) == is_settled(given, winning)
+  in_the_running = given.lots.values().count(lot => not by_hand.is_short(given.original, lot))
+  expect slip.sentence == match slip.suggestion {
+    some(changed) => sentence_for(given, sliders(changed))
+    none if given.lots.is_empty() => "Add a lot, and it’s judged against the original."
+    none if in_the_running == 0 => "So none wins, whatever your priorities."
+    none if in_the_running == 1 => "{no_change} no other lot can cover a batch."
+    none => "{no_change} no other lot that covers a batch has a better mark for anything."
+  }
+
+  suggested = sliders(slip.suggestion else return)
+  expect not all_still_win(given, winning, suggested)
+  for slider in 0..6 {
+    for notch in 0..=10 {
+      if (notch - start[slider]).abs() < distance(start, suggested) {
+        expect all_still_win(given, winning, slid(start, slider, notch))
+      }
+    }
+  }
+}
+
+// A lot that wins on each criterion alone wins on any mixture of them.
+fn is_settled(given: Bench, winning: [Int]) -> Bool {
+  [0, 1, 2, 3, 4, 5].all(slider => all_still_win(given, winning, slid([0; 6], slider, 1)))
+}
+
+fn all_still_win(given: Bench, winning: [Int], setting: [Int]) -> Bool {
+  after = by_hand.winners(given, setting)
+  winning.all(winner => after.has(winner))
+}
+
+fn distance(start: [Int], end: [Int]) -> Int {
+  List.filled_by(6, at => (end[at] - start[at]).abs()).sum()
+}
+
+fn sentence_for(given: Bench, end: [Int]) -> Text {
+  start = sliders(given.weights)
+  var moves = List<Text>()
+  for at, criterion in by_hand.criteria {
+    move = "the {criterion} weight from {start[at]} to {end[at]}"
+    if end[at] > start[at] { moves.push("raise {move}") }
+    if end[at] < start[at] { moves.push("lower {move}") }
+  }
+
+  winning = by_hand.winners(given, end)
+  size = distance(start, end).with_noun("notch", "notches")
+  verb = if winning.size > 1 { "share the win" } else { "wins" }
+  "{opening} {size}: {listed(moves)}, and {listed_names(given, winning)} {verb}."
+}
+
+fn listed_names(given: Bench, positions: [Int]) -> Text {
+  listed(positions.map(position => hops.distinct_name(given.lots.values(), position)))
+}
+
+fn listed(items: [Text]) -> Text {
+  var text = ""
+  for at, item in items {
+    if at > 0 {
+      text.add(if at == items.size - 1 { " and " } else { ", " })
+    }
+
+    text.add(item)
+  }
+
+  text
 }
