@@ -1,5 +1,12 @@
-import test_tabs { css, open_tab }
-import ./reading { beneath_total, enter }
+import json
+import test_tabs { BrowserTab, css, open_tab }
+import ./bench { Bench }
+import ./by_hand { close_bench, slid, sliders }
+import ./example { example_bench, larkhill_gold, old_friar }
+import ./figures { kilos }
+import ./hops { Kilos, Lot, Original }
+import ./marks { Criterion }
+import ./reading { beneath_total, enter, headline, standings, totals }
 
 with test_tabs
 
@@ -17,3 +24,98 @@ test "random clicking and typing never breaks the page" {
   tab = open_tab("/")
   tab.run_random_steps(60)
 }
+
+test "on close benches, the page shows what the plain model works out" {
+  set_time_limit(120s)
+  tab = open_tab("/")
+  tab.resize(1024, 800)  // At this width, both the thumb index and every column show.
+  var seen = ""
+  for seed in 0..24 {
+    given = close_bench(u64(seed))
+    put_on_the_page(tab, given)
+    check_columns(tab, given)
+    check_tracks(tab, given)
+    seen.add(standings(tab).join(" "))
+  }
+
+  for words in ["Best stand-in", "Tied for first", "points behind", "is 0.001 kg short"] {
+    expect seen.contains(words)
+  }
+}
+
+test "Try it and the sliders change nothing that's saved but the weights" {
+  tab = open_tab("/")
+  var expected = example_bench()
+  tab.click("Try it")
+  expected.weights.pine = 2
+  expect tab.stored(:local, "stand-in-hop") == json.encode(expected)
+
+  for at, criterion in Criterion.all {
+    notch = [0, 9, 1, 10, 7, 5][at]
+    tab.type("{criterion.label} weight", "{notch}")
+    expected.weights = expected.weights.moved(criterion, notch)
+    expect tab.stored(:local, "stand-in-hop") == json.encode(expected)
+  }
+}
+
+test "the most extreme figures are exact in the browser too" {
+  tab = open_tab("/")
+  var extreme = Bench { ..example_bench(), lots: Map() }
+  extreme.original = Original { ..larkhill_gold, alpha: 100, dose: 499.999 }
+  extreme.add_lot(Lot { ..old_friar, alpha: 0.1, price: 9999.99, stock: 100_000 })
+  put_on_the_page(tab, extreme)
+  expect tab.texts(css(".lot .per-batch")) == ["499,999 kg a batch, for $4,999,985,000.01"]
+  expect standings(tab) == ["Can’t cover one batch: its 100,000 kg is 399,999 kg short"]
+}
+
+fn put_on_the_page(tab: BrowserTab, given: Bench) {
+  tab.store(:local, "stand-in-hop", json.encode(given))
+}
+
+fn check_columns(tab: BrowserTab, given: Bench) {
+  (original, lots, setting) = (given.original, given.lots.values(), sliders(given.weights))
+  winning = by_hand.winners(given, setting)
+  points = lots.map(lot => by_hand.total(original, lot, setting))
+  expect totals(tab) == points.map(tenths)
+
+  (heads, index, announced) = (standings(tab), tab.texts(css(".thumb-index small")), headline(tab))
+  for position, lot in lots {
+    total = tenths(points[position])
+    (head, thumb) = if by_hand.is_short(original, lot) {
+      missing = Kilos.units(by_hand.grams_needed(original, lot) - lot.stock.units)
+      (
+        "Can’t cover one batch: its {kilos(lot.stock)} is {kilos(missing)} short",
+        Text("can’t cover a batch"),
+      )
+    } else if winning == [position] {
+      (Text("Best stand-in"), "{total}, the best")
+    } else if winning.has(position) {
+      (Text("Tied for first"), "{total}, tied")
+    } else {
+      ("{tenths(points[winning[0]] - points[position])} points behind", total)
+    }
+
+    expect heads[position] == head and index[position] == thumb
+    if setting.sum() > 0 { expect announced.contains(lot.name) == winning.has(position) }
+
+    earned = by_hand.marks(original, lot)
+    expect beneath_total(tab, position + 1, ".line") == List.filled_by(
+      6,
+      at => "{tenths(earned[at])} × {setting[at]} = {tenths(earned[at] * setting[at])}",
+    )
+  }
+}
+
+fn check_tracks(tab: BrowserTab, given: Bench) {
+  for slider, criterion in Criterion.all {
+    notches = List.filled_by(11, notch => {
+      winning = by_hand.winners(given, slid(sliders(given.weights), slider, notch))
+      ink = if winning is [only] { "ink-{only + 1}" } else { Text("undecided") }
+      "[data-criterion={criterion.name}] .{ink}:nth-child({notch + 1})"
+    })
+
+    expect tab.count(css(notches.join(", "))) == 11
+  }
+}
+
+fn tenths(points: Int) -> Text { "{points / 10}.{points % 10}" }
