@@ -46,6 +46,9 @@ test "on close benches, the page shows what the plain model works out" {
 test "Try it and the sliders change nothing that's saved but the weights" {
   tab = open_tab("/")
   var expected = example_bench()
+  expected.original.name = "Her Own"
+  expected.remove_lot(4)
+  put_on_the_page(tab, expected)
   tab.click("Try it")
   expected.weights.pine = 2
   expect tab.stored(:local, "stand-in-hop") == json.encode(expected)
@@ -97,6 +100,10 @@ fn check_columns(tab: BrowserTab, given: Bench) {
 
     expect heads[position] == head and index[position] == thumb
     if setting.sum() > 0 { expect announced.contains(lot.name) == winning.has(position) }
+
+    cell = ".total td:nth-child({position + 3})"
+    expect tab.is_visible(css("{cell}.winning")) == winning.has(position)
+    expect tab.is_visible(css("{cell}.short")) == by_hand.is_short(original, lot)
 
     earned = by_hand.marks(original, lot)
     expect beneath_total(tab, position + 1, ".line") == List.filled_by(

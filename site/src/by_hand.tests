@@ -96,7 +96,14 @@ pub fn close_bench(seed: u64) -> Bench {
     supply: drawn[5],
   }
 
-  Bench { original: larkhill_gold, lots, weights: weighted }
+  original = Original {
+    ..larkhill_gold,
+    price: Dollars.units(one_of(edit rng, [1200, 3000])),
+    batches_wanted: one_of(edit rng, [1, 3, 20]),
+    aroma: Aroma { ..larkhill_gold.aroma, earth: one_of(edit rng, [2, 5]) },
+  }
+
+  Bench { original, lots, weights: weighted }
 }
 
 fn one_of(edit rng: Rng, choices: [Int]) -> Int { choices[rng.below(choices.size)] }
