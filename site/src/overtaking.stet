@@ -4,7 +4,7 @@
 // But every notch of a slider gains the same number of points, so it's enough to keep turning the
 // slider that gains the most, until it reaches its end or the challenger is ahead.
 import ./marks { Criterion, Marks }
-import ./weights { Weights, max_weight }
+import ./weights { Weights, each_notch_counts_once, max_weight }
 
 pub data Duel { leader: Marks, challenger: Marks }
 
@@ -37,7 +37,10 @@ pub fn Duel.nearest_overtaking(self, start: Weights) -> Weights? {
     }
 
     slider = try @best_slider(weights)
-    weights = weights.moved(slider, weights.of(slider) + if @edge(slider) > 0 { 1 } else { -1 })
+    next = weights.of(slider) + if @edge(slider) > 0 { 1 } else { -1 }
+    proof each_notch_counts_once(start, weights, slider, next)
+    prove start.notches_to(weights.moved(slider, next)) == start.notches_to(weights) + 1
+    weights = weights.moved(slider, next)
   }
 
   weights
@@ -92,14 +95,45 @@ proof fn needs_another_notch(duel: Duel, start: Weights, weights: Weights, other
   }
 
   rate = if duel.best_slider(weights) is some(best) { duel.edge(best).abs() } else { 0 }
-  gains_at_most(duel, start, weights, other, :citrus, rate)
-  gains_at_most(duel, start, weights, other, :pine, rate)
-  gains_at_most(duel, start, weights, other, :fruit, rate)
-  gains_at_most(duel, start, weights, other, :earth, rate)
-  gains_at_most(duel, start, weights, other, :cost, rate)
-  gains_at_most(duel, start, weights, other, :supply, rate)
-  extra_notches = start.notches_to(other) - start.notches_to(weights)
-  prove duel.lead(other) - duel.lead(weights) <= rate * extra_notches
+  prove every slider: Criterion {
+    gain(duel, weights, other, slider) <= rate * extra_notches(start, weights, other, slider)
+  } by {
+    gains_at_most(duel, start, weights, other, slider, rate)
+  }
+
+  gains_add_up(duel, start, weights, other, rate)
+  a_lead_overtakes(duel, weights)
+  a_lead_overtakes(duel, other)
+}
+
+// What the challenger gains on one slider by going from `weights` to `other`.
+spec fn gain(duel: Duel, weights: Weights, other: Weights, slider: Criterion) -> Int {
+  duel.edge(slider) * (other.of(slider) - weights.of(slider))
+}
+
+// How many more notches `other` spends on one slider than `weights` does.
+spec fn extra_notches(start: Weights, weights: Weights, other: Weights, slider: Criterion) -> Int {
+  (other.of(slider) - start.of(slider)).abs() - (weights.of(slider) - start.of(slider)).abs()
+}
+
+proof fn a_lead_overtakes(duel: Duel, weights: Weights) {
+  claim duel.is_overtaken(weights) == (duel.lead(weights) > 0)
+}
+
+// A bound that holds on each slider holds on all six together.
+proof fn gains_add_up(duel: Duel, start: Weights, weights: Weights, other: Weights, rate: Int) {
+  require every slider: Criterion {
+    gain(duel, weights, other, slider) <= rate * extra_notches(start, weights, other, slider)
+  }
+
+  claim duel.lead(other) - duel.lead(weights)
+    <= rate * (start.notches_to(other) - start.notches_to(weights))
+
+  gained = Criterion.all.sum(slider => gain(duel, weights, other, slider))
+  spent = Criterion.all.sum(slider => extra_notches(start, weights, other, slider))
+  prove gained <= rate * spent
+  prove gained == duel.lead(other) - duel.lead(weights)
+  prove spent == start.notches_to(other) - start.notches_to(weights)
 }
 
 // On each slider, `other` gains no more over `weights` than the best rate that's left, for each
