@@ -131,16 +131,6 @@ pub proof fn the_better_buy_is_never_marked_lower(original: Original, better: Lo
   }
 
   scaling.a_stronger_lot_goes_further(original, better, worse)
-  cheaper_is_never_worse(
-    usual_cost(original),
-    batch_cost(original, better),
-    batch_cost(original, worse),
-  )
-  more_batches_are_never_worse(
-    original.batches_wanted,
-    batches_covered(original, worse),
-    batches_covered(original, better),
-  )
 }
 
 spec fn criterion_for(note: Note) -> Criterion {

@@ -24,6 +24,8 @@ pub fn Duel.nearest_overtaking(self, start: Weights) -> Weights? {
   var weights = start
   while not @is_overtaken(weights) {
     invariant @is_best_first(start, weights)
+
+    // Nothing that overtakes is fewer notches away than those that have been turned so far.
     invariant every other: Weights {
       if @is_overtaken(other) { start.notches_to(weights) <= start.notches_to(other) }
     }
@@ -39,7 +41,6 @@ pub fn Duel.nearest_overtaking(self, start: Weights) -> Weights? {
     slider = try @best_slider(weights)
     next = weights.of(slider) + if @edge(slider) > 0 { 1 } else { -1 }
     proof each_notch_counts_once(start, weights, slider, next)
-    prove start.notches_to(weights.moved(slider, next)) == start.notches_to(weights) + 1
     weights = weights.moved(slider, next)
   }
 

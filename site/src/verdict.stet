@@ -159,7 +159,6 @@ pub proof fn the_slip_names_the_best_stand_in(bench: Bench, position: Size) {
 
   if is_stamped {
     winning = winners_at(bench, bench.weights)
-    prove winning.has(position)
     prove winning.size == 1 and winning[0] == position
   }
 }
