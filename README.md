@@ -44,30 +44,52 @@ Where the brief is silent, these were decided:
 ## What's proved
 
 These hold for every bench that the page accepts. They're about the functions that work out the
-figures, whenever those return. The files are in site/src.
+figures and the verdict, and stop where a view takes over. The files are in site/src.
 
 - **Scaling** (scaling.stet). A lot's amount supplies the original's acid, and a gram less wouldn't.
   Its cost, to the nearest cent, and its whole batches come from that amount.
-- **A short lot stays, and never wins** (contest.stet, columns.stet). Every lot gets a column, and
-  is called short exactly when its stock has too little acid for one batch. If any lot isn't short
-  there's a winner, and no lot in the running has a higher total.
-- **Each total equals its contributions** (weights.stet), and each of those is a mark times a weight.
+- **Each mark is what the table above says** (marks.stet). An aroma mark comes from its own note,
+  and too much loses as much as too little. Cost and supply come from the scaled amount, and a lot is
+  never marked down for being stronger, cheaper or more plentiful. Which way a cost mark is rounded
+  from exactly halfway is only tested.
+- **Each total equals its contributions** (weights.stet). There's one for each criterion, in order,
+  and it's that criterion's mark times its weight.
+- **A short lot stays, and never wins** (columns.stet). Every lot gets a column, and is called short
+  exactly when its stock has too little acid for one batch. The figure given is what it lacks.
+- **The stamp is on every lot with the highest total in the running, and no other** (contest.stet,
+  columns.stet). It's "Best stand-in" if there's one, and "Tied for first" if there are several. The
+  others in the running are behind by the difference in their totals.
+- **The slip names the stamped lots** (verdict.stet), and so never a short one. If they tie because
+  every weight is zero, it says that instead. For one winner, that's proved down to the name in the
+  headline. Joining several names, and when a name gets its letter, are only tested.
+- **The smallest change is the smallest** (overtaking.stet, upset.stet, verdict.stet). The change
+  that the slip offers takes the stamp off a winner, no setting that's fewer notches away does, and
+  one is offered whenever one exists. It moves a single slider if that takes no more notches. The
+  sentence gives its size, and the lots that would then win. Its words for each move are only tested.
+- **A notch shows a lot exactly when sliding there would make it "Best stand-in"** (columns.stet).
+  Turning that lot into a color and a letter is only tested.
 - **Changing a weight changes nothing else** that was entered (bench.stet), and no weight has a part
-  in any mark (columns.stet).
-- **Too much of an aroma loses as much as too little,** and closer earns more (marks.stet). A
-  cheaper batch, or more batches, never earns less.
-- **The smallest change is the smallest** (overtaking.stet, upset.stet). It unseats a winner, no
-  setting of the sliders that's fewer notches away does, and one is found whenever one exists.
+  in any mark (columns.stet). Adding or removing a lot changes no other entry. That each control
+  calls the right one of these functions is only tested.
+- **The columns, the slip and the tracks always get worked out,** with no panic or endless loop,
+  short of running out of memory or stack.
 
 ## What's only tested
 
-- The exact value of each mark, that each is made from its own note or figure, and the counting of
-  notches, which the claims share with the code.
-- All the wording, including that the sentence describes the change that was found, and how far
-  short or behind a lot is.
-- All that's drawn. Page tests read back the totals, contributions, bars, slider tracks, aroma
-  drawings and casks, and compare them with answers that were worked out by hand.
+by_hand.tests has a plain model of the comparison, which calls none of the page's rules. It also
+makes close benches, on which lots often tie or miss a batch by a gram.
+
+- The rest of the slip's wording, such as the reason it gives when nothing would change the winner.
+  The whole slip is compared with the model's, on close benches and on any that Stet draws.
+- All that's drawn, and state.stet, which feeds it. On 24 close benches, a page test reads back the
+  totals, contributions, standings, thumb index and tracks, and compares them with the model. Others
+  compare the amounts, costs, bars, aroma drawings and casks with answers worked out by hand.
 - Reading what's typed, the form for a new lot, saving, two tabs, Undo and the phone's layout.
+
+## What's checked at run time
+
+- The limits on each figure (hops.stet), as it's typed and as a saved bench is read.
+- A few indexes in the views, and that a new lot's id doesn't overflow.
 
 ## Stet's parts
 
