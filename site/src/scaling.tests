@@ -29,3 +29,10 @@ test "the most extreme figures still scale exactly" {
   expect amount_needed(original, lot) == 500_000
   expect batch_cost(original, lot) == 5_000_000_000
 }
+
+test "a stock with just the acid for three batches covers three" {
+  // A batch takes 100 g of acid, and there are 300. The amount is 1⅔ kg, which shows as 1.667.
+  original = Original { ..larkhill_gold, alpha: 10, dose: 1 }
+  expect batches_covered(original, Lot { ..old_friar, alpha: 6, stock: 5 }) == 3
+  expect batches_covered(original, Lot { ..old_friar, alpha: 6, stock: 4.999 }) == 2
+}
