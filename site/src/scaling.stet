@@ -20,6 +20,11 @@ pub fn batches_covered(original: Original, lot: Lot) -> Size {
   spec grams = amount_needed(original, lot).units
   claim result * grams <= lot.stock.units < (result + 1) * grams
 
+  // The brewer is never promised a batch that the stock hasn't the acid for, or denied one that it
+  // has.
+  spec acid = original.dose.units * original.alpha.units
+  claim result * acid <= lot.stock.units * lot.alpha.units < (result + 1) * acid
+
   // Rounding to the gram never rules out a lot that has enough acid, or lets in one that hasn't.
   claim (result >= 1) == has_acid_for_a_batch(original, lot)
 
