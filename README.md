@@ -40,6 +40,8 @@ Where the brief is silent, these were decided:
   total.
 - Scaling matches the weight of alpha acid, and takes the boil to be the same. Aroma is scored as
   it's sniffed, and isn't scaled. Amounts are in kilograms, and prices in dollars.
+- An amount is rounded up to the gram, but batches are counted before that. So 5 kg covers three
+  batches of 1⅔ kg, which shows as 1.667.
 
 ## What's proved
 
@@ -47,10 +49,11 @@ These hold for every bench that the page accepts. They're about the functions th
 figures and the verdict, and stop where a view takes over. The files are in site/src.
 
 - **Scaling** (scaling.stet). A lot's amount supplies the original's acid, and a gram less wouldn't.
-  Its cost, to the nearest cent, and its whole batches come from that amount.
+  Its cost, to the nearest cent, comes from that amount. It covers exactly the whole batches that its
+  stock has the acid for.
 - **Each mark is what the table above says** (marks.stet). An aroma mark comes from its own note,
-  and too much loses as much as too little. Cost and supply come from the scaled amount, and a lot is
-  never marked down for being stronger, cheaper or more plentiful. Which way a cost mark is rounded
+  and too much loses as much as too little. Cost and supply come from the scaled figures, and a lot
+  is never marked down for being stronger, cheaper or more plentiful. Which way a cost mark is rounded
   from exactly halfway is only tested.
 - **Each total equals its contributions** (weights.stet). There's one for each criterion, in order,
   and it's that criterion's mark times its weight.

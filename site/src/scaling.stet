@@ -15,20 +15,20 @@ pub fn amount_needed(original: Original, lot: Lot) -> Amount {
   Kilos.units((original.dose.units * original.alpha.units).ceil_div(lot.alpha.units))
 }
 
-// How many whole batches the lot's stock would make.
+// How many whole batches the lot's stock would make. They're counted by acid, since the amount is
+// rounded up, and over several batches that could lose one.
 pub fn batches_covered(original: Original, lot: Lot) -> Size {
-  spec grams = amount_needed(original, lot).units
-  claim result * grams <= lot.stock.units < (result + 1) * grams
-
   // The brewer is never promised a batch that the stock hasn't the acid for, or denied one that it
   // has.
   spec acid = original.dose.units * original.alpha.units
   claim result * acid <= lot.stock.units * lot.alpha.units < (result + 1) * acid
-
-  // Rounding to the gram never rules out a lot that has enough acid, or lets in one that hasn't.
   claim (result >= 1) == has_acid_for_a_batch(original, lot)
 
-  lot.stock.units / amount_needed(original, lot).units
+  // It agrees with the amount that's shown, to within a gram for each batch.
+  spec grams = amount_needed(original, lot).units
+  claim result * (grams - 1) <= lot.stock.units < (result + 1) * grams
+
+  (lot.stock.units * lot.alpha.units) / (original.dose.units * original.alpha.units)
 }
 
 pub spec fn has_acid_for_a_batch(original: Original, lot: Lot) -> Bool {
