@@ -48,6 +48,12 @@ test "namesakes are told apart even if one is short, or is written in capitals" 
   expect verdict_on([namesake, old_friar]).headline == "Old Friar (lot B) is the best stand-in."
 }
 
+test "namesakes are told apart even if one has a space too many" {
+  found = verdict_on([wrens_early, Lot { ..north_beacon, name: "Wren’s  Early" }])
+  expect found.headline == "Wren’s Early (lot A) is the best stand-in."
+  expect found.sentence.ends_with("Early (lot B) wins.")
+}
+
 test "with every weight at zero, one notch picks a winner" {
   nothing = Weights { citrus: 0, pine: 0, fruit: 0, earth: 0, cost: 0, supply: 0 }
   found = verdict_on([old_friar, wrens_early], weighted: nothing)
