@@ -1,4 +1,6 @@
-import test_tabs { css, open_tab }
+import json
+import test_tabs { BrowserTab, css, open_tab }
+import ./example { old_friar }
 import ./reading { enter, scores, totals }
 
 with test_tabs
@@ -74,4 +76,24 @@ test "Undo never erases another tab's work" {
   expect first.is_enabled("Undo")
   second.click("Pine of lot B: 1")
   expect first.is_disabled("Undo")
+}
+
+test "Undo doesn't erase a lot that was added while this tab was frozen" {
+  tab = open_tab("/")
+  tab.click("Try it")
+  theirs = add_a_lot_unheard(tab)
+  tab.click("Undo")
+  expect saved_bench(tab) == theirs and totals(tab).size == 5
+}
+
+fn saved_bench(tab: BrowserTab) -> Bench {
+  json.decode<Bench>(tab.stored(:local, "stand-in-hop") else panic("nothing was saved"))
+}
+
+// A tab that the browser has frozen isn't told what another saves.
+fn add_a_lot_unheard(tab: BrowserTab) -> Bench {
+  var theirs = saved_bench(tab)
+  theirs.add_lot(Lot { ..old_friar, name: "Latecomer" })
+  tab.store(:local, "stand-in-hop", json.encode(theirs), is_heard: false)
+  theirs
 }
