@@ -1,5 +1,5 @@
 import json
-import test_tabs { BrowserTab, css, open_tab }
+import test_tabs { BrowserTab, css, open_tab, role }
 import ./example { old_friar }
 import ./reading { enter, scores, totals }
 
@@ -84,6 +84,35 @@ test "Undo doesn't erase a lot that was added while this tab was frozen" {
   theirs = add_a_lot_unheard(tab)
   tab.click("Undo")
   expect saved_bench(tab) == theirs and totals(tab).size == 5
+}
+
+test "whatever is done in a tab that was frozen, Undo leads back to the other tab's bench" {
+  set_time_limit(120s)
+  tab = open_tab("/")
+  for control in ["Try it", "Fruit of lot A: 0", "Undo"] { tab.click(control) }
+
+  theirs = add_a_lot_unheard(tab)
+  match each(0..4) {
+    0 => tab.click(each("Undo", "Redo", "Try it", "Remove lot B", "Clear the bench"))
+    1 => tab.click(each("Pine of lot B: 1", "Pine of the original: 5"))
+    2 => tab.type("Cost weight", "9")
+    else => enter(tab, "Stock of lot D", "7")
+  }
+
+  while tab.is_enabled(role(:button, "Undo")) { tab.press_in(role(:button, "Undo"), "enter") }
+
+  expect totals(tab).size == 5 and saved_bench(tab) == theirs
+}
+
+test "Undo and Redo still work when nothing can be saved" {
+  tab = open_tab("/")
+  tab.click("Try it")
+  tab.set_storage_full(true)
+  tab.click("Pine of lot B: 1")
+  tab.type("Cost weight", "9")
+  for control in ["Undo", "Undo", "Redo"] { tab.press_in(role(:button, control), "enter") }
+
+  expect scores(tab, "lot B") == [5, 1, 2, 2] and tab.value("Cost weight") == "4"
 }
 
 fn saved_bench(tab: BrowserTab) -> Bench {
