@@ -55,21 +55,39 @@ pub fn restore_example() { change(it => it = example_bench()) }
 
 pub fn go_back() {
   var restored = copy @current
-  if @history.undo(edit restored) { @saved.set(restored) }
+  if @history.undo(edit restored) { restore(restored) }
   release_slider()
 }
 
 pub fn go_forward() {
   var restored = copy @current
-  if @history.redo(edit restored) { @saved.set(restored) }
+  if @history.redo(edit restored) { restore(restored) }
   release_slider()
 }
 
+fn restore(restored: Bench) {
+  shown = copy @current
+  _ = save(it => if it == shown { it = restored })
+}
+
 fn change(make_change: pure fn(edit Bench), is_new_step: Bool = true) {
-  before = copy @current
-  @saved.change(make_change)
+  before = save(make_change)
   if is_new_step and @current != before { @history.record(before) }
   release_slider()
+}
+
+// Returns the bench that the change was made to. That isn't the one on show if this tab missed
+// another's save, as it can while it's frozen.
+fn save(make_change: pure fn(edit Bench)) -> Bench {
+  shown = copy @current
+  before = @saved.change(it => {
+    found = copy it
+    make_change(edit it)
+    found
+  })
+
+  if before != shown { forget_history() }
+  before
 }
 
 // Once another tab has changed the bench, undoing here would erase that tab's work.
