@@ -1,7 +1,7 @@
 import json
 import test_tabs { BrowserTab, css, open_tab, role }
 import ./example { old_friar }
-import ./reading { enter, scores, totals }
+import ./reading { describe_tinker, enter, lot_names, scores, totals }
 
 with test_tabs
 
@@ -102,6 +102,17 @@ test "whatever is done in a tab that was frozen, Undo leads back to the other ta
   while tab.is_enabled(role(:button, "Undo")) { tab.press_in(role(:button, "Undo"), "enter") }
 
   expect totals(tab).size == 5 and saved_bench(tab) == theirs
+}
+
+test "removing a lot in a tab that was frozen doesn't remove the one that took its place" {
+  (tab, other) = (open_tab("/"), open_tab("/", browser: "unheard"))
+  for control in ["Remove lot D", "Add a lot"] { other.click(control) }
+
+  describe_tinker(other)
+  other.click("Add to the bench")
+  tab.store(:local, "stand-in-hop", other.stored(:local, "stand-in-hop"), is_heard: false)
+  tab.click("Remove lot D")
+  expect lot_names(tab) == ["Wren’s Early", "North Beacon", "Old Friar", "Tinker"]
 }
 
 test "Undo and Redo still work when nothing can be saved" {
