@@ -1,5 +1,5 @@
 import json
-import test_tabs { BrowserTab, css, open_tab, role }
+import test_tabs { BrowserTab, css, open_tab, role, wait }
 import ./example { old_friar }
 import ./reading { describe_tinker, enter, lot_names, scores, totals }
 
@@ -113,6 +113,21 @@ test "removing a lot in a tab that was frozen doesn't remove the one that took i
   tab.store(:local, "stand-in-hop", other.stored(:local, "stand-in-hop"), is_heard: false)
   tab.click("Remove lot D")
   expect lot_names(tab) == ["Wren’s Early", "North Beacon", "Old Friar", "Tinker"]
+}
+
+test "however a lot leaves the bench, its id isn't given to another" {
+  tab = open_tab("/")
+  var used = Set.of(example_bench().lots.keys())
+  for control in ["Remove lot D", "Undo", "Remove lot D", "Clear the bench", "Clear the bench"] {
+    tab.click(role(:button, control))
+    wait(10s)
+    tab.click("Add a lot")
+    describe_tinker(tab)
+    tab.click("Add to the bench")
+    id = saved_bench(tab).lots.keys().last() else panic("no lot was added")
+    expect not used.has(id)
+    used.add(id)
+  }
 }
 
 test "Undo and Redo still work when nothing can be saved" {
