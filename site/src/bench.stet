@@ -21,7 +21,7 @@ pub fn Bench.set_weights(edit self, changed: Weights) {
   @weights = changed
 }
 
-pub fn Bench.add_lot(edit self, take lot: Lot) {
+pub fn Bench.add_lot(edit self, take lot: Lot, least_id: Int = 1) {
   claim @lots.size == old @lots.size + 1
   claim every id, other in old @lots { @lots.get(id) == other }
 
@@ -29,7 +29,7 @@ pub fn Bench.add_lot(edit self, take lot: Lot) {
   claim @lots.values() == old @lots.values() + [lot]
   claim identical(self, Bench { ..old self, lots: @lots })
 
-  id = (@lots.keys().max() else 0) + 1
+  id = max(least_id, (@lots.keys().max() else 0) + 1)
   @lots[id] = lot
 }
 

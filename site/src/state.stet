@@ -45,7 +45,12 @@ pub fn change_lot(id: Int, make_change: pure fn(edit Lot)) {
   change(it => if edit it.lots.get(id) is some(lot) { make_change(edit lot) })
 }
 
-pub fn add_lot(lot: Lot) { change(it => it.add_lot(lot)) }
+// Its id comes from the clock, so that it's never that of a removed lot which another tab still
+// shows.
+pub fn add_lot(lot: Lot) {
+  now = Clock.now().ms()
+  change(it => it.add_lot(lot, least_id: now))
+}
 
 pub fn remove_lot(id: Int) { change(it => it.remove_lot(id)) }
 
