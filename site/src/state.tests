@@ -70,6 +70,15 @@ test "the totals follow a slider as it's dragged, and each drag is one step to u
   expect tab.value("Cost weight") == "1"
 }
 
+test "a drag that ends where it began leaves nothing to undo" {
+  tab = open_tab("/")
+  tab.resize(1280, 900)
+  tab.click("Remove lot A")
+  drag_cost_weight(tab, [4, 8, 4])
+  tab.click("Undo")
+  expect lot_names(tab).size == 4
+}
+
 test "Undo never erases another tab's work" {
   (first, second) = (open_tab("/"), open_tab("/"))
   first.click("Try it")
@@ -139,6 +148,16 @@ test "Undo and Redo still work when nothing can be saved" {
   for control in ["Undo", "Undo", "Redo"] { tab.press_in(role(:button, control), "enter") }
 
   expect scores(tab, "lot B") == [5, 1, 2, 2] and tab.value("Cost weight") == "4"
+}
+
+fn drag_cost_weight(tab: BrowserTab, notches: [Int]) {
+  width = tab.bounding_box("Cost weight").width / 11.0
+  for at, notch in notches {
+    tab.point_at("Cost weight", (F64(notch) + 0.5) * width, 14.0)
+    if at == 0 { tab.pointer_down() }
+  }
+
+  tab.pointer_up()
 }
 
 fn saved_bench(tab: BrowserTab) -> Bench {
