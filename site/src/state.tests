@@ -79,6 +79,19 @@ test "a drag that ends where it began leaves nothing to undo" {
   expect lot_names(tab).size == 4
 }
 
+test "by any path, a drag is one step to undo if it moved the weight, and otherwise none" {
+  set_time_limit(120s)
+  tab = open_tab("/")
+  tab.resize(1280, 900)
+  for path in 0..27 {
+    last = 3 + path % 3
+    drag_cost_weight(tab, [3 + path / 9, 3 + path / 3 % 3, last])
+    expect tab.value("Cost weight") == "{last}"
+    if last != 4 { tab.click("Undo") }
+    expect tab.value("Cost weight") == "4" and tab.is_disabled(role(:button, "Undo"))
+  }
+}
+
 test "Undo never erases another tab's work" {
   (first, second) = (open_tab("/"), open_tab("/"))
   first.click("Try it")
