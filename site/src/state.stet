@@ -12,8 +12,8 @@ import ./weights { Weight, Weights }
 
 var history = History<Bench>.new()
 
-// The slider that's being dragged. All of one drag is a single step to undo.
-var held_slider: Criterion? = none
+// The bench from before the slider that's held was moved. All of one drag is a single step to undo.
+var before_drag: Bench? = none
 
 live saved = storage.slot("stand-in-hop", example_bench(), on.outside_change: forget_history())
 live current = @saved.value
@@ -28,11 +28,13 @@ pub live can_undo = @history.can_undo()
 pub live can_redo = @history.can_redo()
 
 pub fn slide(criterion: Criterion, weight: Weight) {
-  change(it => it.set_weight(criterion, weight), is_new_step: @held_slider != criterion)
-  @held_slider = criterion
+  before = save(it => it.set_weight(criterion, weight))
+  if @before_drag is none { @before_drag = before }
 }
 
-pub fn release_slider() { @held_slider = none }
+pub fn release_slider() {
+  if @before_drag.take() is some(before) { record_step(before) }
+}
 
 pub fn set_weights(changed: Weights) { change(it => it.set_weights(changed)) }
 
@@ -59,15 +61,15 @@ pub fn remove_all_lots() { change(it => it.lots.clear()) }
 pub fn restore_example() { change(it => it = example_bench()) }
 
 pub fn go_back() {
+  release_slider()
   var restored = copy @current
   if @history.undo(edit restored) { restore(restored) }
-  release_slider()
 }
 
 pub fn go_forward() {
+  release_slider()
   var restored = copy @current
   if @history.redo(edit restored) { restore(restored) }
-  release_slider()
 }
 
 fn restore(restored: Bench) {
@@ -75,10 +77,13 @@ fn restore(restored: Bench) {
   _ = save(it => if it == shown { it = restored })
 }
 
-fn change(make_change: pure fn(edit Bench), is_new_step: Bool = true) {
-  before = save(make_change)
-  if is_new_step and @current != before { @history.record(before) }
+fn change(make_change: pure fn(edit Bench)) {
   release_slider()
+  record_step(save(make_change))
+}
+
+fn record_step(take before: Bench) {
+  if @current != before { @history.record(before) }
 }
 
 // Returns the bench that the change was made to. That isn't the one on show if this tab missed
@@ -98,5 +103,5 @@ fn save(make_change: pure fn(edit Bench)) -> Bench {
 // Once another tab has changed the bench, undoing here would erase that tab's work.
 fn forget_history() {
   @history.clear()
-  release_slider()
+  @before_drag = none
 }
