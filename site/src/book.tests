@@ -1,4 +1,4 @@
-import test_tabs { css, open_tab, wait }
+import test_tabs { BrowserTab, css, open_blank_tab, open_tab, wait }
 import ./reading { describe_tinker, enter, lot_names, standings }
 
 with test_tabs
@@ -33,4 +33,26 @@ test "a lot that's added beyond the edge of the page is brought into sight" {
   wait(1s)
   head = tab.bounding_box(css("th.ink-5"))
   expect head.x + head.width < 1024.0
+}
+
+test "scrolling a phone from a slider leaves its weight alone" {
+  tab = open_on_a_phone()
+  swipe(tab, "Pine weight", (150.0, 14.0), (150.0, -100.0))
+  expect tab.value("Pine weight") == "4"
+}
+
+fn open_on_a_phone() -> BrowserTab {
+  tab = open_blank_tab()
+  tab.add_touch_screen()
+  tab.visit("/")
+  tab.resize(390, 800)
+  tab
+}
+
+fn swipe(tab: BrowserTab, control: Str, from: (F64, F64), to: (F64, F64)) {
+  tab.focus(control)  // This brings it clear of the slip.
+  wait(1s)
+  tab.finger_down(control, from.0, from.1)
+  tab.finger_move(control, to.0, to.1)
+  tab.finger_up()
 }
