@@ -1,5 +1,6 @@
 import test_tabs { BrowserTab, css, open_blank_tab, open_tab, wait }
-import ./reading { describe_tinker, enter, lot_names, standings }
+import ./marks { Criterion }
+import ./reading { describe_tinker, enter, lot_names, standings, totals }
 
 with test_tabs
 
@@ -39,6 +40,27 @@ test "scrolling a phone from a slider leaves its weight alone" {
   tab = open_on_a_phone()
   swipe(tab, "Pine weight", (150.0, 14.0), (150.0, -100.0))
   expect tab.value("Pine weight") == "4"
+}
+
+test "a scroll changes nothing, whichever control it begins on" {
+  set_time_limit(120s)
+  tab = open_on_a_phone()
+  before = totals(tab)
+  sliders = Criterion.all.map(criterion => "{criterion.label} weight")
+  for control in sliders + ["Remove lot A", "Pine of lot A: 0", "Stock of lot A", "Try it"] {
+    swipe(tab, control, (10.0, 12.0), (14.0, -80.0))
+    expect totals(tab) == before and tab.is_disabled("Undo")
+  }
+}
+
+test "a finger sets a weight by a tap, or by a drag along its slider" {
+  tab = open_on_a_phone()
+  swipe(tab, "Pine weight", (65.0, 14.0), (5.0, 20.0))
+  expect tab.value("Pine weight") == "0"
+  tab.tap("Pine weight")
+  expect tab.value("Pine weight") == "5"
+  tab.tap("Undo")
+  expect tab.value("Pine weight") == "0"
 }
 
 fn open_on_a_phone() -> BrowserTab {
