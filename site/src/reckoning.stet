@@ -40,6 +40,7 @@ view WeightSlider(criterion: Criterion) {
       value={@weight}
       on.input={state.slide(criterion, value)}
       on.change={state.release_slider()}
+      on.pointercancel={state.cancel_drag()}
     />
     <span class="multiplier" aria-hidden="true">"× {@weight}"</span>
   </div>

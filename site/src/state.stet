@@ -36,6 +36,11 @@ pub fn release_slider() {
   if @before_drag.take() is some(before) { record_step(before) }
 }
 
+// A slider jumps to a finger as it lands, before the browser knows whether it's there to scroll.
+pub fn cancel_drag() {
+  if @before_drag.take() is some(before) { restore(before) }
+}
+
 pub fn set_weights(changed: Weights) { change(it => it.set_weights(changed)) }
 
 pub fn change_original(make_change: pure fn(edit Original)) {
