@@ -33,3 +33,11 @@ test "Try it works from the keyboard" {
   tab.press_in("Try it", "enter")
   expect headline(tab) == "North Beacon is the best stand-in."
 }
+
+test "Try it makes the change that was on the slip, even if its click finishes an entry" {
+  tab = open_tab("/")
+  tab.type("Stock of lot D", "2.5")
+  expect tab.has_text(css(".sentence"), "lower the pine weight from 4 to 2")
+  tab.click("Try it")
+  expect tab.texts(css(".multiplier")) == ["× 7", "× 2", "× 4", "× 3", "× 4", "× 3"]
+}
