@@ -1,5 +1,5 @@
 import json
-import test_tabs { BrowserTab, css, open_tab }
+import test_tabs { BrowserTab, css, open_tab, wait }
 import ./bench { Bench }
 import ./by_hand { close_bench, slid, sliders }
 import ./example { example_bench, larkhill_gold, old_friar }
@@ -58,6 +58,35 @@ test "Try it and the sliders change nothing that's saved but the weights" {
     tab.type("{criterion.label} weight", "{notch}")
     expected.weights = expected.weights.moved(criterion, notch)
     expect tab.stored(:local, "stand-in-hop") == json.encode(expected)
+  }
+}
+
+test "a click or a tap that follows typing does what it showed, and the entry is kept too" {
+  set_time_limit(120s)
+  tab = open_tab("/")
+  tab.resize(1280, 2000)
+  for is_tap in [false, true] {
+    for control in [
+      "Pine of lot B: 1", "Pine of lot B: 4", "Try it", "Remove lot C", "Cost weight",
+    ] {
+      var expected = example_bench()
+      put_on_the_page(tab, expected)
+      wait(10s)
+      name = "Hallertauer Mittelfrüh, from last year’s harvest"  // It wraps, and moves every row.
+      tab.type("Name of the original", name)
+      if is_tap { tab.tap(control) } else { tab.click(control) }
+
+      expected.original.name = name
+      match control {
+        "Pine of lot B: 1" => if edit expected.lots.get(2) is some(lot) { lot.aroma.pine = 1 }
+        "Try it" => expected.weights.pine = 2
+        "Remove lot C" => expected.remove_lot(3)
+        "Cost weight" => expected.weights.cost = 5
+        else => {}  // That score is picked already.
+      }
+
+      expect tab.stored(:local, "stand-in-hop") == json.encode(expected)
+    }
   }
 }
 
