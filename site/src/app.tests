@@ -74,7 +74,7 @@ test "a click or a tap that follows typing does what it showed, and the entry is
       wait(10s)
       name = "Hallertauer Mittelfrüh, from last year’s harvest"  // It wraps, and moves every row.
       tab.type("Name of the original", name)
-      if is_tap { tab.tap(control) } else { tab.click(control) }
+      if is_tap { touch(tab, control) } else { tab.click(control) }
 
       expected.original.name = name
       match control {
@@ -98,6 +98,13 @@ test "the most extreme figures are exact in the browser too" {
   put_on_the_page(tab, extreme)
   expect tab.texts(css(".lot .per-batch")) == ["499,999 kg a batch, for $4,999,985,000.01"]
   expect standings(tab) == ["Can’t cover one batch: its 100,000 kg is 399,999 kg short"]
+}
+
+// `tab.tap` expects a click, which Chromium never sends to a slider that a finger has moved.
+fn touch(tab: BrowserTab, control: Str) {
+  box = tab.bounding_box(control)
+  tab.finger_down(control, box.width / 2.0, box.height / 2.0)
+  tab.finger_up()
 }
 
 fn put_on_the_page(tab: BrowserTab, given: Bench) {

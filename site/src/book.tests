@@ -63,6 +63,16 @@ test "a finger sets a weight by a tap, or by a drag along its slider" {
   expect tab.value("Pine weight") == "0"
 }
 
+test "a figure that was just typed counts once a finger drags a slider" {
+  tab = open_on_a_phone()
+  tab.type("Stock of lot A", "1")
+  tab.finger_down("Pine weight", 65.0, 14.0)
+  tab.finger_move("Pine weight", 5.0, 14.0)
+  tab.finger_up()
+  expect tab.value("Pine weight") == "0"
+  expect standings(tab) == ["Can’t cover one batch: its 1 kg is 1.7 kg short"]
+}
+
 fn open_on_a_phone() -> BrowserTab {
   tab = open_blank_tab()
   tab.add_touch_screen()

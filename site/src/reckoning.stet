@@ -32,14 +32,17 @@ view WeightSlider(criterion: Criterion) {
 
   <div class="weight">
     <Track criterion={criterion}/>
+    // A finger doesn't give a slider the focus, which would leave an entry out of the verdict.
     <input
       type="range"
+      id="weight-{criterion.name}"
       aria-label="{criterion.label} weight"
       min="0"
       max={max_weight}
       value={@weight}
       on.input={state.slide(criterion, value)}
       on.change={state.release_slider()}
+      on.pointerup={Window.focus("weight-{criterion.name}")}
       on.pointercancel={state.cancel_drag()}
     />
     <span class="multiplier" aria-hidden="true">"× {@weight}"</span>

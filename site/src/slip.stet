@@ -8,8 +8,17 @@ pub view Slip() {
       <p class="sentence">{state.outcome.sentence}</p>
     </div>
     if state.outcome.suggestion is some(changed) {
-      // The second half of a double click would follow the next suggestion, which nobody has read.
-      <button class="primary" on.click={if event.click_count <= 1 { state.set_weights(changed) }}>
+      // It only follows a suggestion that was there to be read. So it ignores the second half of a
+      // double click, and doesn't finish an entry by taking the focus until it has been clicked.
+      <button
+        id="try-it"
+        class="primary"
+        on.mousedown.prevent={}
+        on.click={
+          if event.click_count <= 1 { state.set_weights(changed) }
+          Window.focus("try-it")
+        }
+      >
         "Try it"
       </button>
     }

@@ -42,11 +42,15 @@ pub view ScorePicker(label: Str, score: Score?, usual: Score? = none, on.pick: S
   <div class="scores" role="radiogroup" aria-label={label}>
     for choice in 0..=max_score {
       <label class.usual={choice == usual}>
+        // Taking the focus finishes an entry, which can move the page. So it waits for the release.
         <input
           type="radio"
+          id="score-{@group}-{choice}"
           name="score-{@group}"
           aria-label="{label}: {choice}"
           checked={choice == score}
+          on.mousedown.prevent={}
+          on.mouseup={Window.focus("score-{@group}-{choice}")}
           on.change={on.pick(choice)}
         />
         <span aria-hidden="true">"{choice}"</span>
