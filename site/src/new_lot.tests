@@ -61,3 +61,18 @@ test "a double click on Add doesn't go through to a score beneath the form" {
   tab.double_click("Add to the bench")
   expect totals(tab) == ["196.6", "189.3", "184.4", "201.2", "218.0"]
 }
+
+test "a half-filled form outlasts a reload" {
+  tab = open_tab("/")
+  tab.click("Add a lot")
+  describe_tinker(tab)
+  tab.reload()
+  tab.click("Add a lot")
+  expect tab.value("Name") == "Tinker" and tab.is_checked("Citrus: 4")
+
+  tab.click("Add to the bench")
+  tab.reload()
+  expect totals(tab) == ["196.6", "189.3", "184.4", "201.2", "218.0"]
+  tab.click("Add a lot")
+  expect tab.value("Name") == ""
+}

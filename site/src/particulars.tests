@@ -79,3 +79,10 @@ test "an entry counts only once it's left, and isn't lost by a click elsewhere" 
   tab.click("Pine of lot B: 1")
   expect headline(tab) == "Morning Star is the best stand-in."
 }
+
+test "the browser asks before a reload drops a figure that's being typed" {
+  tab = open_tab("/")
+  tab.type("Stock of lot D", "20")
+  tab.reload()
+  expect tab.browser_messages() == ["Leave site?"]
+}
