@@ -15,6 +15,21 @@ test "weights, scores and figures outlast a reload" {
   expect scores(tab, "lot B") == [5, 1, 2, 2]
 }
 
+test "the browser asks before a reload exactly when that would lose something" {
+  set_time_limit(120s)
+  tab = open_tab("/")
+  tab.set_storage_full(each(false, true))
+  field = each("Name of the original", "Stock of lot D", "Cost weight", "Alpha acid")
+  is_in_form = field == "Alpha acid"
+  if is_in_form { tab.click("Add a lot") }
+  tab.type(field, "7")
+  if each(false, true) { tab.press("tab") }
+
+  tab.reload()
+  if is_in_form { tab.click("Add a lot") }
+  expect tab.browser_messages().is_empty() == (tab.value(field) == "7")
+}
+
 test "a weight moved in one tab keeps a score given in another" {
   (first, second) = (open_tab("/"), open_tab("/"))
   first.click("Pine of lot B: 1")
