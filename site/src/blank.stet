@@ -1,22 +1,32 @@
 // A line in the book to write on.
+import router
 import ./entries { Entry }
 
 // An entry counts once it's finished, so that the verdict never follows a half-typed number. If it
 // can't be read, the field goes back to the figure that's in use, and says why.
 pub view Blank<T: Copy + Owned>(label: Str, entry: Entry<T>, held: T, on.enter: T) {
+  var unfinished: Text? = none
   var refused: Text? = none
 
+  task guard_the_entry {
+    run while @unfinished is not none
+
+    await router.ask_before_leaving("Leave without finishing this entry?")
+  }
+
   fn finish(typed: Str) {
-    @refused = none
+    (@unfinished, @refused) = (none, none)
     if entry.read(typed) is some(entered) { on.enter(entered) } else { @refused = typed }
   }
 
   <Line
     entry={entry}
     aria-label={label}
-    value={entry.write(held)}
+    value={@unfinished else entry.write(held)}
     on.focus={@refused = none}
+    on.input={@unfinished = value}
     on.change={finish(value)}
+    on.blur={if @unfinished is not none { finish(value) }}
   />
   if @refused is some(typed) {
     <p class="advice" role="alert">

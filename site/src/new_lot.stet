@@ -1,5 +1,8 @@
 // The form for a new lot. A lot only joins the comparison once all of it is filled in, so that no
 // made-up figure can win.
+import json { Json }
+import router
+import storage
 import widgets/dialog
 import widgets/toasts
 import ./entries { Entry }
@@ -15,8 +18,9 @@ data Form {
   price: Text = "",
   stock: Text = "",
   scores: Map<Note, Score> = Map(),
-  shows_advice: Bool = false,
 }
+
+Form is Json
 
 fn Form.lot(self) -> Lot? {
   Lot {
@@ -34,16 +38,27 @@ fn Form.lot(self) -> Lot? {
 }
 
 var is_open = false
+var shows_advice = false
 
-// This outlasts the dialog, so that a stray click outside it loses nothing.
-var filled = Form {}
+// It's saved as it's filled in, so that a reload or a stray click outside the dialog loses nothing.
+live draft = storage.slot("new-lot", Form {})
+live filled = @draft.value
+
+task guard_the_form {
+  run while @draft.has_failed and @filled != Form {}
+
+  await router.ask_before_leaving("Leave without adding this lot?")
+}
 
 pub fn open() { @is_open = true }
 
-fn close_and_clear() { (@is_open, @filled) = (false, Form {}) }
+fn close_and_clear() {
+  (@is_open, @shows_advice) = (false, false)
+  @draft.set(Form {})
+}
 
 fn submit() {
-  @filled.shows_advice = true
+  @shows_advice = true
   lot = @filled.lot() else return
   state.add_lot(lot)
   toasts.show("{lot.name} is on the bench.")
@@ -56,10 +71,30 @@ pub view NewLotDialog() {
     <dialog.Dialog class="new-lot" aria-label="A new lot" on.close={@is_open = false}>
       <form on.submit={submit()}>
         <h2>"A New Lot"</h2>
-        <Field label="Name" entry={entries.name} typed={edit @filled.name}/>
-        <Field label="Alpha acid" entry={entries.alpha} typed={edit @filled.alpha}/>
-        <Field label="Price" entry={entries.price} typed={edit @filled.price}/>
-        <Field label="Stock" entry={entries.stock} typed={edit @filled.stock}/>
+        <Field
+          label="Name"
+          entry={entries.name}
+          typed={@filled.name}
+          on.write={@draft.change(it => it.name = copy value)}
+        />
+        <Field
+          label="Alpha acid"
+          entry={entries.alpha}
+          typed={@filled.alpha}
+          on.write={@draft.change(it => it.alpha = copy value)}
+        />
+        <Field
+          label="Price"
+          entry={entries.price}
+          typed={@filled.price}
+          on.write={@draft.change(it => it.price = copy value)}
+        />
+        <Field
+          label="Stock"
+          entry={entries.stock}
+          typed={@filled.stock}
+          on.write={@draft.change(it => it.stock = copy value)}
+        />
         <Scores/>
         <footer>
           <button type="button" on.click={close_and_clear()}>"Cancel"</button>
@@ -70,8 +105,8 @@ pub view NewLotDialog() {
   }
 }
 
-view Field<T: Copy + Owned>(label: Str, entry: Entry<T>, edit typed: Text) {
-  live is_wrong = @filled.shows_advice and entry.read(@typed) is none
+view Field<T: Copy + Owned>(label: Str, entry: Entry<T>, typed: Str, on.write: Text) {
+  live is_wrong = @shows_advice and entry.read(typed) is none
 
   <div class="form-row">
     <span>{label}</span>
@@ -79,8 +114,8 @@ view Field<T: Copy + Owned>(label: Str, entry: Entry<T>, edit typed: Text) {
       entry={entry}
       aria-label={label}
       aria-invalid={@is_wrong}
-      value={@typed}
-      on.input={@typed = value}
+      value={typed}
+      on.input={on.write(value)}
     />
     if @is_wrong { <p class="advice" role="alert">{entry.advice}</p> }
   </div>
@@ -99,9 +134,9 @@ view Scores() {
         label={note.label}
         score={score}
         usual={state.original.aroma.score(note)}
-        on.pick={@filled.scores[note] = value}
+        on.pick={@draft.change(it => it.scores[note] = value)}
       />
-      if @filled.shows_advice and score is none {
+      if @shows_advice and score is none {
         <p class="advice" role="alert">"Pick a score for {note.label.lower_ascii()}."</p>
       }
     </div>

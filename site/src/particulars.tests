@@ -86,3 +86,14 @@ test "the browser asks before a reload drops a figure that's being typed" {
   tab.reload()
   expect tab.browser_messages() == ["Leave site?"]
 }
+
+test "a field that's left as it was still follows Undo, and doesn't hold up a reload" {
+  tab = open_tab("/")
+  enter(tab, "Stock of lot D", "20")
+  for key in ["5", "backspace"] { tab.press(key) }
+
+  tab.click("Undo")
+  expect tab.value("Stock of lot D") == "1.8"
+  tab.reload()
+  expect tab.browser_messages().is_empty()
+}

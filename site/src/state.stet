@@ -1,4 +1,5 @@
 // The bench as it stands, what follows from it, and every way that the page changes it.
+import router
 import storage
 import extra/undo { History }
 import ./bench { Bench }
@@ -26,6 +27,12 @@ pub live contenders = find_contenders(@original, @current.lots.values())
 pub live outcome = judge(@current)
 pub live can_undo = @history.can_undo()
 pub live can_redo = @history.can_redo()
+
+task guard_the_bench {
+  run while @saved.has_failed
+
+  await router.ask_before_leaving("Leave without saving the bench?")
+}
 
 pub fn slide(criterion: Criterion, weight: Weight) {
   before = save(it => it.set_weight(criterion, weight))
