@@ -48,3 +48,11 @@ test "the example can be brought back" {
   tab.click("Bring back the example")
   expect totals(tab) == ["196.6", "189.3", "184.4", "201.2"]
 }
+
+test "bringing back the example says that it has replaced her original" {
+  tab = open_tab("/")
+  tab.click("Clear the bench")
+  enter(tab, "Name of the original", "Her Own")
+  tab.click("Bring back the example")
+  expect tab.has_text(css(".toasts"), "replaced Her Own and your weights")
+}
