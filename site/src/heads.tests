@@ -56,3 +56,17 @@ test "bringing back the example says that it has replaced her original" {
   tab.click("Bring back the example")
   expect tab.has_text(css(".toasts"), "replaced Her Own and your weights")
 }
+
+test "each button that discards her entries points to Undo, which brings them all back" {
+  tab = open_tab("/")
+  enter(tab, "Name of the original", "Her Own")
+  for button in ["Remove lot A", "Clear the bench", "Bring back the example"] {
+    tab.reload()
+    before = tab.stored(:local, "stand-in-hop")
+    tab.click(button)
+    expect tab.has_text(css("body"), "Undo brings")
+    tab.click("Undo")
+    expect tab.stored(:local, "stand-in-hop") == before
+    tab.click("Redo")
+  }
+}
