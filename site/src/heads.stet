@@ -74,6 +74,12 @@ view RemoveButton(column: Column) {
 }
 
 view EmptyBench() {
+  fn restore() {
+    name = state.original.name
+    toasts.show("The example has replaced {name} and your weights. Undo brings them back.")
+    state.restore_example()
+  }
+
   <td class="empty-bench">
     <p class="hop-name">"The bench is clear."</p>
     <p class="instruction">
@@ -81,7 +87,7 @@ view EmptyBench() {
     </p>
     <div class="row">
       <button class="primary" on.click={new_lot.open()}>"Add the first lot"</button>
-      <button class="ghost" on.click={state.restore_example()}>"Bring back the example"</button>
+      <button class="ghost" on.click={restore()}>"Bring back the example"</button>
     </div>
   </td>
 }
