@@ -36,6 +36,16 @@ test "a lot that's added beyond the edge of the page is brought into sight" {
   expect head.x + head.width < 1024.0
 }
 
+test "a fifth lot isn't cut off a printout" {
+  tab = open_tab("/")
+  tab.click("Add a lot")
+  describe_tinker(tab)
+  tab.click("Add to the bench")
+  tab.resize(718, 1047)  // This is a sheet of A4, inside its margins.
+  tab.set_printing(true)
+  expect not tab.overflows_horizontally(css(".pages"))
+}
+
 test "scrolling a phone from a slider leaves its weight alone" {
   tab = open_on_a_phone()
   swipe(tab, "Pine weight", (150.0, 14.0), (150.0, -100.0))
