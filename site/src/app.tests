@@ -90,6 +90,18 @@ test "a click or a tap that follows typing does what it showed, and the entry is
   }
 }
 
+test "a printout has every lot, however many there are" {
+  tab = open_tab("/")
+  tab.resize(718, 1047)
+  tab.set_printing(true)
+  var growing = Bench { ..example_bench(), lots: Map() }
+  for count in 1..=12 {
+    growing.add_lot(old_friar)
+    put_on_the_page(tab, growing)
+    expect totals(tab).size == count and not tab.overflows_horizontally(css(".pages, html"))
+  }
+}
+
 test "the most extreme figures are exact in the browser too" {
   tab = open_tab("/")
   var extreme = Bench { ..example_bench(), lots: Map() }
