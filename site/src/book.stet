@@ -14,7 +14,7 @@ const lots_that_fit = 4
 
 pub view Book() {
   if not state.lot_columns.is_empty() { <ThumbIndex/> }
-  <tabs.Panel id="lots" class="book">
+  <tabs.Panel id="lots" class="book" style.--lots={state.lot_columns.size}>
     <div class="pages">
       <table aria-label="The original hop, and the lots that might replace it">
         <Heads/>

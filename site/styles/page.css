@@ -46,4 +46,7 @@ main > .alert { margin-bottom: 0.9rem }
   main :is(.tools, .remove, .thumb-index, .slip button) { display: none }
   main .slip { position: static }
   main .lot { min-width: 0; padding-inline: 0.5rem }
+
+  /* Paper doesn't scroll. It has room for 6.3 lots' width, of which the original takes 2.3. */
+  main .book { zoom: min(1, 6.3 / (var(--lots) + 2.3)) }
 }
