@@ -97,3 +97,9 @@ test "a field that's left as it was still follows Undo, and doesn't hold up a re
   tab.reload()
   expect tab.browser_messages().is_empty()
 }
+
+test "a figure that's in range, but too exact, is refused with that reason" {
+  tab = open_tab("/")
+  enter(tab, "Price of lot A", "33.069")
+  expect tab.has_text(css(".advice"), "up to 2 digits after a point")
+}
