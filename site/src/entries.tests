@@ -15,3 +15,16 @@ test "what a field shows reads back as the same value" (percent: Alpha, sum: Pri
   expect read_price(write_price(sum)) == sum
   expect read_stock(plain_kilos(amount)) == amount
 }
+
+test "each figure's advice gives just as many decimals as it takes" {
+  check_decimals(alpha)
+  check_decimals(price)
+  check_decimals(usual_price)
+  check_decimals(stock)
+  check_decimals(dose)
+}
+
+fn check_decimals<T: Copy + Owned>(entry: Entry<T>) {
+  most = [1, 2, 3, 4, 5].count(digits => entry.read("1.{"1".repeat(digits)}") is not none)
+  expect entry.advice.contains("up to {most} digits after a point")
+}
