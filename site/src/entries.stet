@@ -17,35 +17,35 @@ pub const name = Entry<Name> {
 
 pub const alpha = Entry<Alpha> {
   unit: "%",
-  advice: "Write a percentage from 0.1 to 100, such as 8.25.",
+  advice: "Write a percentage from 0.1 to 100, with up to 2 digits after a point.",
   read: read_alpha,
   write: plain_percent,
 }
 
 pub const price = Entry<Price> {
   unit: "$/kg",
-  advice: "Write a price from 0 to 10000, such as 32.50.",
+  advice: "Write a price from 0 to 10000, with up to 2 digits after a point.",
   read: read_price,
   write: write_price,
 }
 
 pub const usual_price = Entry<UsualPrice> {
   unit: "$/kg",
-  advice: "Write a price from 0.01 to 10000, such as 32.50.",
+  advice: "Write a price from 0.01 to 10000, with up to 2 digits after a point.",
   read: read_usual_price,
   write: write_price,
 }
 
 pub const stock = Entry<Stock> {
   unit: "kg",
-  advice: "Write an amount from 0 to 100000, such as 12.5.",
+  advice: "Write an amount from 0 to 100000, with up to 3 digits after a point.",
   read: read_stock,
   write: plain_kilos,
 }
 
 pub const dose = Entry<Dose> {
   unit: "kg",
-  advice: "Write an amount from 0.001 to 500, such as 2.4.",
+  advice: "Write an amount from 0.001 to 500, with up to 3 digits after a point.",
   read: read_dose,
   write: plain_kilos,
 }
