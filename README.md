@@ -27,7 +27,7 @@ sum. Nothing is rounded after the marks, so the figures that are shown are the o
 | Mark | How it's earned |
 |-|-|
 | Citrus, pine, fruit and earthiness | They're scored from 0 to 5. Matching the original earns 10, and each step away loses 2. |
-| Cost | A batch at the usual cost earns 5, at half of it 7.5, and at double 2.5. |
+| Cost | A batch at the usual cost earns 5, at half of it 7.5, and at double 2.5. It's rounded to the nearest tenth, and from halfway toward 5. |
 | Supply | It's the share of the batches wanted that the lot covers. Any more earns nothing. |
 
 Where the brief is silent, these were decided:
@@ -53,8 +53,7 @@ figures and the verdict, and stop where a view takes over. The files are in site
   stock has the acid for.
 - **Each mark is what the table above says** (marks.stet). An aroma mark comes from its own note,
   and too much loses as much as too little. Cost and supply come from the scaled figures, and a lot
-  is never marked down for being stronger, cheaper or more plentiful. Which way a cost mark is rounded
-  from exactly halfway is only tested.
+  is never marked down for being stronger, cheaper or more plentiful.
 - **Each total equals its contributions** (weights.stet). There's one for each criterion, in order,
   and it's that criterion's mark times its weight.
 - **A short lot stays, and never wins** (columns.stet). Every lot gets a column, and is called short

@@ -68,10 +68,13 @@ pub fn cost_mark(usual: Cost, cost: Cost) -> Mark {
   claim if cost <= usual { result >= 5 }
   claim if cost >= usual { result <= 5 }
 
-  // It's 5 + 5 × saving ÷ dearer, to the nearest tenth.
+  // It's 5 + 5 × saving ÷ dearer, to the nearest tenth. From halfway, it goes toward 5.
   spec saving = usual.units - cost.units
   spec dearer = max(usual.units, cost.units)
   claim 2 * ((result.units - 50) * dearer - 50 * saving).abs() <= dearer
+  claim if dearer > 0 {
+    2 * (result.units - 50).abs() * dearer < 100 * saving.abs() + dearer
+  }
 
   if cost == usual { return 5 }
   if cost < usual { 10 - share_of_five(cost, usual) } else { share_of_five(usual, cost) }

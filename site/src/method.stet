@@ -14,7 +14,8 @@ pub view Method() {
         <dt>"Cost"</dt>
         <dd>
           "A batch at the usual cost earns 5. The other 5 are gained or lost by the difference, as a "
-          "share of the dearer cost. So half the cost earns 7.5, and double earns 2.5."
+          "share of the dearer cost. So half the cost earns 7.5, and double earns 2.5. "
+          "It’s rounded to the nearest tenth, and from halfway toward 5."
         </dd>
       </div>
       <div>
