@@ -71,8 +71,8 @@ figures and the verdict, and stop where a view takes over. The files are in site
 - **A notch shows a lot exactly when sliding there would make it "Best stand-in"** (columns.stet).
   Turning that lot into a color and a letter is only tested.
 - **Changing a weight changes nothing else** that was entered (bench.stet), and no weight has a part
-  in any mark (columns.stet). Adding or removing a lot changes no other entry. That each control
-  calls the right one of these functions is only tested.
+  in any mark (columns.stet). Adding or removing a lot changes no other entry, and keeps the lots in
+  order. That each control calls the right one of these functions is only tested.
 - **The columns, the slip and the tracks always get worked out,** with no panic or endless loop,
   short of running out of memory or stack.
 

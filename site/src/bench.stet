@@ -36,6 +36,7 @@ pub fn Bench.add_lot(edit self, take lot: Lot, least_id: Int = 1) {
 pub fn Bench.remove_lot(edit self, id: Int) {
   claim not @lots.has(id)
   claim every other: Int { other == id or @lots.get(other) == (old @lots).get(other) }
+  claim @lots.keys() == (old @lots).keys().filter(other => other != id)
   claim identical(self, Bench { ..old self, lots: @lots })
 
   @lots.retain((other, _) => other != id)
