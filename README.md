@@ -67,7 +67,8 @@ figures and the verdict, and stop where a view takes over. The files are in site
 - **The smallest change is the smallest** (overtaking.stet, upset.stet, verdict.stet). The change
   that the slip offers takes the stamp off a winner, no setting that's fewer notches away does, and
   one is offered whenever one exists. It moves a single slider if that takes no more notches. The
-  sentence gives its size, and the lots that would then win. Its words for each move are only tested.
+  sentence gives its size, and the lots that would then win. Each slider that moves is described, by
+  its direction and both notches. Putting those moves into the sentence is only tested.
 - **A notch shows a lot exactly when sliding there would make it "Best stand-in"** (columns.stet).
   Turning that lot into a color and a letter is only tested.
 - **Changing a weight changes nothing else** that was entered (bench.stet), and no weight has a part

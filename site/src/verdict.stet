@@ -6,7 +6,7 @@ import ./hops
 import ./marks { Criterion, mark_lot }
 import ./scaling
 import ./upset { is_upset, smallest_upset }
-import ./weights { Weights }
+import ./weights { Weight, Weights }
 
 // `suggestion` has the weights that the sentence describes, if it describes any.
 pub data Verdict { headline: Text, sentence: Text, suggestion: Weights? = none }
@@ -127,12 +127,26 @@ fn describe_upset(bench: Bench, changed: Weights) -> Text {
 }
 
 fn describe_moves(start: Weights, changed: Weights) -> List<Text> {
+  // Following the words by hand reaches the changed weights: each slider that moves is named, with
+  // its direction and both notches, and there are no other moves.
+  claim result.size == Criterion.all.count(slider => changed.of(slider) != start.of(slider))
+  claim every slider: Criterion {
+    spec (here, there) = (start.of(slider), changed.of(slider))
+    there == here or result.has(describe_move(slider.label.lower_ascii(), here, there))
+  }
+
   moved = Criterion.all.filter(criterion => changed.of(criterion) != start.of(criterion))
-  moved.map(criterion => {
-    (from, to) = (start.of(criterion), changed.of(criterion))
-    verb = if to > from { "raise" } else { "lower" }
-    "{verb} the {criterion.label.lower_ascii()} weight from {from} to {to}"
-  })
+  moved.map(
+    slider => describe_move(slider.label.lower_ascii(), start.of(slider), changed.of(slider))
+  )
+}
+
+fn describe_move(label: Str, from: Weight, to: Weight) -> Text {
+  claim if to > from { result == "raise the {label} weight from {from} to {to}" }
+  claim if to < from { result == "lower the {label} weight from {from} to {to}" }
+
+  verb = if to > from { "raise" } else { "lower" }
+  "{verb} the {label} weight from {from} to {to}"
 }
 
 fn names(bench: Bench, winners: [Size]) -> Text {
