@@ -9,6 +9,19 @@ Chromium.
     stet prove --thorough && stet test --thorough --scripts
     stet release        # writes the site to site/dist
 
+## Questions for the owner
+
+- **Should a batch count if it's under a gram short of the amount shown?** It does, if the stock has
+  the acid. The other way, 5 kg would cover only two batches of 1⅔ kg.
+- **Should a tie go to the cheaper lot?** Marks are in tenths, so two lots that differ only in
+  costing $34.00 and $33.80 can tie at any weights. For now they share the win.
+- **Is drawing level a different winner?** For now it isn't, so the slip can say two notches where
+  one would make a tie.
+- **Should clearing the bench, removing a lot or bringing back the example ask first?** They only
+  offer Undo, which a reload or a change in another tab takes away.
+- **Does the bench need a backup?** A browser that's killed can lose the last minute's changes. A
+  save that can't be read is set aside in the browser, where the page has no way to get it back.
+
 ## Using it
 
 It opens on four invented lots. Slide a weight, and the slip at the foot says which lot wins, and
@@ -16,8 +29,10 @@ the smallest change that would pick another. Each notch of a slider is in the co
 would win there.
 
 For your own hops, press **Clear the bench**, write over the original's scores and figures, and
-**Add a lot** for each sample. Changes can be undone until you reload, and the bench is saved in
-your browser. On a phone, one lot faces the original at a time.
+**Add a lot** for each sample. Changes can be undone until you reload, or change the bench in another
+tab. The bench and a half-filled form are saved in your browser, which asks before you leave a figure
+unfinished or a change unsaved, though a phone may not. On a phone, one lot faces the original at a
+time. A printout shrinks to fit every lot.
 
 ## The scoring
 
@@ -87,12 +102,14 @@ makes close benches, on which lots often tie or miss a batch by a gram.
 - All that's drawn, and state.stet, which feeds it. On 24 close benches, a page test reads back the
   totals, contributions, standings, thumb index and tracks, and compares them with the model. Others
   compare the amounts, costs, bars, aroma drawings and casks with answers worked out by hand.
-- Reading what's typed, the form for a new lot, saving, two tabs, Undo and the phone's layout.
+- Reading what's typed, the form for a new lot, saving and leaving, two tabs (even if one has missed
+  a save), Undo, touch, the phone's layout and printing.
 
 ## What's checked at run time
 
 - The limits on each figure (hops.stet), as it's typed and as a saved bench is read.
-- A few indexes in the views, and that a new lot's id doesn't overflow.
+- A few indexes in the views, and that a new lot's id doesn't overflow, which only a save that's
+  been edited by hand could cause.
 
 ## Stet's parts
 
