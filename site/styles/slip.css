@@ -23,7 +23,7 @@
   button:hover { background: #fae5af }
 }
 
-/* A control that takes the focus is scrolled clear of the slip. */
-.book :is(input, button, textarea) { scroll-margin-bottom: 10rem }
+/* A control that takes the focus is scrolled clear of the slip, unless it's under the pointer. */
+.book :is(input, button, textarea):not(:hover) { scroll-margin-bottom: 10rem }
 
 .toasts { --toasts-inset: auto 1rem 8.5rem auto }
