@@ -9,30 +9,30 @@ Chromium.
     stet prove --thorough && stet test --thorough --scripts
     stet release        # writes the site to site/dist
 
-## Questions for the owner
+## The owner's decisions
 
-- **Should a batch count if it's under a gram short of the amount shown?** It does, if the stock has
-  the acid. The other way, 5 kg would cover only two batches of 1⅔ kg.
-- **Should a tie go to the cheaper lot?** Marks are in tenths, so two lots that differ only in
-  costing $34.00 and $33.80 can tie at any weights. For now they share the win.
-- **Is drawing level a different winner?** For now it isn't, so the slip can say two notches where
-  one would make a tie.
-- **Should clearing the bench, removing a lot or bringing back the example ask first?** They only
-  offer Undo, which a reload or a change in another tab takes away.
-- **Does the bench need a backup?** A browser that's killed can lose the last minute's changes. A
-  save that can't be read is set aside in the browser, where the page has no way to get it back.
+- **A batch counts if the stock has the acid,** even if it's under a gram short of the amount shown.
+- **Equal totals share the win,** even if one is cheaper. Marks are in tenths, so two lots that differ
+  only in costing $34.00 and $33.80 can tie at any weights.
+- **Drawing level isn't a different winner,** so the slip can say two notches where one would make a
+  tie.
+- **Clearing the bench, removing a lot and bringing back the example don't ask first.** They offer
+  Undo, which a reload or a change in another tab takes away.
+- **The bench has no backup.** A browser that's killed can lose the last minute's changes. A save that
+  can't be read is set aside in the browser, where the page has no way to get it back.
 
 ## Using it
 
 It opens on four invented lots. Slide a weight, and the slip at the foot says which lot wins, and
 the smallest change that would pick another. Each notch of a slider is in the color of the lot that
-would win there.
+would win there. If a sole winner runs out early, the slip says how many batches it covers.
 
 For your own hops, press **Clear the bench**, write over the original's scores and figures, and
 **Add a lot** for each sample. Changes can be undone until you reload, or change the bench in another
 tab. The bench and a half-filled form are saved in your browser, which asks before you leave a figure
 unfinished or a change unsaved, though a phone may not. On a phone, one lot faces the original at a
-time. A printout shrinks to fit every lot.
+time. A printout shrinks to fit every lot. A window 1280 wide fits five columns beside the original,
+and at 390 by 800 the example's first screen shows a slider.
 
 ## The scoring
 
@@ -57,6 +57,28 @@ Where the brief is silent, these were decided:
   it's sniffed, and isn't scaled. Amounts are in kilograms, and prices in dollars.
 - An amount is rounded up to the gram, but batches are counted before that. So 5 kg covers three
   batches of 1⅔ kg, which shows as 1.667.
+
+## Blends
+
+**Add a blend** takes two different lots, and their shares by weight, from 10% to 90% in tens. The
+blend gets a column after the lots, where its shares can be changed. All else in it follows its lots.
+It's marked, stamped, saved, undone and printed as a lot is, and it goes when either of its lots does.
+
+- The form opens on the blend with the highest total of those that cover a batch. Ties go to the
+  cheaper batch, then the earlier letters, then the larger share of the earlier lot.
+- Its alpha acid and scores are its lots', averaged by the shares, and aren't rounded.
+- A batch takes the weight of blend that brings the original's acid. Each lot's share of that is
+  rounded up to the gram, and priced to the nearest cent. The weight and cost are the sums of the two.
+- It covers the whole batches that both stocks allow, counted before rounding. Every column is judged
+  on its lots' whole stock, so a lot that's short by itself may be part of a winning blend.
+
+Where the ticket is silent, these were decided:
+
+- If no blend covers a batch, the form opens on even shares of the first two lots. It opens afresh
+  each time, so a choice that wasn't confirmed isn't saved.
+- The same blend can be added twice. The slip then adds its letter, as in "(blend E)". A lot that has
+  a namesake keeps its own letter inside a blend's name and figures.
+- If another tab removes a lot that's chosen in the form, the form says so, and adds nothing.
 
 ## What's proved
 
