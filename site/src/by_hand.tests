@@ -24,19 +24,22 @@ pub fn is_short(original: Original, lot: Lot) -> Bool {
   lot.stock.units < grams_needed(original, lot)
 }
 
+pub fn batches(original: Original, lot: Lot) -> Int {
+  lot.stock.units * lot.alpha.units / original.alpha.units / original.dose.units
+}
+
 pub fn marks(original: Original, lot: Lot) -> List<Int> {
   grams = grams_needed(original, lot)
   usual = nearest(original.dose.units * original.price.units, 1000)
   cost = nearest(grams * lot.price.units, 1000)
   share = if cost == usual { 50 } else { nearest(50 * min(cost, usual), max(cost, usual)) }
-  batches = lot.stock.units * lot.alpha.units / original.alpha.units / original.dose.units
   [
     100 - 20 * (lot.aroma.citrus - original.aroma.citrus).abs(),
     100 - 20 * (lot.aroma.pine - original.aroma.pine).abs(),
     100 - 20 * (lot.aroma.fruit - original.aroma.fruit).abs(),
     100 - 20 * (lot.aroma.earth - original.aroma.earth).abs(),
     if cost < usual { 100 - share } else { share },
-    min(100, batches * 100 / original.batches_wanted),
+    min(100, batches(original, lot) * 100 / original.batches_wanted),
   ]
 }
 

@@ -5,6 +5,7 @@ pub view Slip() {
   <section class="slip" aria-label="The verdict">
     <div role="status">
       <p class="headline">{state.outcome.headline}</p>
+      if state.outcome.caveat is some(caveat) { <p class="caveat">{caveat}</p> }
       <p class="sentence">{state.outcome.sentence}</p>
     </div>
     if state.outcome.suggestion is some(changed) {

@@ -1,5 +1,5 @@
 import test_tabs { css, open_tab }
-import ./reading { headline, totals }
+import ./reading { enter, headline, totals }
 
 with test_tabs
 
@@ -40,4 +40,13 @@ test "Try it makes the change that was on the slip, even if its click finishes a
   expect tab.has_text(css(".sentence"), "lower the pine weight from 4 to 2")
   tab.click("Try it")
   expect tab.texts(css(".multiplier")) == ["× 7", "× 2", "× 4", "× 3", "× 4", "× 3"]
+}
+
+test "the slip says when the winner runs out early, and only then" {
+  tab = open_tab("/")
+  expect tab.texts(css(".caveat")) == ["It covers 4 of the 8 batches wanted."]
+  enter(tab, "Batches wanted", "5")
+  expect tab.texts(css(".caveat")) == ["It covers 4 of the 5 batches wanted."]
+  enter(tab, "Batches wanted", "4")
+  expect tab.count(css(".caveat")) == 0
 }

@@ -8,8 +8,14 @@ import ./scaling
 import ./upset { is_upset, smallest_upset }
 import ./weights { Weight, Weights }
 
-// `suggestion` has the weights that the sentence describes, if it describes any.
-pub data Verdict { headline: Text, sentence: Text, suggestion: Weights? = none }
+// `caveat` says that the winner runs out early. `suggestion` has the weights that the sentence
+// describes, if it describes any.
+pub data Verdict {
+  headline: Text,
+  caveat: Text? = none,
+  sentence: Text,
+  suggestion: Weights? = none,
+}
 
 pub fn judge(bench: Bench) -> Verdict {
   // The headline names the winners, and no other lot.
@@ -21,6 +27,8 @@ pub fn judge(bench: Bench) -> Verdict {
     _ if bench.weights.best_possible() == 0 => "With every weight at zero, it’s a tie."
     else => "{names(bench, winning)} tie for first."
   }
+
+  claim result.caveat == caveat_for(bench, winning)
 
   // The suggestion unseats a winner. There's one whenever that can be done, and none is nearer.
   claim if result.suggestion is some(changed) { unseats(bench, changed) }
@@ -72,7 +80,13 @@ pub fn judge(bench: Bench) -> Verdict {
     none => "No change of priorities would give a different winner: {why_settled(contenders)}."
   }
 
-  Verdict { headline: announce(bench, winners_at(bench, bench.weights)), sentence, suggestion }
+  winners = winners_at(bench, bench.weights)
+  Verdict {
+    headline: announce(bench, winners),
+    caveat: caveat_for(bench, winners),
+    sentence,
+    suggestion,
+  }
 }
 
 // Whether a lot that wins now wouldn't at the changed weights.
@@ -105,6 +119,25 @@ fn announce(bench: Bench, winners: [Size]) -> Text {
   if winners.size == 1 { return "{names(bench, winners)} is the best stand-in." }
   if bench.weights.best_possible() == 0 { return "With every weight at zero, it’s a tie." }
   "{names(bench, winners)} tie for first."
+}
+
+fn caveat_for(bench: Bench, winners: [Size]) -> Text? {
+  require winners.all(winner => winner < bench.lots.size)
+
+  // There's one exactly when a sole winner's column shows too few batches, and it gives that count.
+  spec shown = lay_out(bench)
+  spec all = bench.original.batches_wanted
+  claim if winners.size == 1 and shown[winners[0]].batches < all {
+    result == "It covers {shown[winners[0]].batches} of the {all} batches wanted."
+  } else {
+    result is none
+  }
+
+  [only] = winners else return none
+  covered = scaling.batches_covered(bench.original, bench.lots.values()[only])
+  wanted = bench.original.batches_wanted
+  if covered >= wanted { return none }
+  "It covers {covered} of the {wanted} batches wanted."
 }
 
 fn why_settled(contenders: [Contender]) -> Text {

@@ -127,6 +127,14 @@ fn check_slip(given: Bench) {
     else => "{listed_names(given, winning)} tie for first."
   }
 
+  wanted = given.original.batches_wanted
+  covered = winning.map(winner => by_hand.batches(given.original, given.lots.values()[winner]))
+  if covered is [count] and count < wanted {
+    expect slip.caveat == "It covers {count} of the {wanted} batches wanted."
+  } else {
+    expect slip.caveat is none
+  }
+
   expect (slip.suggestion is none) == is_settled(given, winning)
   in_the_running = given.lots.values().count(lot => not by_hand.is_short(given.original, lot))
   expect slip.sentence == match slip.suggestion {

@@ -17,8 +17,11 @@
   color: #f8f0da;
   overflow-wrap: anywhere;
 
+  [role="status"] { display: flex; flex-wrap: wrap; align-items: baseline; column-gap: 0.6rem }
   p { margin: 0; line-height: 1.3 }
   .headline { color: #f0d38c; font-size: 1.4rem }
+  .caveat { color: #f0d38c; font-style: italic }
+  .sentence { width: 100% }
   button { flex: none; border: 0; outline-color: #fff; background: #f0d38c; color: #2b2116; font-size: 1rem }
   button:hover { background: #fae5af }
 }
