@@ -22,6 +22,10 @@ pub const max_score = 5
 
 pub type Score = Int where 0 <= it <= max_score
 
+// How strong a note is. A blend's may fall between two scores.
+pub type Steps = Decimal(1)
+pub type Intensity = Steps where 0 <= it <= 5
+
 pub table Note | label: Str {
   citrus       | "Citrus"
   pine         | "Pine"

@@ -50,7 +50,7 @@ pub fn usual_cost(original: Original) -> Cost {
   cost_of(original.dose, original.price)
 }
 
-fn cost_of(amount: Amount, price: Price) -> Cost {
+pub fn cost_of(amount: Amount, price: Price) -> Cost {
   Dollars.units((amount.units * price.units + 500) / 1000)
 }
 
