@@ -1,5 +1,6 @@
 // All that the brewer has entered. Everything else on the page is worked out from this.
 import json { Json }
+import ./candidates { Candidate, unblended }
 import ./hops { Lot, Original }
 import ./marks { Criterion }
 import ./weights { Weight, Weights }
@@ -7,6 +8,9 @@ import ./weights { Weight, Weights }
 // The lots are in the order that they were added, each under an id that stays with it.
 pub data Bench { original: Original, lots: Map<Int, Lot>, weights: Weights }
 pub Bench is Json
+
+// What the columns judge, in their order.
+pub fn Bench.field(self) -> List<Candidate> { unblended(@lots.values()) }
 
 pub fn Bench.set_weight(edit self, criterion: Criterion, weight: Weight) {
   // Her scores, and all her other figures, are left as they were.

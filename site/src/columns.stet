@@ -2,7 +2,7 @@
 import ./bench { Bench }
 import ./contest { is_only_winner, is_winner }
 import ./hops { Kilos, Lot, letter }
-import ./marks { Criterion, Points, mark_lot }
+import ./marks { Criterion, Points, marks_for }
 import ./scaling { Amount, Cost, has_acid_for_a_batch }
 import ./weights { Scorecard, Weight }
 
@@ -48,7 +48,7 @@ pub fn lay_out(bench: Bench) -> List<Column> {
   // A weight multiplies a mark, and has no part in making it.
   claim every column in result {
     every line in column.card.lines {
-      line.mark == mark_lot(bench.original, column.lot).of(line.criterion)
+      line.mark == marks_for(bench.original, :lot(column.lot)).of(line.criterion)
         and line.weight == bench.weights.of(line.criterion)
     }
   }
@@ -65,7 +65,7 @@ pub fn lay_out(bench: Bench) -> List<Column> {
   }
 
   // Every winner is stamped, and it's called tied exactly when there's another.
-  spec entered = bench.lots.values()
+  spec entered = bench.field()
   claim every position, column in result {
     column.is_winning() == is_winner(bench.original, entered, bench.weights, position)
       and (column.standing == :wins)
@@ -103,14 +103,14 @@ pub fn lay_out(bench: Bench) -> List<Column> {
   claim terminates
 
   (original, ids, lots) = (bench.original, bench.lots.keys(), bench.lots.values())
-  winners = contest.winners(original, lots, bench.weights)
-  best = winners.first().map(winner => bench.weights.total(mark_lot(original, lots[winner])))
+  winners = contest.winners(original, bench.field(), bench.weights)
+  best = winners.first().map(winner => bench.weights.total(marks_for(original, :lot(lots[winner]))))
 
   List.filled_by(lots.size, position => {
     lot = lots[position]
     amount = scaling.amount_needed(original, lot)
     batches = scaling.batches_covered(original, lot)
-    card = Scorecard(mark_lot(original, lot), bench.weights)
+    card = Scorecard(marks_for(original, :lot(lot)), bench.weights)
     standing: Standing = if winners.has(position) {
       if winners.size == 1 { :wins } else { :tied }
     } else if batches >= 1 and best is some(best_total) {
@@ -131,7 +131,7 @@ pub proof fn a_notch_foretells_the_stamp(
   notch: Weight,
   position: Size,
 ) {
-  spec contenders = contest.find_contenders(bench.original, bench.lots.values())
+  spec contenders = contest.find_contenders(bench.original, bench.field())
   spec shown = contest.winners_along(contenders, bench.weights, slider)[notch]
   spec slid = lay_out(Bench { ..bench, weights: bench.weights.moved(slider, notch) })
   claim (shown == position) == (position < slid.size and slid[position].standing == :wins)

@@ -1,69 +1,74 @@
-// Decides which lots are in the running, and which of them wins.
-import ./hops { Lot, Original }
-import ./marks { Criterion, Marks, mark_lot }
-import ./scaling { batches_covered, has_acid_for_a_batch }
+// Decides which lots and blends are in the running, and which of them wins.
+import ./candidates { Candidate, covers_a_batch }
+import ./hops { Original }
+import ./marks { Criterion, Marks, marks_for }
 import ./weights { Weight, Weights, max_weight }
 
-// A lot that can cover a batch. `position` is its place in the list of all the lots.
+// A candidate that can cover a batch. `position` is its place among all the columns.
 pub data Contender { position: Size, marks: Marks }
 
-// What it means to win, which the stamps, the slip and the sliders' tracks are all held to. The lot
-// has acid for a batch, and no other that has earns more points.
-pub spec fn is_winner(original: Original, lots: [Lot], weights: Weights, position: Int) -> Bool {
-  0 <= position < lots.size
-    and has_acid_for_a_batch(original, lots[position])
-    and every rival in lots {
-      if has_acid_for_a_batch(original, rival) {
-        weights.total(mark_lot(original, rival))
-          <= weights.total(mark_lot(original, lots[position]))
+// What it means to win, which the stamps, the slip and the sliders' tracks are all held to. The
+// candidate covers a batch, and no other that does earns more points.
+pub spec fn is_winner(
+  original: Original,
+  field: [Candidate],
+  weights: Weights,
+  position: Int,
+) -> Bool {
+  0 <= position < field.size
+    and covers_a_batch(original, field[position])
+    and every rival in field {
+      if covers_a_batch(original, rival) {
+        weights.total(marks_for(original, rival))
+          <= weights.total(marks_for(original, field[position]))
       }
     }
 }
 
 pub spec fn is_only_winner(
   original: Original,
-  lots: [Lot],
+  field: [Candidate],
   weights: Weights,
   position: Int,
 ) -> Bool {
-  is_winner(original, lots, weights, position) and every other in 0..lots.size {
-    other == position or not is_winner(original, lots, weights, other)
+  is_winner(original, field, weights, position) and every other in 0..field.size {
+    other == position or not is_winner(original, field, weights, other)
   }
 }
 
-// They're in the order of their lots, and none is there twice.
+// They're in the order of their columns, and none is there twice.
 pub spec fn are_in_order(contenders: [Contender]) -> Bool {
   every later in 0..contenders.size {
     every earlier in 0..later { contenders[earlier].position < contenders[later].position }
   }
 }
 
-pub fn find_contenders(original: Original, lots: [Lot]) -> List<Contender> {
+pub fn find_contenders(original: Original, field: [Candidate]) -> List<Contender> {
   claim every contender in result {
-    contender.position < lots.size
-      and has_acid_for_a_batch(original, lots[contender.position])
-      and contender.marks == mark_lot(original, lots[contender.position])
+    contender.position < field.size
+      and covers_a_batch(original, field[contender.position])
+      and contender.marks == marks_for(original, field[contender.position])
   }
 
-  claim every position in 0..lots.size {
-    if has_acid_for_a_batch(original, lots[position]) {
-      result.has(Contender { position, marks: mark_lot(original, lots[position]) })
+  claim every position in 0..field.size {
+    if covers_a_batch(original, field[position]) {
+      result.has(Contender { position, marks: marks_for(original, field[position]) })
     }
   }
 
   claim are_in_order(result)
 
   var contenders = List<Contender>()
-  for position, lot in lots {
-    if batches_covered(original, lot) >= 1 {
-      contenders.push(Contender { position, marks: mark_lot(original, lot) })
+  for position, candidate in field {
+    if candidate.batches(original) >= 1 {
+      contenders.push(Contender { position, marks: marks_for(original, candidate) })
     }
   }
 
   contenders
 }
 
-// Whether any contender has more points than a lot with these marks.
+// Whether any contender has more points than a candidate with these marks.
 pub fn is_beaten(marks: Marks, contenders: [Contender], weights: Weights) -> Bool {
   contenders.any(rival => weights.total(rival.marks) > weights.total(marks))
 }
@@ -83,11 +88,11 @@ pub fn leaders(contenders: [Contender], weights: Weights) -> List<Contender> {
   contenders.filter(contender => weights.total(contender.marks) == weights.total(best.marks))
 }
 
-// The positions of the lots that win.
-pub fn winners(original: Original, lots: [Lot], weights: Weights) -> List<Size> {
-  // It lists every winner, once and in order, and no other lot.
-  claim every position in 0..lots.size {
-    result.has(position) == is_winner(original, lots, weights, position)
+// The positions of the candidates that win.
+pub fn winners(original: Original, field: [Candidate], weights: Weights) -> List<Size> {
+  // It lists every winner, once and in order, and no other candidate.
+  claim every position in 0..field.size {
+    result.has(position) == is_winner(original, field, weights, position)
   }
 
   claim every later in 0..result.size {
@@ -95,38 +100,39 @@ pub fn winners(original: Original, lots: [Lot], weights: Weights) -> List<Size> 
   }
 
   claim every winner in result {
-    (result.size == 1) == is_only_winner(original, lots, weights, winner)
+    (result.size == 1) == is_only_winner(original, field, weights, winner)
   }
 
-  // The brewer is never sent to a lot that would leave a batch short of bitterness.
+  // The brewer is never sent to a candidate that would leave a batch short of bitterness.
   claim every winner in result {
-    winner < lots.size and has_acid_for_a_batch(original, lots[winner])
+    winner < field.size and covers_a_batch(original, field[winner])
   }
 
-  // If any lot would do, then one is chosen, and none that would do has more points.
-  claim every lot in lots {
-    if has_acid_for_a_batch(original, lot) {
+  // If any candidate would do, then one is chosen, and none that would do has more points.
+  claim every candidate in field {
+    if covers_a_batch(original, candidate) {
       not result.is_empty() and every winner in result {
-        weights.total(mark_lot(original, lots[winner])) >= weights.total(mark_lot(original, lot))
+        weights.total(marks_for(original, field[winner]))
+          >= weights.total(marks_for(original, candidate))
       }
     }
   }
 
-  positions = leaders(find_contenders(original, lots), weights).map(leader => leader.position)
-  prove every winner in positions { is_winner(original, lots, weights, winner) }
+  positions = leaders(find_contenders(original, field), weights).map(leader => leader.position)
+  prove every winner in positions { is_winner(original, field, weights, winner) }
 
   // In a tie, the first two show that no winner is alone.
   prove if positions.size > 1 {
     positions[0] != positions[1]
-      and is_winner(original, lots, weights, positions[0])
-      and is_winner(original, lots, weights, positions[1])
+      and is_winner(original, field, weights, positions[0])
+      and is_winner(original, field, weights, positions[1])
   }
 
   positions
 }
 
-// The position of the lot that would win at each notch of one slider, if the others stayed put.
-// It's none where no lot would win outright.
+// The position of the candidate that would win at each notch of one slider, if the others stayed
+// put. It's none where no candidate would win outright.
 pub fn winners_along(contenders: [Contender], weights: Weights, slider: Criterion) -> List<Size?> {
   claim result.size == max_weight + 1
   claim every notch: Weight {

@@ -1,7 +1,8 @@
-// Marks a lot out of ten on each criterion. A mark depends only on the lot and the original, so
-// neither a weight nor another lot can change it.
-import ./hops { BatchesWanted, Lot, Note, Original, Score }
-import ./scaling { Cost, batch_cost, batches_covered, usual_cost }
+// Marks a lot or a blend out of ten on each criterion. A mark depends only on it and the original,
+// so neither a weight nor a rival can change it.
+import ./candidates { Candidate }
+import ./hops { BatchesWanted, Intensity, Lot, Note, Original, Score }
+import ./scaling { Cost, usual_cost }
 
 pub type Points = Decimal(1)
 pub type Mark = Points where 0 <= it <= 10
@@ -28,38 +29,39 @@ pub fn Marks.of(self, criterion: Criterion) -> Mark {
   }
 }
 
-pub fn mark_lot(original: Original, lot: Lot) -> Marks {
+pub fn marks_for(original: Original, hop: Candidate) -> Marks {
   // Each aroma mark comes from its own note. Cost and supply come from the scaled amount.
-  claim result.of(:citrus) == aroma_mark(original.aroma.citrus, lot.aroma.citrus)
-  claim result.of(:pine) == aroma_mark(original.aroma.pine, lot.aroma.pine)
-  claim result.of(:fruit) == aroma_mark(original.aroma.fruit, lot.aroma.fruit)
-  claim result.of(:earth) == aroma_mark(original.aroma.earth, lot.aroma.earth)
-  claim result.of(:cost) == cost_mark(usual_cost(original), batch_cost(original, lot))
-  claim result.of(:supply) == supply_mark(original.batches_wanted, batches_covered(original, lot))
+  claim result.of(:citrus) == aroma_mark(original.aroma.citrus, hop.score(:citrus))
+  claim result.of(:pine) == aroma_mark(original.aroma.pine, hop.score(:pine))
+  claim result.of(:fruit) == aroma_mark(original.aroma.fruit, hop.score(:fruit))
+  claim result.of(:earth) == aroma_mark(original.aroma.earth, hop.score(:earth))
+  claim result.of(:cost) == cost_mark(usual_cost(original), hop.cost(original))
+  claim result.of(:supply) == supply_mark(original.batches_wanted, hop.batches(original))
 
-  claim if lot.aroma == original.aroma {
+  claim if hop is :lot(lot) and lot.aroma == original.aroma {
     result.citrus == 10 and result.pine == 10 and result.fruit == 10 and result.earth == 10
   }
 
   // A low price by the kilogram never hides a batch that's dearer than usual.
-  claim if batch_cost(original, lot) > usual_cost(original) { result.cost <= 5 }
+  claim if hop.cost(original) > usual_cost(original) { result.cost <= 5 }
 
   Marks {
-    citrus: aroma_mark(original.aroma.citrus, lot.aroma.citrus),
-    pine: aroma_mark(original.aroma.pine, lot.aroma.pine),
-    fruit: aroma_mark(original.aroma.fruit, lot.aroma.fruit),
-    earth: aroma_mark(original.aroma.earth, lot.aroma.earth),
-    cost: cost_mark(usual_cost(original), batch_cost(original, lot)),
-    supply: supply_mark(original.batches_wanted, batches_covered(original, lot)),
+    citrus: aroma_mark(original.aroma.citrus, hop.score(:citrus)),
+    pine: aroma_mark(original.aroma.pine, hop.score(:pine)),
+    fruit: aroma_mark(original.aroma.fruit, hop.score(:fruit)),
+    earth: aroma_mark(original.aroma.earth, hop.score(:earth)),
+    cost: cost_mark(usual_cost(original), hop.cost(original)),
+    supply: supply_mark(original.batches_wanted, hop.batches(original)),
   }
 }
 
-// A match earns 10, and each step away from it loses 2.
-pub fn aroma_mark(usual: Score, sniffed: Score) -> Mark {
-  claim (result == 10) == (sniffed == usual)
-  claim result.units == 100 - 20 * (max(usual, sniffed) - min(usual, sniffed))
+// A match earns 10, and each step away from it loses 2. Part of a step loses that part of 2.
+pub fn aroma_mark(usual: Score, sniffed: Intensity) -> Mark {
+  spec target = 10 * usual
+  claim (result == 10) == (sniffed.units == target)
+  claim result.units == 100 - 2 * (max(target, sniffed.units) - min(target, sniffed.units))
 
-  Points(10 - 2 * (sniffed - usual).abs())
+  Points.units(100 - 2 * (sniffed.units - 10 * usual).abs())
 }
 
 // The usual cost earns 5. The other 5 are gained or lost by the difference, as a share of the
@@ -98,8 +100,8 @@ pub fn supply_mark(wanted: BatchesWanted, covered: Size) -> Mark {
   Points.units(100 * min(covered, wanted) / wanted)
 }
 
-pub proof fn only_closeness_counts(usual: Score, a: Score, b: Score) {
-  spec (a_off, b_off) = ((a - usual).abs(), (b - usual).abs())
+pub proof fn only_closeness_counts(usual: Score, a: Intensity, b: Intensity) {
+  spec (a_off, b_off) = ((a.units - 10 * usual).abs(), (b.units - 10 * usual).abs())
   claim if a_off == b_off { aroma_mark(usual, a) == aroma_mark(usual, b) }
   claim if a_off < b_off { aroma_mark(usual, a) > aroma_mark(usual, b) }
 }
@@ -112,19 +114,24 @@ pub proof fn more_batches_are_never_worse(wanted: BatchesWanted, fewer: Size, mo
   claim if fewer <= more { supply_mark(wanted, fewer) <= supply_mark(wanted, more) }
 }
 
-// Of two lots, the one that's closer on a note has the better mark for it, whichever way each is
-// off.
-pub proof fn the_closer_lot_is_marked_higher(original: Original, a: Lot, b: Lot, note: Note) {
-  spec usual = original.aroma.score(note)
-  spec (a_off, b_off) = ((a.aroma.score(note) - usual).abs(), (b.aroma.score(note) - usual).abs())
+// Of two candidates, the one that's closer on a note has the better mark for it, whichever way each
+// is off.
+pub proof fn the_closer_lot_is_marked_higher(
+  original: Original,
+  a: Candidate,
+  b: Candidate,
+  note: Note,
+) {
+  spec usual = 10 * original.aroma.score(note)
+  spec (a_off, b_off) = ((a.score(note).units - usual).abs(), (b.score(note).units - usual).abs())
   spec row = criterion_for(note)
   claim row.label == note.label
-  claim (mark_lot(original, a).of(row) > mark_lot(original, b).of(row)) == (a_off < b_off)
+  claim (marks_for(original, a).of(row) > marks_for(original, b).of(row)) == (a_off < b_off)
 }
 
 // Rounding never marks a lot down for being stronger, cheaper by the kilogram or more plentiful.
 pub proof fn the_better_buy_is_never_marked_lower(original: Original, better: Lot, worse: Lot) {
-  spec (high, low) = (mark_lot(original, better), mark_lot(original, worse))
+  spec (high, low) = (marks_for(original, :lot(better)), marks_for(original, :lot(worse)))
   claim if better.alpha >= worse.alpha and better.price <= worse.price {
     high.of(:cost) >= low.of(:cost)
   }

@@ -23,7 +23,7 @@ pub live is_save_unreadable = @saved.is_unreadable
 pub live original = @current.original
 pub live priorities = @current.weights
 pub live lot_columns = lay_out(@current)
-pub live contenders = find_contenders(@original, @current.lots.values())
+pub live contenders = find_contenders(@original, @current.field())
 pub live outcome = judge(@current)
 pub live can_undo = @history.can_undo()
 pub live can_redo = @history.can_redo()

@@ -1,3 +1,4 @@
+import ./candidates { unblended }
 import ./example { larkhill_gold, priorities }
 
 const even = Marks { citrus: 6, pine: 6, fruit: 6, earth: 6, cost: 6, supply: 6 }
@@ -7,7 +8,7 @@ fn field(all_marks: [Marks]) -> List<Contender> {
 }
 
 test "in the example, two notches off pine change the winner" {
-  contenders = contest.find_contenders(larkhill_gold, example.lots)
+  contenders = contest.find_contenders(larkhill_gold, unblended(example.lots))
   expect smallest_upset(contenders, priorities) == priorities.moved(:pine, 2)
 }
 

@@ -1,10 +1,10 @@
 // Puts the result into words: which lot wins, and the smallest change that would pick another.
 import ./bench { Bench }
+import ./candidates { covers_a_batch }
 import ./columns { lay_out }
 import ./contest { Contender, find_contenders, is_winner }
 import ./hops
-import ./marks { Criterion, mark_lot }
-import ./scaling
+import ./marks { Criterion, marks_for }
 import ./upset { is_upset, smallest_upset }
 import ./weights { Weight, Weights }
 
@@ -41,7 +41,7 @@ pub fn judge(bench: Bench) -> Verdict {
 
   // Of changes that are equally small, it's the one that `smallest_upset` prefers.
   claim result.suggestion
-    == smallest_upset(find_contenders(bench.original, bench.lots.values()), bench.weights)
+    == smallest_upset(find_contenders(bench.original, bench.field()), bench.weights)
 
   // The sentence is about the change that "Try it" makes.
   claim if result.suggestion is some(changed) { result.sentence == describe_upset(bench, changed) }
@@ -60,7 +60,7 @@ pub fn judge(bench: Bench) -> Verdict {
     }
   }
 
-  contenders = find_contenders(bench.original, bench.lots.values())
+  contenders = find_contenders(bench.original, bench.field())
   if contenders.is_empty() {
     return Verdict {
       headline: "No lot can cover one batch.",
@@ -92,13 +92,13 @@ pub fn judge(bench: Bench) -> Verdict {
 // Whether a lot that wins now wouldn't at the changed weights.
 spec fn unseats(bench: Bench, changed: Weights) -> Bool {
   any position in 0..bench.lots.size {
-    is_winner(bench.original, bench.lots.values(), bench.weights, position)
-      and not is_winner(bench.original, bench.lots.values(), changed, position)
+    is_winner(bench.original, bench.field(), bench.weights, position)
+      and not is_winner(bench.original, bench.field(), changed, position)
   }
 }
 
 proof fn an_upset_unseats(bench: Bench, changed: Weights) {
-  spec contenders = find_contenders(bench.original, bench.lots.values())
+  spec contenders = find_contenders(bench.original, bench.field())
   claim unseats(bench, changed) == is_upset(contenders, bench.weights, changed)
 }
 
@@ -112,7 +112,7 @@ fn winners_at(bench: Bench, weighted: Weights) -> List<Size> {
     winner < shown.size and shown[winner].standing is not :short(_)
   }
 
-  contest.winners(bench.original, bench.lots.values(), weighted)
+  contest.winners(bench.original, bench.field(), weighted)
 }
 
 fn announce(bench: Bench, winners: [Size]) -> Text {
@@ -134,7 +134,7 @@ fn caveat_for(bench: Bench, winners: [Size]) -> Text? {
   }
 
   [only] = winners else return none
-  covered = scaling.batches_covered(bench.original, bench.lots.values()[only])
+  covered = bench.field()[only].batches(bench.original)
   wanted = bench.original.batches_wanted
   if covered >= wanted { return none }
   "It covers {covered} of the {wanted} batches wanted."
@@ -218,13 +218,14 @@ pub proof fn a_settled_winner_is_outmarked_in_nothing(
   criterion: Criterion,
 ) {
   spec original = bench.original
-  spec lots = bench.lots.values()
+  spec field = bench.field()
 
-  require is_winner(original, lots, bench.weights, winner)
-  require rival < lots.size and scaling.has_acid_for_a_batch(original, lots[rival])
+  require is_winner(original, field, bench.weights, winner)
+  require rival < field.size and covers_a_batch(original, field[rival])
 
   claim if judge(bench).suggestion is none {
-    mark_lot(original, lots[rival]).of(criterion) <= mark_lot(original, lots[winner]).of(criterion)
+    marks_for(original, field[rival]).of(criterion)
+      <= marks_for(original, field[winner]).of(criterion)
   }
 
   // Otherwise the rival would be ahead with all the weight on that one criterion.
