@@ -68,7 +68,7 @@ pub fn add_lot(lot: Lot) {
 
 pub fn remove_lot(id: Int) { change(it => it.remove_lot(id)) }
 
-pub fn remove_all_lots() { change(it => it.lots.clear()) }
+pub fn remove_all_lots() { change(it => it.clear()) }
 
 pub fn restore_example() { change(it => it = example_bench()) }
 

@@ -48,6 +48,19 @@ test "a save that breaks the limits isn't used, and the page says so" {
   expect tab.value("Alpha acid of lot B") == "14.4"
 }
 
+test "a bench that was saved before there were blends opens unchanged" {
+  tab = open_tab("/")
+  text = `{"original":{"name":"Her Own","alpha":9.00,"price":30.00,"dose":2.400,`
+    + `"batches_wanted":8,"aroma":{"citrus":4,"pine":2,"fruit":3,"earth":2}},`
+    + `"lots":[[3,{"name":"Old Friar","alpha":4.50,"price":21.00,"stock":50.000,`
+    + `"aroma":{"citrus":2,"pine":2,"fruit":3,"earth":4}}]],`
+    + `"weights":{"citrus":7,"pine":4,"fruit":4,"earth":3,"cost":4,"supply":3}}`
+  tab.store(:local, "stand-in-hop", text)
+  tab.reload()
+  expect tab.texts(css(".hop-name")) == ["Her Own", "Old Friar"] and totals(tab) == ["184.4"]
+  expect tab.stored(:local, "stand-in-hop") == text
+}
+
 test "the comparison still works when nothing can be saved" {
   tab = open_tab("/")
   tab.set_storage_full(true)
