@@ -1,6 +1,5 @@
 // What the brewer writes down about each hop. The limits are far beyond any real brewery's figures,
 // and keep the arithmetic exact.
-import unicode
 
 pub type Percent = Decimal(2)
 pub type Dollars = Decimal(2)
@@ -77,21 +76,3 @@ pub fn letter(position: Size) -> Text {
 }
 
 expect [0, 25, 26, 52].map(position => letter(position)) == ["A", "Z", "AA", "BA"]
-
-// Two lots may well be of one variety, and then their letters tell them apart. A name that has a
-// supplier's lot in it gets its letter too, or it could point to another column.
-pub fn distinct_name(lots: [Lot], position: Size) -> Text {
-  spec own = lots[position].name
-  claim result == own or result == "{own} (lot {letter(position)})"
-
-  name = lots[position].name
-  key = as_read(name)
-  is_unclear = key.contains("(lot ") or lots.count(lot => as_read(lot.name) == key) > 1
-  if is_unclear { "{name} (lot {letter(position)})" } else { name }
-}
-
-// A name without the differences that a reader would miss.
-fn as_read(name: Str) -> Text {
-  visible = unicode.split_where(name, unicode.is_default_ignorable).join("")
-  unicode.name_key(unicode.words(visible).join(" ").replace("’", "'"))
-}

@@ -3,8 +3,8 @@ import ./bench { Bench }
 import ./candidates { covers_a_batch }
 import ./columns { lay_out }
 import ./contest { Contender, find_contenders, is_winner }
-import ./hops
 import ./marks { Criterion, marks_for }
+import ./names { name_of, part_names, told_apart }
 import ./upset { is_upset, smallest_upset }
 import ./weights { Weight, Weights }
 
@@ -23,9 +23,9 @@ pub fn judge(bench: Bench) -> Verdict {
   claim result.headline == match winning.size {
     0 if bench.lots.is_empty() => "There’s nothing to compare yet."
     0 => "No lot can cover one batch."
-    1 => "{names(bench, winning)} is the best stand-in."
+    1 => "{list_names(bench, winning)} is the best stand-in."
     _ if bench.weights.best_possible() == 0 => "With every weight at zero, it’s a tie."
-    else => "{names(bench, winning)} tie for first."
+    else => "{list_names(bench, winning)} tie for first."
   }
 
   claim result.caveat == caveat_for(bench, winning)
@@ -116,9 +116,9 @@ fn winners_at(bench: Bench, weighted: Weights) -> List<Size> {
 }
 
 fn announce(bench: Bench, winners: [Size]) -> Text {
-  if winners.size == 1 { return "{names(bench, winners)} is the best stand-in." }
+  if winners.size == 1 { return "{list_names(bench, winners)} is the best stand-in." }
   if bench.weights.best_possible() == 0 { return "With every weight at zero, it’s a tie." }
-  "{names(bench, winners)} tie for first."
+  "{list_names(bench, winners)} tie for first."
 }
 
 fn caveat_for(bench: Bench, winners: [Size]) -> Text? {
@@ -150,12 +150,13 @@ fn describe_upset(bench: Bench, changed: Weights) -> Text {
   spec verb = if winning.size == 1 { "wins" } else { "share the win" }
   spec notches = bench.weights.notches_to(changed).with_noun("notch", "notches")
   claim result.starts_with("The smallest change that gives a different winner is {notches}: ")
-  claim result.ends_with(", and {names(bench, winning)} {verb}.")
+  claim result.ends_with(", and {list_names(bench, winning)} {verb}.")
 
   size = bench.weights.notches_to(changed).with_noun("notch", "notches")
   moves = in_a_list(describe_moves(bench.weights, changed))
   winners = winners_at(bench, changed)
-  outcome = "{names(bench, winners)} {if winners.size == 1 { "wins" } else { "share the win" }}"
+  outcome =
+    "{list_names(bench, winners)} {if winners.size == 1 { "wins" } else { "share the win" }}"
   "The smallest change that gives a different winner is {size}: {moves}, and {outcome}."
 }
 
@@ -182,12 +183,18 @@ fn describe_move(label: Str, from: Weight, to: Weight) -> Text {
   "{verb} the {label} weight from {from} to {to}"
 }
 
-fn names(bench: Bench, winners: [Size]) -> Text {
+fn list_names(bench: Bench, winners: [Size]) -> Text {
   require winners.all(winner => winner < bench.lots.size)
-  claim if winners is [only] { result == hops.distinct_name(bench.lots.values(), only) }
+  claim if winners is [only] { result == distinct_names(bench)[only] }
 
-  lots = bench.lots.values()
-  in_a_list(winners.map(winner => hops.distinct_name(lots, winner)))
+  distinct = distinct_names(bench)
+  in_a_list(winners.map(winner => distinct[winner]))
+}
+
+// What the slip calls each column.
+fn distinct_names(bench: Bench) -> List<Text> {
+  (field, parts) = (bench.field(), part_names(bench.lots.values()))
+  told_apart(field, field.map(candidate => name_of(candidate, parts)))
 }
 
 fn in_a_list(items: [Text]) -> Text {
@@ -200,7 +207,7 @@ pub proof fn the_slip_names_the_best_stand_in(bench: Bench, position: Size) {
   spec is_stamped = position < shown.size and shown[position].standing == :wins
   claim if judge(bench) returns slip {
     if is_stamped {
-      slip.headline == "{hops.distinct_name(bench.lots.values(), position)} is the best stand-in."
+      slip.headline == "{distinct_names(bench)[position]} is the best stand-in."
     }
   }
 

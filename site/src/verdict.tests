@@ -186,7 +186,7 @@ fn sentence_for(given: Bench, end: [Int]) -> Text {
 }
 
 fn listed_names(given: Bench, positions: [Int]) -> Text {
-  listed(positions.map(position => hops.distinct_name(given.lots.values(), position)))
+  listed(positions.map(position => distinct_names(given)[position]))
 }
 
 fn listed(items: [Text]) -> Text {

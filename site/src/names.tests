@@ -1,3 +1,4 @@
+import ./blending { blend_of }
 import ./example { old_friar }
 
 type Row = Int where 0 <= it <= 3
@@ -16,7 +17,7 @@ test "a name gets its letter exactly when it could be taken for another lot's" (
 ) {
   lots = picks.map(((row, spelling)) => Lot { ..old_friar, name: spellings[row][spelling] })
   for position, (row, _) in picks {
-    (name, shown) = (lots[position].name, distinct_name(lots, position))
+    (name, shown) = (lots[position].name, part_names(lots)[position])
     if row == 3 or picks.count(other => other.0 == row) > 1 {
       expect shown.starts_with(name) and shown.ends_with(" (lot {letter(position)})")
     } else {
@@ -27,4 +28,18 @@ test "a name gets its letter exactly when it could be taken for another lot's" (
 
 test "no two lots have the same letter" {
   expect Set.of(List.filled_by(1000, position => letter(position))).size == 1000
+}
+
+test "a blend's name says which of two namesakes is in it" {
+  lots = [example.wrens_early, old_friar, old_friar]
+  expect name_of(:blend(blend_of(lots, 0, 2, 3)), part_names(lots))
+    == "30% Wren’s Early with 70% Old Friar (lot C)"
+}
+
+test "blends that read alike are told apart by letter, and from a lot that's named like them" {
+  even = "50% Ash with 50% Birch"
+  lots = ["Ash", "Birch", "50% Ash with 50% Birch"].map(name => Lot { ..old_friar, name })
+  field = unblended(lots) + [5, 4, 5].map(share => Candidate.blend(blend_of(lots, 0, 1, share)))
+  expect told_apart(field, field.map(candidate => name_of(candidate, part_names(lots))))[2..]
+    == ["{even} (lot C)", "{even} (blend D)", "40% Ash with 60% Birch", "{even} (blend F)"]
 }
