@@ -1,12 +1,12 @@
 import json
 import test_tabs { BrowserTab, css, open_tab, wait }
-import ./bench { Bench }
-import ./by_hand { close_bench, slid, sliders }
+import ./bench { Bench, Pairing }
+import ./by_hand { Ingredient, blended_bench, close_bench, slid, sliders }
 import ./example { example_bench, larkhill_gold, old_friar }
-import ./figures { kilos }
-import ./hops { Kilos, Lot, Original }
+import ./figures { dollars, kilos }
+import ./hops { Dollars, Kilos, Lot, Original }
 import ./marks { Criterion }
-import ./reading { beneath_total, enter, headline, standings, totals }
+import ./reading { beneath_total, enter, headline, put_on_the_page, standings, totals }
 
 with test_tabs
 
@@ -43,11 +43,30 @@ test "on close benches, the page shows what the plain model works out" {
   }
 }
 
+test "with blends too, the page shows what the plain model works out" {
+  set_time_limit(120s)
+  tab = open_tab("/")
+  tab.resize(1024, 800)
+  var seen = ""
+  for seed in 0..24 {
+    given = blended_bench(u64(seed))
+    put_on_the_page(tab, given)
+    check_columns(tab, given)
+    check_tracks(tab, given)
+    seen.add(standings(tab)[given.lots.size..].join(" "))
+  }
+
+  for words in ["Best stand-in", "Tied for first", "points behind", "kg short"] {
+    expect seen.contains(words)
+  }
+}
+
 test "Try it and the sliders change nothing that's saved but the weights" {
   tab = open_tab("/")
   var expected = example_bench()
   expected.original.name = "Her Own"
   expected.remove_lot(4)
+  expected.add_blend(Pairing { first: 2, second: 3, share: 1 })
   put_on_the_page(tab, expected)
   tab.click("Try it")
   expected.weights.pine = 2
@@ -141,25 +160,22 @@ fn touch(tab: BrowserTab, control: Str) {
   tab.finger_up()
 }
 
-fn put_on_the_page(tab: BrowserTab, given: Bench) {
-  tab.store(:local, "stand-in-hop", json.encode(given))
-}
-
 fn check_columns(tab: BrowserTab, given: Bench) {
-  (original, lots, setting) = (given.original, given.lots.values(), sliders(given.weights))
+  (original, modeled, setting) = (given.original, by_hand.columns_of(given), sliders(given.weights))
   winning = by_hand.winners(given, setting)
-  points = lots.map(lot => by_hand.total(original, lot, setting))
+  points = modeled.map(column => by_hand.total(original, column, setting))
   expect totals(tab) == points.map(tenths)
 
+  per_batch = tab.texts(css(".lot .per-batch"))
   (heads, index, announced) = (standings(tab), tab.texts(css(".thumb-index small")), headline(tab))
-  for position, lot in lots {
+  for position, column in modeled {
+    grams = Kilos.units(column.sum(one => by_hand.grams_needed(original, column, one)))
+    cost = Dollars.units(by_hand.cents(original, column))
+    expect per_batch[position] == "{kilos(grams)} a batch, for {dollars(cost)}"
+
     total = tenths(points[position])
-    (head, thumb) = if by_hand.is_short(original, lot) {
-      missing = Kilos.units(by_hand.grams_needed(original, lot) - lot.stock.units)
-      (
-        "Can’t cover one batch: its {kilos(lot.stock)} is {kilos(missing)} short",
-        Text("can’t cover a batch"),
-      )
+    (head, thumb) = if by_hand.is_short(original, column) {
+      ("Can’t cover one batch: {shortages(original, column)}", Text("can’t cover a batch"))
     } else if winning == [position] {
       (Text("Best stand-in"), "{total}, the best")
     } else if winning.has(position) {
@@ -169,18 +185,32 @@ fn check_columns(tab: BrowserTab, given: Bench) {
     }
 
     expect heads[position] == head and index[position] == thumb
-    if setting.sum() > 0 { expect announced.contains(lot.name) == winning.has(position) }
+    if setting.sum() > 0 and column is [alone] {
+      is_in_a_winner = winning.any(winner => modeled[winner].any(one => one.lot == alone.lot))
+      expect announced.contains(alone.lot.name) == is_in_a_winner
+    }
 
     cell = ".total td:nth-child({position + 3})"
     expect tab.is_visible(css("{cell}.winning")) == winning.has(position)
-    expect tab.is_visible(css("{cell}.short")) == by_hand.is_short(original, lot)
+    expect tab.is_visible(css("{cell}.short")) == by_hand.is_short(original, column)
 
-    earned = by_hand.marks(original, lot)
+    earned = by_hand.marks(original, column)
     expect beneath_total(tab, position + 1, ".line") == List.filled_by(
       6,
       at => "{tenths(earned[at])} × {setting[at]} = {tenths(earned[at] * setting[at])}",
     )
   }
+}
+
+fn shortages(original: Original, column: [Ingredient]) -> Text {
+  var said = List<Text>()
+  for one in column {
+    missing = Kilos.units(by_hand.grams_needed(original, column, one) - one.lot.stock.units)
+    subject = if column.size == 1 { "its {kilos(one.lot.stock)}" } else { Text(one.lot.name) }
+    if missing > 0 { said.push("{subject} is {kilos(missing)} short") }
+  }
+
+  said.join(", and ")
 }
 
 fn check_tracks(tab: BrowserTab, given: Bench) {

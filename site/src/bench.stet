@@ -64,8 +64,18 @@ pub fn Bench.pairing_for(self, blend: Blend) -> Pairing {
   }
 }
 
-// What the columns judge, in their order.
-pub fn Bench.field(self) -> List<Candidate> { unblended(@lots.values()) }
+// What the columns judge: the lots as they were entered, and then the blends.
+pub fn Bench.field(self) -> List<Candidate> {
+  claim result.size == @lots.size + @blends.size
+  claim every position, lot in @lots.values() { result[position] == :lot(lot) }
+  claim every at, pairing in @blends.values() {
+    @mix(pairing) is some(blend) and result[@lots.size + at] == :blend(blend)
+  }
+
+  blended = @blends.values()
+    .map(pairing => Candidate.blend(@mix(pairing) else panic("a blend has lost its lot")))
+  unblended(@lots.values()) + blended
+}
 
 pub fn Bench.set_weight(edit self, criterion: Criterion, weight: Weight) {
   // Her scores, her blends and all her other figures, are left as they were.

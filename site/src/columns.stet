@@ -1,9 +1,11 @@
-// Works out all that a lot's column shows, so that the views only have to print it.
+// Works out all that a column shows, so that the views only have to print it.
 import ./bench { Bench }
+import ./candidates { Candidate, covers_a_batch }
 import ./contest { is_only_winner, is_winner }
-import ./hops { Kilos, Lot, letter }
+import ./hops { Kilos }
 import ./marks { Criterion, Points, marks_for }
-import ./scaling { Amount, Cost, has_acid_for_a_batch }
+import ./names
+import ./scaling { Amount, Cost }
 import ./weights { Scorecard, Weight }
 
 pub type Standing = wins | tied | behind(Points) | short(Kilos)
@@ -11,7 +13,7 @@ pub type Standing = wins | tied | behind(Points) | short(Kilos)
 pub data Column {
   key id: Int,
   position: Size,
-  lot: Lot,
+  candidate: Candidate,
   amount: Amount,
   cost: Cost,
   batches: Size,
@@ -19,7 +21,7 @@ pub data Column {
   standing: Standing,
 }
 
-pub fn Column.label(self) -> Text { "lot {letter(@position)}" }
+pub fn Column.label(self) -> Text { names.label(@candidate, @position) }
 
 pub fn Column.is_winning(self) -> Bool {
   claim result == (@standing is not :behind(_) and @standing is not :short(_))
@@ -28,27 +30,27 @@ pub fn Column.is_winning(self) -> Bool {
 }
 
 pub fn lay_out(bench: Bench) -> List<Column> {
-  // Every lot has a column, which shows it as it was entered.
-  claim result.map(column => column.lot) == bench.lots.values()
+  // Every lot and blend has a column, which shows it as it was entered. Below, "lot" means either.
+  claim result.map(column => column.candidate) == bench.field()
 
   // An entry is sent to a lot by its column's id, and a lot is lettered by its column's position.
-  claim result.map(column => column.id) == bench.lots.keys()
+  claim result.map(column => column.id) == bench.lots.keys() + bench.blends.keys()
   claim every position, column in result { column.position == position }
 
   claim every column in result {
-    (column.standing is :short(_)) == not has_acid_for_a_batch(bench.original, column.lot)
+    (column.standing is :short(_)) == not covers_a_batch(bench.original, column.candidate)
   }
 
   claim every column in result {
-    column.amount == scaling.amount_needed(bench.original, column.lot)
-      and column.cost == scaling.batch_cost(bench.original, column.lot)
-      and column.batches == scaling.batches_covered(bench.original, column.lot)
+    column.amount == column.candidate.amount(bench.original)
+      and column.cost == column.candidate.cost(bench.original)
+      and column.batches == column.candidate.batches(bench.original)
   }
 
   // A weight multiplies a mark, and has no part in making it.
   claim every column in result {
     every line in column.card.lines {
-      line.mark == marks_for(bench.original, :lot(column.lot)).of(line.criterion)
+      line.mark == marks_for(bench.original, column.candidate).of(line.criterion)
         and line.weight == bench.weights.of(line.criterion)
     }
   }
@@ -95,32 +97,36 @@ pub fn lay_out(bench: Bench) -> List<Column> {
   // A lot is short by what its stock lacks of one batch's amount, and that's never nothing.
   claim every column in result {
     if column.standing is :short(missing) {
-      missing > 0 and column.lot.stock.units + missing.units == column.amount.units
+      missing > 0
+        and if column.candidate is :lot(lot) {
+          lot.stock.units + missing.units == column.amount.units
+        }
     }
   }
 
   claim never panics
   claim terminates
 
-  (original, ids, lots) = (bench.original, bench.lots.keys(), bench.lots.values())
-  winners = contest.winners(original, bench.field(), bench.weights)
-  best = winners.first().map(winner => bench.weights.total(marks_for(original, :lot(lots[winner]))))
+  (original, field) = (bench.original, bench.field())
+  ids = bench.lots.keys() + bench.blends.keys()
+  winners = contest.winners(original, field, bench.weights)
+  best = winners.first().map(winner => bench.weights.total(marks_for(original, field[winner])))
 
-  List.filled_by(lots.size, position => {
-    lot = lots[position]
-    amount = scaling.amount_needed(original, lot)
-    batches = scaling.batches_covered(original, lot)
-    card = Scorecard(marks_for(original, :lot(lot)), bench.weights)
+  List.filled_by(field.size, position => {
+    candidate = field[position]
+    amount = candidate.amount(original)
+    batches = candidate.batches(original)
+    card = Scorecard(marks_for(original, candidate), bench.weights)
     standing: Standing = if winners.has(position) {
       if winners.size == 1 { :wins } else { :tied }
     } else if batches >= 1 and best is some(best_total) {
       :behind(best_total - card.total)
     } else {
-      :short(amount - lot.stock)
+      :short(candidate.missing(original))
     }
 
-    cost = scaling.batch_cost(original, lot)
-    Column { id: ids[position], position, lot, amount, cost, batches, card, standing }
+    cost = candidate.cost(original)
+    Column { id: ids[position], position, candidate, amount, cost, batches, card, standing }
   })
 }
 

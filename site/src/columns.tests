@@ -1,4 +1,5 @@
 import ./example { example_bench, wrens_early }
+import ./hops { Lot }
 
 test "each lot's standing is measured from the winner, and not from a lot that's short" {
   standings = lay_out(example_bench()).map(column => column.standing)

@@ -1,5 +1,6 @@
 // How numbers are written on the page.
-import ./hops { Dollars, Kilos, Percent }
+import ./blending { FinePercent }
+import ./hops { Dollars, Kilos, Percent, Steps }
 
 pub fn kilos(amount: Kilos) -> Text {
   number = "{(amount.units / 1000).with_commas()}.{(amount.units % 1000).zero_pad(3)}"
@@ -13,6 +14,9 @@ pub fn dollars(sum: Dollars) -> Text {
 // These have no commas or units, and so suit a field.
 pub fn plain_kilos(amount: Kilos) -> Text { without_last_zeros("{amount}") }
 pub fn plain_percent(percent: Percent) -> Text { without_last_zeros("{percent}") }
+
+pub fn fine_percent(percent: FinePercent) -> Text { without_last_zeros("{percent}") }
+pub fn steps(score: Steps) -> Text { without_last_zeros("{score}") }
 
 // The number has to have a decimal point.
 fn without_last_zeros(take number: Text) -> Text {

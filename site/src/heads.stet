@@ -4,11 +4,11 @@ import widgets/toasts
 import ./columns { Column }
 import ./facing
 import ./figures { dollars, kilos }
-import ./hops { letter }
+import ./hops { Kilos, Note, Steps, letter }
 import ./new_lot
 import ./rose { Rose }
 import ./scaling { usual_cost }
-import ./spread { ink_of }
+import ./spread { ink_of, name_of, part_name }
 import ./state
 
 pub view Heads() {
@@ -17,7 +17,7 @@ pub view Heads() {
       <th class="verso" scope="col" colspan="2">
         <p class="kicker">"The original"</p>
         <p class="hop-name">{state.original.name}</p>
-        <Rose aroma={state.original.aroma}/>
+        <Rose scores={Note.all.map(note => Steps(state.original.aroma.score(note)))}/>
         <p class="per-batch">
           "{kilos(state.original.dose)} a batch, for {dollars(usual_cost(state.original))}"
         </p>
@@ -34,14 +34,17 @@ view LotHead(column: Column) {
     id="lot-{column.id}"
     scope="col"
     class="lot ink-{ink_of(column.position)}"
+    class.blend={column.candidate is :blend(_)}
     class.facing={column.position == facing.position}
     class.winning={column.is_winning()}
     class.short={column.standing is :short(_)}
   >
     <RemoveButton column={column}/>
-    <p class="kicker">"Lot {letter(column.position)}"</p>
-    <p class="hop-name">{column.lot.name}</p>
-    <Rose aroma={column.lot.aroma} usual={state.original.aroma}/>
+    <p class="kicker">
+      "{if column.candidate is :lot(_) { "Lot" } else { "Blend" }} {letter(column.position)}"
+    </p>
+    <p class="hop-name">{name_of(column)}</p>
+    <Rose scores={Note.all.map(note => column.candidate.score(note))} usual={state.original.aroma}/>
     <p class="per-batch">"{kilos(column.amount)} a batch, for {dollars(column.cost)}"</p>
     <p class="standing">
       match column.standing {
@@ -50,16 +53,26 @@ view LotHead(column: Column) {
         :behind(points) => "{points} points behind"
         :short(missing) => {
           <strong>"Can’t cover one batch: "</strong>
-          "its {kilos(column.lot.stock)} is {kilos(missing)} short"
+          {why_short(column, missing)}
         }
       }
     </p>
   </th>
 }
 
+fn why_short(column: Column, missing: Kilos) -> Text {
+  match column.candidate {
+    :lot(lot) => "its {kilos(lot.stock)} is {kilos(missing)} short"
+    :blend(blend) => {
+      shortages = blend.batch(state.original).shortages()
+      shortages.map(it => "{part_name(it.part)} is {kilos(it.missing)} short").join(", and ")
+    }
+  }
+}
+
 view RemoveButton(column: Column) {
   fn remove() {
-    toasts.show("Removed {column.lot.name}. Undo brings it back.")
+    toasts.show("Removed {name_of(column)}. Undo brings it back.")
     state.remove_lot(column.id)
   }
 

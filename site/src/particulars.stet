@@ -1,14 +1,16 @@
-// The figures from each hop's label.
+// The figures from each hop's label. A blend's follow its lots, and can't be written over.
 import ./blank { Blank }
 import ./entries
-import ./spread { Chapter, Row }
+import ./figures { dollars, fine_percent, kilos }
+import ./spread { Chapter, PartFigure, Row, name_of }
 import ./state { change_lot, change_original }
 
 pub view Particulars() {
   <Chapter
+    class="particulars"
     numeral="III"
     title="The Particulars"
-    note="As they stand on the label. Write over any of them."
+    note="As they stand on the label. Write over any but a blend’s."
   >
     <Names/>
     <AlphaAcids/>
@@ -28,12 +30,17 @@ view Names() {
       />
     }
     view lot(column) {
-      <Blank
-        label="Name of {column.label()}"
-        entry={entries.name}
-        held={column.lot.name}
-        on.enter={change_lot(column.id, it => it.name = copy value)}
-      />
+      match column.candidate {
+        :lot(sample) => {
+          <Blank
+            label="Name of {column.label()}"
+            entry={entries.name}
+            held={sample.name}
+            on.enter={change_lot(column.id, it => it.name = copy value)}
+          />
+        }
+        :blend(_) => <p class="derived">{name_of(column)}</p>
+      }
     }
   </Row>
 }
@@ -49,12 +56,17 @@ view AlphaAcids() {
       />
     }
     view lot(column) {
-      <Blank
-        label="Alpha acid of {column.label()}"
-        entry={entries.alpha}
-        held={column.lot.alpha}
-        on.enter={change_lot(column.id, it => it.alpha = value)}
-      />
+      match column.candidate {
+        :lot(sample) => {
+          <Blank
+            label="Alpha acid of {column.label()}"
+            entry={entries.alpha}
+            held={sample.alpha}
+            on.enter={change_lot(column.id, it => it.alpha = value)}
+          />
+        }
+        :blend(blend) => <p class="derived">"{fine_percent(blend.alpha())}%"</p>
+      }
     }
   </Row>
 }
@@ -70,12 +82,20 @@ view Prices() {
       />
     }
     view lot(column) {
-      <Blank
-        label="Price of {column.label()}"
-        entry={entries.price}
-        held={column.lot.price}
-        on.enter={change_lot(column.id, it => it.price = value)}
-      />
+      match column.candidate {
+        :lot(sample) => {
+          <Blank
+            label="Price of {column.label()}"
+            entry={entries.price}
+            held={sample.price}
+            on.enter={change_lot(column.id, it => it.price = value)}
+          />
+        }
+        :blend(blend) => {
+          <PartFigure part={blend.first} figure="{dollars(blend.first.lot.price)}/kg"/>
+          <PartFigure part={blend.second} figure="{dollars(blend.second.lot.price)}/kg"/>
+        }
+      }
     }
   </Row>
 }
@@ -86,12 +106,20 @@ view Stocks() {
       <p class="figure"><em>"none left"</em></p>
     }
     view lot(column) {
-      <Blank
-        label="Stock of {column.label()}"
-        entry={entries.stock}
-        held={column.lot.stock}
-        on.enter={change_lot(column.id, it => it.stock = value)}
-      />
+      match column.candidate {
+        :lot(sample) => {
+          <Blank
+            label="Stock of {column.label()}"
+            entry={entries.stock}
+            held={sample.stock}
+            on.enter={change_lot(column.id, it => it.stock = value)}
+          />
+        }
+        :blend(blend) => {
+          <PartFigure part={blend.first} figure={kilos(blend.first.lot.stock)}/>
+          <PartFigure part={blend.second} figure={kilos(blend.second.lot.stock)}/>
+        }
+      }
     }
   </Row>
 }

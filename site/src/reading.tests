@@ -1,5 +1,9 @@
 // Helpers that read the page back, for the page tests.
-import test_tabs { BrowserTab, css }
+import json
+import test_tabs { BrowserTab, css, open_tab }
+import ./bench { Bench, Pairing }
+import ./blending { Share }
+import ./example { example_bench }
 import ./hops { Note }
 
 pub fn totals(tab: BrowserTab) -> List<Text> { tab.texts(css(".total .lot b")) }
@@ -39,4 +43,17 @@ pub fn describe_tinker(tab: BrowserTab) {
   tab.type("Price", "36")
   tab.type("Stock", "16")
   for score in ["Citrus: 4", "Pine: 2", "Fruit: 3", "Earthiness: 0"] { tab.click(score) }
+}
+
+pub fn put_on_the_page(tab: BrowserTab, given: Bench) {
+  tab.store(:local, "stand-in-hop", json.encode(given))
+}
+
+// Opens the example with a blend, as E. The example's lots have the ids 1 to 4.
+pub fn open_with_blend(first: Int, second: Int, share: Share) -> BrowserTab {
+  var given = example_bench()
+  given.add_blend(Pairing { first, second, share })
+  tab = open_tab("/")
+  put_on_the_page(tab, given)
+  tab
 }

@@ -1,5 +1,5 @@
 // Draws an aroma as four hop bracts, each as long as its score.
-import ./hops { Aroma, Note, max_score }
+import ./hops { Aroma, Note, Steps, max_score }
 
 // A bract at its full length, pointing up from the center.
 const outline = "M0 0C-20-14-24-40 0-62C24-40 20-14 0 0Z"
@@ -15,13 +15,14 @@ table corner(note: Note) -> (Int, Int, Int) {
   :earth  => (-130, -52, 40)
 }
 
-// `usual` is the original's aroma, which is traced over a lot's in a dashed line.
-pub view Rose(aroma: Aroma, usual: Aroma? = none) {
+// `scores` has one for each note, in order. `usual` is the original's aroma, which is traced over a
+// lot's in a dashed line.
+pub view Rose(scores: [Steps], usual: Aroma? = none) {
   <svg class="rose" viewBox="-85 -46 170 92" aria-hidden="true">
-    for note in Note.all {
+    for at, note in Note.all key note {
       (angle, x, y) = corner(note)
       <g transform="rotate({angle})">
-        <g class="bract" data-note={note.name} transform="scale({length(aroma, note)})">
+        <g class="bract" data-note={note.name} transform="scale({length(F64(scores[at]))})">
           <path d={outline}/>
           <path class="veins" d={veins}/>
         </g>
@@ -30,7 +31,7 @@ pub view Rose(aroma: Aroma, usual: Aroma? = none) {
             class="tracing"
             data-note={note.name}
             d={outline}
-            transform="scale({length(traced, note)})"
+            transform="scale({length(F64(traced.score(note)))})"
           />
         }
       </g>
@@ -42,4 +43,4 @@ pub view Rose(aroma: Aroma, usual: Aroma? = none) {
   </svg>
 }
 
-fn length(aroma: Aroma, note: Note) -> F64 { F64(aroma.score(note)) / F64(max_score) }
+fn length(score: F64) -> F64 { score / F64(max_score) }

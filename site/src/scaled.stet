@@ -1,9 +1,10 @@
 // What each lot comes to once it's scaled to the original's bitterness.
 import ./blank { Blank }
+import ./blending { Batch }
 import ./entries
-import ./figures { dollars, kilos, plain_percent }
+import ./figures { dollars, fine_percent, kilos, plain_percent }
 import ./scaling { Cost, usual_cost }
-import ./spread { Chapter, Row }
+import ./spread { Chapter, PartFigure, Row, part_name }
 import ./state { change_original }
 
 // More casks than this can't be counted at a glance, so then none are drawn.
@@ -32,8 +33,17 @@ view Amounts() {
       />
     }
     view lot(column) {
-      ratio = "{plain_percent(state.original.alpha)} ÷ {plain_percent(column.lot.alpha)}"
+      alpha = match column.candidate {
+        :lot(sample) => plain_percent(sample.alpha)
+        :blend(blend) => fine_percent(blend.alpha())
+      }
+      ratio = "{plain_percent(state.original.alpha)} ÷ {alpha}"
       <Figure text={kilos(column.amount)} remark="{kilos(state.original.dose)} × {ratio}"/>
+      if column.candidate is :blend(blend) {
+        batch = blend.batch(state.original)
+        <PartFigure part={blend.first} figure={kilos(batch.first.amount)}/>
+        <PartFigure part={blend.second} figure={kilos(batch.second.amount)}/>
+      }
     }
   </Row>
 }
@@ -45,6 +55,11 @@ view Costs() {
     view original() { <p class="figure">{dollars(@usual)}</p> }
     view lot(column) {
       <Figure text={dollars(column.cost)} remark={compare(column.cost, @usual)}/>
+      if column.candidate is :blend(blend) {
+        batch = blend.batch(state.original)
+        <PartFigure part={blend.first} figure={dollars(batch.first.cost)}/>
+        <PartFigure part={blend.second} figure={dollars(batch.second.cost)}/>
+      }
     }
   </Row>
 }
@@ -70,6 +85,9 @@ view Batches() {
         }
       />
       if @wanted <= most_casks { <Casks wanted={@wanted} covered={column.batches}/> }
+      if column.batches < @wanted and column.candidate is :blend(blend) {
+        <p class="runs-out">{say_which_runs_out(blend.batch(state.original))}</p>
+      }
     }
   </Row>
 }
@@ -89,6 +107,15 @@ view Casks(wanted: Int, covered: Size) {
       </svg>
     }
   </div>
+}
+
+fn say_which_runs_out(batch: Batch) -> Text {
+  names = batch.first_to_run_out().map(portion => part_name(portion.part))
+  if names is [only] {
+    "{only} runs out first"
+  } else {
+    "Both {names.join(" and ")} run out together"
+  }
 }
 
 fn compare(cost: Cost, usual: Cost) -> Text {

@@ -1,6 +1,7 @@
 // The brewer's own scores for each hop's aroma.
 import page
-import ./hops { Note, Score, max_score }
+import ./figures { steps }
+import ./hops { Note, Score, Steps, max_score }
 import ./spread { Chapter, Row }
 import ./state
 
@@ -21,14 +22,18 @@ pub view Sniffing() {
           />
         }
         view lot(column) {
-          score = column.lot.aroma.score(note)
-          <ScorePicker
-            label="{note.label} of {column.label()}"
-            score={score}
-            usual={usual}
-            on.pick={state.change_lot(column.id, it => it.aroma.set_score(note, value))}
-          />
-          <small>{compare(score, usual)}</small>
+          score = column.candidate.score(note)
+          if column.candidate is :lot(sample) {
+            <ScorePicker
+              label="{note.label} of {column.label()}"
+              score={sample.aroma.score(note)}
+              usual={usual}
+              on.pick={state.change_lot(column.id, it => it.aroma.set_score(note, value))}
+            />
+          } else {
+            <p class="averaged">{steps(score)}</p>
+          }
+          <small>{compare(score, Steps(usual))}</small>
         }
       </Row>
     }
@@ -59,7 +64,11 @@ pub view ScorePicker(label: Str, score: Score?, usual: Score? = none, on.pick: S
   </div>
 }
 
-fn compare(score: Score, usual: Score) -> Text {
+fn compare(score: Steps, usual: Steps) -> Text {
   if score == usual { return "a match" }
-  if score > usual { "{score - usual} too much" } else { "{usual - score} too little" }
+  if score > usual {
+    "{steps(score - usual)} too much"
+  } else {
+    "{steps(usual - score)} too little"
+  }
 }

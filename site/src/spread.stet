@@ -1,8 +1,10 @@
 // The rows of the open book. It's one table, in which a row's heading and the original's cell are
 // the left-hand page, and the lots' cells are the right-hand one.
+import ./blending { Part }
 import ./columns { Column }
 import ./facing
 import ./hops { letter }
+import ./names
 import ./state
 
 // How many colors the style sheet has for lots.
@@ -51,8 +53,17 @@ view LotCells(cell: view(Column)) {
 pub view LotName(column: Column) {
   <span class="lot-name">
     <span class="lot-letter ink-{ink_of(column.position)}">{letter(column.position)}</span>
-    " {column.lot.name}"
+    " {name_of(column)}"
   </span>
 }
+
+// A figure for one of a blend's two lots.
+pub view PartFigure(part: Part, figure: Str) {
+  <p class="part"><span>"{part_name(part)} "</span><span>{figure}</span></p>
+}
+
+pub fn name_of(column: Column) -> Text { names.name_of(column.candidate, state.part_names) }
+
+pub fn part_name(part: Part) -> Text { state.part_names[part.position] }
 
 pub fn ink_of(position: Size) -> Int { position % ink_count + 1 }

@@ -8,6 +8,7 @@ import ./contest { find_contenders }
 import ./example { example_bench }
 import ./hops { Lot, Original }
 import ./marks { Criterion }
+import ./names
 import ./verdict { judge }
 import ./weights { Weight, Weights }
 
@@ -23,6 +24,7 @@ pub live is_save_unreadable = @saved.is_unreadable
 pub live original = @current.original
 pub live priorities = @current.weights
 pub live lot_columns = lay_out(@current)
+pub live part_names = names.part_names(@current.lots.values())
 pub live contenders = find_contenders(@original, @current.field())
 pub live outcome = judge(@current)
 pub live can_undo = @history.can_undo()

@@ -1,4 +1,5 @@
-// Puts the result into words: which lot wins, and the smallest change that would pick another.
+// Puts the result into words: which lot or blend wins, and the smallest change that would pick
+// another.
 import ./bench { Bench }
 import ./candidates { covers_a_batch }
 import ./columns { lay_out }
@@ -22,7 +23,7 @@ pub fn judge(bench: Bench) -> Verdict {
   spec winning = winners_at(bench, bench.weights)
   claim result.headline == match winning.size {
     0 if bench.lots.is_empty() => "There’s nothing to compare yet."
-    0 => "No lot can cover one batch."
+    0 => "No {kinds(bench)} can cover one batch."
     1 => "{list_names(bench, winning)} is the best stand-in."
     _ if bench.weights.best_possible() == 0 => "With every weight at zero, it’s a tie."
     else => "{list_names(bench, winning)} tie for first."
@@ -63,7 +64,7 @@ pub fn judge(bench: Bench) -> Verdict {
   contenders = find_contenders(bench.original, bench.field())
   if contenders.is_empty() {
     return Verdict {
-      headline: "No lot can cover one batch.",
+      headline: "No {kinds(bench)} can cover one batch.",
       sentence: "So none wins, whatever your priorities.",
     }
   }
@@ -77,7 +78,8 @@ pub fn judge(bench: Bench) -> Verdict {
   suggestion = smallest_upset(contenders, bench.weights)
   sentence = match suggestion {
     some(changed) => describe_upset(bench, changed)
-    none => "No change of priorities would give a different winner: {why_settled(contenders)}."
+    none =>
+      "No change of priorities would give a different winner: {why_settled(bench, contenders)}."
   }
 
   winners = winners_at(bench, bench.weights)
@@ -91,7 +93,7 @@ pub fn judge(bench: Bench) -> Verdict {
 
 // Whether a lot that wins now wouldn't at the changed weights.
 spec fn unseats(bench: Bench, changed: Weights) -> Bool {
-  any position in 0..bench.lots.size {
+  any position in 0..bench.field().size {
     is_winner(bench.original, bench.field(), bench.weights, position)
       and not is_winner(bench.original, bench.field(), changed, position)
   }
@@ -122,7 +124,7 @@ fn announce(bench: Bench, winners: [Size]) -> Text {
 }
 
 fn caveat_for(bench: Bench, winners: [Size]) -> Text? {
-  require winners.all(winner => winner < bench.lots.size)
+  require winners.all(winner => winner < bench.lots.size + bench.blends.size)
 
   // There's one exactly when a sole winner's column shows too few batches, and it gives that count.
   spec shown = lay_out(bench)
@@ -140,9 +142,14 @@ fn caveat_for(bench: Bench, winners: [Size]) -> Text? {
   "It covers {covered} of the {wanted} batches wanted."
 }
 
-fn why_settled(contenders: [Contender]) -> Text {
-  if contenders.size == 1 { return "no other lot can cover a batch" }
-  "no other lot that covers a batch has a better mark for anything"
+// It says "here", since a blend that she hasn't added might do better.
+fn kinds(bench: Bench) -> Str {
+  if bench.blends.is_empty() { "lot" } else { "lot or blend here" }
+}
+
+fn why_settled(bench: Bench, contenders: [Contender]) -> Text {
+  if contenders.size == 1 { return "no other {kinds(bench)} can cover a batch" }
+  "no other {kinds(bench)} that covers a batch has a better mark for anything"
 }
 
 fn describe_upset(bench: Bench, changed: Weights) -> Text {
@@ -184,7 +191,7 @@ fn describe_move(label: Str, from: Weight, to: Weight) -> Text {
 }
 
 fn list_names(bench: Bench, winners: [Size]) -> Text {
-  require winners.all(winner => winner < bench.lots.size)
+  require winners.all(winner => winner < bench.lots.size + bench.blends.size)
   claim if winners is [only] { result == distinct_names(bench)[only] }
 
   distinct = distinct_names(bench)

@@ -1,4 +1,4 @@
-import ./by_hand { close_bench, slid, sliders }
+import ./by_hand { blended_bench, close_bench, columns_of, slid, sliders }
 import ./example { example_bench, morning_star, north_beacon, old_friar, priorities, wrens_early }
 import ./hops { Aroma, Lot }
 
@@ -54,6 +54,17 @@ test "namesakes are told apart even if one has a space too many" {
   expect found.sentence.ends_with("Early (lot B) wins.")
 }
 
+test "a blend that's added twice ties with itself, and the slip gives both letters" {
+  var given = example_bench()
+  for _ in 0..2 {
+    given.add_blend(bench.Pairing { first: 1, second: 4, share: 2 })
+  }
+
+  name = "20% Wren’s Early with 80% Morning Star"
+  expect judge(given).headline == "{name} (blend E) and {name} (blend F) tie for first."
+  expect judge(given).caveat is none
+}
+
 test "with every weight at zero, one notch picks a winner" {
   nothing = Weights { citrus: 0, pine: 0, fruit: 0, earth: 0, cost: 0, supply: 0 }
   found = verdict_on([old_friar, wrens_early], weighted: nothing)
@@ -88,6 +99,7 @@ test "on any bench, the slip says what the plain model does" (given: Bench) { ch
 
 test "on a close bench, the slip says what the plain model does" (seed: u64) {
   check_slip(close_bench(seed))
+  check_slip(blended_bench(seed))
 }
 
 test "close benches bring out every kind of verdict, and each is right" {
@@ -119,16 +131,17 @@ test "close benches bring out every kind of verdict, and each is right" {
 fn check_slip(given: Bench) {
   (slip, start) = (judge(given), sliders(given.weights))
   winning = by_hand.winners(given, start)
+  kind = if given.blends.size > 0 { "lot or blend here" } else { "lot" }
   expect slip.headline == match winning.size {
     0 if given.lots.is_empty() => "There’s nothing to compare yet."
-    0 => "No lot can cover one batch."
+    0 => "No {kind} can cover one batch."
     1 => "{listed_names(given, winning)} is the best stand-in."
     _ if start.sum() == 0 => "With every weight at zero, it’s a tie."
     else => "{listed_names(given, winning)} tie for first."
   }
 
   wanted = given.original.batches_wanted
-  covered = winning.map(winner => by_hand.batches(given.original, given.lots.values()[winner]))
+  covered = winning.map(winner => by_hand.batches(given.original, columns_of(given)[winner]))
   if covered is [count] and count < wanted {
     expect slip.caveat == "It covers {count} of the {wanted} batches wanted."
   } else {
@@ -136,13 +149,13 @@ fn check_slip(given: Bench) {
   }
 
   expect (slip.suggestion is none) == is_settled(given, winning)
-  in_the_running = given.lots.values().count(lot => not by_hand.is_short(given.original, lot))
+  in_the_running = columns_of(given).count(column => not by_hand.is_short(given.original, column))
   expect slip.sentence == match slip.suggestion {
     some(changed) => sentence_for(given, sliders(changed))
     none if given.lots.is_empty() => "Add a lot, and it’s judged against the original."
     none if in_the_running == 0 => "So none wins, whatever your priorities."
-    none if in_the_running == 1 => "{no_change} no other lot can cover a batch."
-    none => "{no_change} no other lot that covers a batch has a better mark for anything."
+    none if in_the_running == 1 => "{no_change} no other {kind} can cover a batch."
+    none => "{no_change} no other {kind} that covers a batch has a better mark for anything."
   }
 
   suggested = sliders(slip.suggestion else return)

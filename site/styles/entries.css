@@ -76,6 +76,24 @@
 :is(.amounts, .costs, .batches) > * { vertical-align: baseline }
 :is(.amounts, .costs, .batches) small { text-align: right }
 
+/* A blend's figures follow from its lots, so they're printed where a lot's are written in. */
+.averaged { color: var(--ink); font-weight: 700; line-height: 1.5rem; text-align: center }
+.derived, .runs-out { font-size: 0.92rem; text-align: right }
+.runs-out { margin-top: 0.3rem; color: var(--rubric); font-style: italic }
+
+.part {
+  display: flex;
+  flex-wrap: wrap;
+  align-items: baseline;
+  column-gap: 0.3rem;
+  font-size: 0.9rem;
+
+  :first-child { color: var(--faded); font-size: 0.82rem }
+  :last-child { margin-left: auto }
+}
+
+.amounts .part :last-child { font-weight: 700 }
+
 .casks {
   display: flex;
   flex-wrap: wrap;

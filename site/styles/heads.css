@@ -2,6 +2,7 @@
 
 .kicker { color: var(--ink); font-size: 0.92rem; font-variant-caps: small-caps; letter-spacing: 0.14em }
 .hop-name { font-size: 1.4rem }
+.blend .hop-name { font-size: 1.05rem; text-wrap: balance }
 .per-batch { color: var(--faded); font-size: 0.92rem }
 
 .standing { margin-top: 0.35rem; min-height: 2.5em; font-size: 0.95rem; font-style: italic }
