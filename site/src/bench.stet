@@ -138,15 +138,24 @@ pub fn Bench.add_blend(edit self, pairing: Pairing, least_id: Int = 1) {
   @blends[id] = in_order
 }
 
+// `share` is for the earlier of the blend's lots.
 pub fn Bench.set_share(edit self, id: Int, share: Share) {
   claim @blends.keys() == old @blends.keys()
   claim every other, pairing in old @blends {
-    @blends.get(other) == if other == id { Pairing { ..pairing, share } } else { pairing }
+    if other == id {
+      (old self).mix(pairing) is some(blend)
+        and @blends.get(id) == Pairing { ..(old self).pairing_for(blend), share }
+    } else {
+      @blends.get(other) == pairing
+    }
   }
 
   claim identical(@lots, old @lots) and @original == old @original and @weights == old @weights
 
-  if edit @blends.get(id) is some(pairing) { pairing.share = share }
+  pairing = @blends.get(id) else return
+  blend = @mix(pairing) else return
+  changed = Pairing { ..@pairing_for(blend), share }
+  @blends[id] = changed
 }
 
 pub fn Bench.remove_blend(edit self, id: Int) {

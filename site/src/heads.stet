@@ -1,6 +1,7 @@
 // The top of each column, which names the hop and says where it stands.
 import icons { Icon }
 import widgets/toasts
+import ./blending { Share }
 import ./columns { Column }
 import ./facing
 import ./figures { dollars, kilos }
@@ -44,6 +45,13 @@ view LotHead(column: Column) {
       "{if column.candidate is :lot(_) { "Lot" } else { "Blend" }} {letter(column.position)}"
     </p>
     <p class="hop-name">{name_of(column)}</p>
+    if column.candidate is :blend(blend) {
+      <SharePicker
+        label="Shares of {column.label()}"
+        share={blend.first.share}
+        on.pick={state.set_share(column.id, value)}
+      />
+    }
     <Rose scores={Note.all.map(note => column.candidate.score(note))} usual={state.original.aroma}/>
     <p class="per-batch">"{kilos(column.amount)} a batch, for {dollars(column.cost)}"</p>
     <p class="standing">
@@ -70,16 +78,35 @@ fn why_short(column: Column, missing: Kilos) -> Text {
   }
 }
 
+// `share` is the first lot's.
+pub view SharePicker(label: Str, share: Share, on.pick: Share) {
+  <select class="shares" aria-label={label} value={share} on.change={on.pick(value)}>
+    for choice in 1..=9 {
+      <option value={choice}>"{10 * choice}% and {100 - 10 * choice}%"</option>
+    }
+  </select>
+}
+
 view RemoveButton(column: Column) {
   fn remove() {
-    toasts.show("Removed {name_of(column)}. Undo brings it back.")
-    state.remove_lot(column.id)
+    name = name_of(column)
+    var blends_gone = 0
+    match column.candidate {
+      :lot(_) => blends_gone = state.remove_lot(column.id)
+      :blend(_) => state.remove_blend(column.id)
+    }
+
+    toasts.show(match blends_gone {
+      0 => "Removed {name}. Undo brings it back."
+      1 => "Removed {name} and its blend. Undo brings both back."
+      else => "Removed {name} and its {blends_gone} blends. Undo brings them all back."
+    })
   }
 
   <button
     class="ghost icon small remove"
     aria-label="Remove {column.label()}"
-    data-tip="Remove this lot"
+    data-tip={if column.candidate is :lot(_) { "Remove this lot" } else { "Remove this blend" }}
     on.click={remove()}
   >
     <Icon name={icons.x}/>

@@ -1,5 +1,7 @@
 import test_tabs { css, open_tab }
-import ./reading { describe_tinker, enter, headline, lot_names, scores, totals }
+import ./reading {
+  describe_tinker, enter, headline, lot_names, open_with_blend, scores, standings, totals,
+}
 
 with test_tabs
 
@@ -69,4 +71,67 @@ test "each button that discards her entries points to Undo, which brings them al
     expect tab.stored(:local, "stand-in-hop") == before
     tab.click("Redo")
   }
+}
+
+test "a blend's shares are changed in its column, and stay when the weights change" {
+  tab = open_with_blend(1, 2, 5)
+  tab.type("Shares of blend E", "30% and 70%")
+  expect tab.texts(css(".amounts .part")) == ["Wren’s Early 0.52 kg", "North Beacon 1.212 kg"]
+  expect tab.texts(css(".ink-5 .figure")) == ["1.732 kg", "$61.31", "8 covered"]
+  expect totals(tab)[4] == "206.8"
+  expect tab.has_text(
+    css(".sentence"),
+    "is 3 notches: lower the supply weight from 3 to 0, and Wren’s Early wins.",
+  )
+
+  tab.click("Try it")
+  tab.reload()
+  expect headline(tab) == "Wren’s Early is the best stand-in."
+  expect lot_names(tab)[4] == "30% Wren’s Early with 70% North Beacon"
+  expect tab.value("Shares of blend E") == "3"
+}
+
+test "a blend whose shares leave it short stays, and wins at no notch" {
+  tab = open_with_blend(1, 4, 2)
+  expect tab.count(css(".track .ink-5")) > 0
+  tab.type("Shares of blend E", "10% and 90%")
+  expect tab.texts(css(".amounts .part")) == ["Wren’s Early 0.221 kg", "Morning Star 1.984 kg"]
+  expect standings(tab)[4] == "Can’t cover one batch: Morning Star is 0.184 kg short"
+  expect totals(tab)[4] == "199.4" and tab.texts(css(".total .winning")) == ["196.6"]
+  expect tab.count(css(".track .ink-5")) == 0
+  tab.click("Undo")
+  expect tab.value("Shares of blend E") == "2" and standings(tab)[4] == "Best stand-in"
+}
+
+test "a blend goes with either of its lots, and one Undo brings both back" {
+  tab = open_with_blend(1, 2, 5)
+  before = lot_names(tab)
+  tab.click("Remove lot B")
+  expect lot_names(tab) == ["Wren’s Early", "Old Friar", "Morning Star"]
+  expect tab.has_text(css(".toasts"), "Removed North Beacon and its blend.")
+  tab.click("Undo")
+  expect lot_names(tab) == before and standings(tab)[4] == "Best stand-in"
+
+  tab.click("Remove lot C")
+  expect tab.texts(css(".winning .kicker")) == ["Blend D"] and totals(tab)[3] == "213.2"
+  expect tab.texts(css(".ink-4 .figure")) == ["1.93 kg", "$67.55", "10 covered"]
+}
+
+test "however a blend of the last lot is moved or removed, Undo brings it back" {
+  tab = open_with_blend(2, 4, 1)
+  before = lot_names(tab)
+  (button, left) =
+    each(("Remove blend E", 4), ("Remove lot A", 4), ("Remove lot D", 3), ("Clear the bench", 0))
+  tab.click(button)
+  expect lot_names(tab).size == left and lot_names(tab).has(before[4]) == (button == "Remove lot A")
+  tab.click("Undo")
+  expect lot_names(tab) == before
+}
+
+test "the example comes back without her blends" {
+  tab = open_with_blend(1, 2, 5)
+  tab.click("Clear the bench")
+  expect tab.has_text(css(".toasts"), "Removed every lot and blend.")
+  tab.click("Bring back the example")
+  expect totals(tab) == ["196.6", "189.3", "184.4", "201.2"]
 }

@@ -3,6 +3,7 @@ import router
 import storage
 import extra/undo { History }
 import ./bench { Bench }
+import ./blending { Share }
 import ./columns { lay_out }
 import ./contest { find_contenders }
 import ./example { example_bench }
@@ -68,7 +69,17 @@ pub fn add_lot(lot: Lot) {
   change(it => it.add_lot(lot, least_id: now))
 }
 
-pub fn remove_lot(id: Int) { change(it => it.remove_lot(id)) }
+// Returns how many blends went with it, which includes any that this tab hadn't heard of.
+pub fn remove_lot(id: Int) -> Size {
+  release_slider()
+  before = save(it => it.remove_lot(id))
+  record_step(before)
+  before.blends.count((_, pairing) => pairing.uses(id))
+}
+
+pub fn set_share(id: Int, share: Share) { change(it => it.set_share(id, share)) }
+
+pub fn remove_blend(id: Int) { change(it => it.remove_blend(id)) }
 
 pub fn remove_all_lots() { change(it => it.clear()) }
 

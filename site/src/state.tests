@@ -1,7 +1,8 @@
 import json
 import test_tabs { BrowserTab, css, open_tab, role, wait }
+import ./bench { Pairing }
 import ./example { old_friar }
-import ./reading { describe_tinker, enter, lot_names, scores, totals }
+import ./reading { describe_tinker, enter, lot_names, open_with_blend, scores, totals }
 
 with test_tabs
 
@@ -163,6 +164,25 @@ test "removing a lot in a tab that was frozen doesn't remove the one that took i
   tab.store(:local, "stand-in-hop", other.stored(:local, "stand-in-hop"), is_heard: false)
   tab.click("Remove lot D")
   expect lot_names(tab) == ["Wren’s Early", "North Beacon", "Old Friar", "Tinker"]
+}
+
+test "two tabs share a blend, and each other's changes to it" {
+  (first, second) = (open_with_blend(1, 2, 5), open_tab("/"))
+  first.type("Shares of blend E", "30% and 70%")
+  enter(second, "Name of lot A", "Goldfinch")
+  expect lot_names(first)[4] == "30% Goldfinch with 70% North Beacon"
+  expect second.value("Shares of blend E") == "3"
+  second.click("Remove blend E")
+  expect lot_names(first).size == 4
+}
+
+test "removing a lot in a tab that was frozen counts the blends that it hadn't heard of" {
+  tab = open_with_blend(1, 2, 5)
+  var theirs = saved_bench(tab)
+  theirs.add_blend(Pairing { first: 2, second: 3, share: 5 })
+  tab.store(:local, "stand-in-hop", json.encode(theirs), is_heard: false)
+  tab.click("Remove lot B")
+  expect tab.has_text(css(".toasts"), "and its 2 blends") and lot_names(tab).size == 3
 }
 
 test "however a lot leaves the bench, its id isn't given to another" {

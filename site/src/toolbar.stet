@@ -32,6 +32,9 @@ pub view Toolbar() {
 }
 
 fn clear() {
+  has_blends = state.lot_columns.any(column => column.candidate is :blend(_))
   state.remove_all_lots()
-  toasts.show("Removed every lot. Undo brings them back.")
+  toasts.show(
+    "Removed every {if has_blends { "lot and blend" } else { "lot" }}. Undo brings them back."
+  )
 }

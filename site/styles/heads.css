@@ -5,6 +5,16 @@
 .blend .hop-name { font-size: 1.05rem; text-wrap: balance }
 .per-batch { color: var(--faded); font-size: 0.92rem }
 
+thead .shares {
+  width: auto;
+  height: 1.7rem;
+  min-height: 0;
+  margin-top: 0.2rem;
+  padding-block: 0;
+  background-color: var(--paper);
+  font-size: 0.92rem;
+}
+
 .standing { margin-top: 0.35rem; min-height: 2.5em; font-size: 0.95rem; font-style: italic }
 .short .standing { color: var(--rubric) }
 .short .standing strong { display: block; font-style: normal }
