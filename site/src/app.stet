@@ -4,6 +4,7 @@ import widgets/tooltips
 import ./book { Book }
 import ./cone { Cone }
 import ./method { Method }
+import ./new_blend { NewBlendDialog }
 import ./new_lot { NewLotDialog }
 import ./slip { Slip }
 import ./state
@@ -30,6 +31,7 @@ view Page() {
     <Slip/>
     <Method/>
     <NewLotDialog/>
+    <NewBlendDialog/>
     <toasts.ToastList/>
     <tooltips.Tooltips/>
   </main>

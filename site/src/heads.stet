@@ -1,7 +1,7 @@
 // The top of each column, which names the hop and says where it stands.
 import icons { Icon }
 import widgets/toasts
-import ./blending { Share }
+import ./blending { Blend, Share }
 import ./columns { Column }
 import ./facing
 import ./figures { dollars, kilos }
@@ -71,11 +71,13 @@ view LotHead(column: Column) {
 fn why_short(column: Column, missing: Kilos) -> Text {
   match column.candidate {
     :lot(lot) => "its {kilos(lot.stock)} is {kilos(missing)} short"
-    :blend(blend) => {
-      shortages = blend.batch(state.original).shortages()
-      shortages.map(it => "{part_name(it.part)} is {kilos(it.missing)} short").join(", and ")
-    }
+    :blend(blend) => say_which_are_short(blend)
   }
+}
+
+pub fn say_which_are_short(blend: Blend) -> Text {
+  shortages = blend.batch(state.original).shortages()
+  shortages.map(it => "{part_name(it.part)} is {kilos(it.missing)} short").join(", and ")
 }
 
 // `share` is the first lot's.

@@ -26,6 +26,13 @@ pub view Method() {
         </dd>
       </div>
       <div>
+        <dt>"A blend"</dt>
+        <dd>
+          "Its alpha acid and scores are its lots’, averaged by the shares. Each lot’s amount is "
+          "rounded up to the gram and priced. Then it’s marked, and competes, as a lot does."
+        </dd>
+      </div>
+      <div>
         <dt>"The smallest change"</dt>
         <dd>
           "It’s the fewest notches, counted over all six weights, that would put another lot ahead "

@@ -63,7 +63,7 @@ fn submit() {
   state.add_lot(lot)
   toasts.show("{lot.name} is on the bench.")
   close_and_clear()
-  if state.lot_columns.last() is some(added) { facing.turn_to(added.id) }
+  if state.current.lots.keys().last() is some(added) { facing.turn_to(added) }
 }
 
 pub view NewLotDialog() {

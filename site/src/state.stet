@@ -2,7 +2,7 @@
 import router
 import storage
 import extra/undo { History }
-import ./bench { Bench }
+import ./bench { Bench, Pairing }
 import ./blending { Share }
 import ./columns { lay_out }
 import ./contest { find_contenders }
@@ -19,8 +19,8 @@ var history = History<Bench>.new()
 var before_drag: Bench? = none
 
 live saved = storage.slot("stand-in-hop", example_bench(), on.outside_change: forget_history())
-live current = @saved.value
 
+pub live current = @saved.value
 pub live is_save_unreadable = @saved.is_unreadable
 pub live original = @current.original
 pub live priorities = @current.weights
@@ -75,6 +75,11 @@ pub fn remove_lot(id: Int) -> Size {
   before = save(it => it.remove_lot(id))
   record_step(before)
   before.blends.count((_, pairing) => pairing.uses(id))
+}
+
+pub fn add_blend(pairing: Pairing) {
+  now = Clock.now().ms()
+  change(it => it.add_blend(pairing, least_id: now))
 }
 
 pub fn set_share(id: Int, share: Share) { change(it => it.set_share(id, share)) }

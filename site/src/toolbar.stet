@@ -1,6 +1,7 @@
 // The buttons that act on the whole bench.
 import icons { Icon }
 import widgets/toasts
+import ./new_blend
 import ./new_lot
 import ./state
 
@@ -27,6 +28,7 @@ pub view Toolbar() {
     <button class="ghost" disabled={state.lot_columns.is_empty()} on.click={clear()}>
       "Clear the bench"
     </button>
+    <button on.click={new_blend.open()}><Icon name={icons.blend}/>"Add a blend"</button>
     <button class="primary" on.click={new_lot.open()}><Icon name={icons.plus}/>"Add a lot"</button>
   </div>
 }

@@ -17,3 +17,22 @@
 .form-row .advice { grid-column: 2 }
 
 .instruction { margin: 0.5rem 0 0; color: var(--faded); font-style: italic; line-height: 1.25 }
+
+.new-blend select { width: 100%; min-width: 0 }
+
+.forecast {
+  display: grid;
+  grid-auto-columns: minmax(0, 1fr);
+  grid-auto-flow: column;
+  gap: 1rem;
+  min-height: 8.5rem;
+  padding-top: 0.65rem;
+  border-top: 3px double var(--rule);
+  line-height: 1.25;
+  text-align: center;
+  overflow-wrap: anywhere;
+
+  p { margin: 0; font-size: 0.95rem }
+  b { font-size: 1.9rem; font-weight: 400 }
+  small { display: block; color: var(--faded); font-size: 0.9rem; font-style: italic }
+}

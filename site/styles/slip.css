@@ -30,3 +30,6 @@
 .book :is(input, button, textarea):not(:hover) { scroll-margin-bottom: 10rem }
 
 .toasts { --toasts-inset: auto 1rem 8.5rem auto }
+
+/* On a phone, that would be over an open form's buttons. */
+:root:has(dialog[open]) .toasts { --toasts-inset: auto 1rem 0.5rem auto }
