@@ -9,8 +9,8 @@ import ./sniffing { Sniffing }
 import ./spread { LotName }
 import ./state
 
-// This many lots fit a wide window, which then has no need of the index.
-const lots_that_fit = 4
+// This many columns fit a window 1280 wide, which then has no need of the index.
+const columns_that_fit = 5
 
 pub view Book() {
   if not state.lot_columns.is_empty() { <ThumbIndex/> }
@@ -28,7 +28,11 @@ pub view Book() {
 }
 
 view ThumbIndex() {
-  <div class="thumb-index" class.spare={state.lot_columns.size <= lots_that_fit}>
+  <div
+    class="thumb-index"
+    class.spare={state.lot_columns.size < columns_that_fit}
+    class.just-fits={state.lot_columns.size == columns_that_fit}
+  >
     <tabs.Tabs
       id="lots"
       aria-label="Turn to a lot"

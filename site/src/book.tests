@@ -1,6 +1,6 @@
 import test_tabs { BrowserTab, css, open_blank_tab, open_tab, wait }
 import ./marks { Criterion }
-import ./reading { describe_tinker, enter, lot_names, standings, totals }
+import ./reading { describe_tinker, enter, lot_names, open_with_blend, standings, totals }
 
 with test_tabs
 
@@ -81,6 +81,36 @@ test "a figure that was just typed counts once a finger drags a slider" {
   tab.finger_up()
   expect tab.value("Pine weight") == "0"
   expect standings(tab) == ["Can’t cover one batch: its 1 kg is 1.7 kg short"]
+}
+
+test "at 1280 wide, five whole columns fit beside the original, with no need of the index" {
+  tab = open_with_blend(1, 2, 5)
+  for width in [1280, 1320, 1920] {
+    tab.resize(width, 800)
+    expect not tab.overflows_horizontally(css(".pages, html"))
+    expect not tab.is_visible(css(".thumb-index"))
+  }
+
+  tab.resize(1220, 800)
+  expect tab.is_visible(css(".thumb-index"))
+}
+
+test "a long name leaves its drawing and figures in line with its neighbors'" {
+  tab = open_with_blend(1, 2, 5)
+  tab.resize(1280, 800)
+  enter(tab, each("Name of lot A", "Name of the original"), "Hallertauer Mittelfrüh ".repeat(4))
+  for part in [".rose", ".per-batch", ".standing", ".total b"] {
+    tops = tab.bounding_boxes(css(part)).map(box => box.y)
+    expect tops.size >= 5 and tops.all(top => top == tops[0])
+  }
+}
+
+test "a printout has the blends, with both amounts" {
+  tab = open_with_blend(1, 2, 3)
+  tab.resize(718, 1047)
+  tab.set_printing(true)
+  expect not tab.overflows_horizontally(css(".pages, html"))
+  expect tab.texts(css(".amounts .part")) == ["Wren’s Early 0.52 kg", "North Beacon 1.212 kg"]
 }
 
 fn open_on_a_phone() -> BrowserTab {

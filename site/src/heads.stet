@@ -9,23 +9,37 @@ import ./hops { Kilos, Note, Steps, letter }
 import ./new_lot
 import ./rose { Rose }
 import ./scaling { usual_cost }
-import ./spread { ink_of, name_of, part_name }
+import ./spread { LotCells, ink_of, name_of, part_name }
 import ./state
 
+// The names have a row of their own, so that a long one moves every drawing down alike.
 pub view Heads() {
   <thead>
     <tr tabindex="-1">
       <th class="verso" scope="col" colspan="2">
         <p class="kicker">"The original"</p>
         <p class="hop-name">{state.original.name}</p>
+      </th>
+      for column in state.lot_columns { <LotHead column={column}/> }
+      if state.lot_columns.is_empty() {
+        <td class="empty-bench"><p class="hop-name">"The bench is clear."</p></td>
+      }
+    </tr>
+    <tr class="portraits" tabindex="-1">
+      <td class="verso" colspan="2">
         <Rose scores={Note.all.map(note => Steps(state.original.aroma.score(note)))}/>
         <p class="per-batch">
           "{kilos(state.original.dose)} a batch, for {dollars(usual_cost(state.original))}"
         </p>
         <p class="standing">"Run out. Its aroma is traced in dashes over each lot’s."</p>
-      </th>
-      for column in state.lot_columns { <LotHead column={column}/> }
-      if state.lot_columns.is_empty() { <EmptyBench/> }
+      </td>
+      if state.lot_columns.is_empty() {
+        <EmptyBench/>
+      } else {
+        <LotCells>
+          view cell(column) { <Portrait column={column}/> }
+        </LotCells>
+      }
     </tr>
   </thead>
 }
@@ -52,20 +66,23 @@ view LotHead(column: Column) {
         on.pick={state.set_share(column.id, value)}
       />
     }
-    <Rose scores={Note.all.map(note => column.candidate.score(note))} usual={state.original.aroma}/>
-    <p class="per-batch">"{kilos(column.amount)} a batch, for {dollars(column.cost)}"</p>
-    <p class="standing">
-      match column.standing {
-        :wins => <strong class="stamp">"Best stand-in"</strong>
-        :tied => <strong class="stamp">"Tied for first"</strong>
-        :behind(points) => "{points} points behind"
-        :short(missing) => {
-          <strong>"Can’t cover one batch: "</strong>
-          {why_short(column, missing)}
-        }
-      }
-    </p>
   </th>
+}
+
+view Portrait(column: Column) {
+  <Rose scores={Note.all.map(note => column.candidate.score(note))} usual={state.original.aroma}/>
+  <p class="per-batch">"{kilos(column.amount)} a batch, for {dollars(column.cost)}"</p>
+  <p class="standing">
+    match column.standing {
+      :wins => <strong class="stamp">"Best stand-in"</strong>
+      :tied => <strong class="stamp">"Tied for first"</strong>
+      :behind(points) => "{points} points behind"
+      :short(missing) => {
+        <strong>"Can’t cover one batch: "</strong>
+        {why_short(column, missing)}
+      }
+    }
+  </p>
 }
 
 fn why_short(column: Column, missing: Kilos) -> Text {

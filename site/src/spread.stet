@@ -36,7 +36,7 @@ pub view Row(label: Str, original: view(), lot: view(Column), ...tr) {
   </tr>
 }
 
-view LotCells(cell: view(Column)) {
+pub view LotCells(cell: view(Column)) {
   if state.lot_columns.is_empty() { <td></td> }
   for column in state.lot_columns {
     <td

@@ -1,7 +1,11 @@
 /* The open book. Its left-hand page stays put if there are so many lots that they scroll. */
 .book {
-  --label-width: 9.5rem;
-  --verso-width: clamp(21rem, 33vw, 27rem);
+  --label-width: calc(0.36 * var(--verso-width));
+  --lot-width: 10.6rem;
+
+  /* The left-hand page gives up some width before the lots have to scroll. */
+  --left-over: calc(min(100vw, 82rem) - 5rem - var(--lots) * var(--lot-width));
+  --verso-width: clamp(21rem, min(33vw, var(--left-over)), 27rem);
 
   position: relative;
   margin: 0;
@@ -29,7 +33,7 @@
 
 :where(.pages) :is(th, td) {
   height: auto;
-  padding: 0.3rem 1.25rem;
+  padding: 0.3rem 0.8rem;
   border: 0;
   color: inherit;
   font: inherit;
@@ -51,7 +55,7 @@
   padding-inline: 1.75rem 0;
 }
 
-td.verso {
+td.verso:not([colspan]) {
   left: var(--label-width);
   width: calc(var(--verso-width) - var(--label-width));
   min-width: calc(var(--verso-width) - var(--label-width));
@@ -61,7 +65,7 @@ td.verso {
 .verso[colspan] { padding-inline: 1.75rem }
 
 /* The lots share the right-hand page equally, whatever is written in them. */
-.lot { min-width: 11.5rem; max-width: 11.5rem; overflow-wrap: anywhere; transition: background-color 0.25s }
+.lot { min-width: var(--lot-width); max-width: var(--lot-width); overflow-wrap: anywhere; transition: background-color 0.25s }
 .lot.winning { background-color: color-mix(in srgb, var(--ink) 11%, transparent) }
 .lot.short { color: var(--faded) }
 

@@ -1,9 +1,10 @@
 .pages thead th { padding: 0.9rem 0.75rem 0; text-align: center; vertical-align: top }
+.pages .portraits > td { padding: 0 0.25rem; text-align: center; vertical-align: top }
 
 .kicker { color: var(--ink); font-size: 0.92rem; font-variant-caps: small-caps; letter-spacing: 0.14em }
 .hop-name { font-size: 1.4rem }
-.blend .hop-name { font-size: 1.05rem; text-wrap: balance }
-.per-batch { color: var(--faded); font-size: 0.92rem }
+.blend .hop-name { margin-inline: -0.5rem; font-size: 0.98rem; text-wrap: balance }
+.per-batch { color: var(--faded); font-size: 0.88rem }
 
 thead .shares {
   width: auto;
@@ -22,7 +23,7 @@ thead .shares {
 .rose {
   display: block;
   width: 100%;
-  max-width: 10.6rem;
+  max-width: 9.8rem;
   margin: 0.15rem auto;
   overflow: visible;
 
@@ -58,5 +59,5 @@ thead tr { outline: none }
 thead .lot { position: relative }
 .remove { position: absolute; top: 0.4rem; right: 0.3rem; color: var(--faded) }
 
-.empty-bench { text-align: center }
+.empty-bench { padding-bottom: 0; text-align: center; vertical-align: bottom }
 .empty-bench .row { justify-content: center; margin-top: 1rem }

@@ -34,6 +34,10 @@
   .thumb-index.spare { display: none }
 }
 
+@media (width >= 80rem) {
+  .thumb-index.just-fits { display: none }
+}
+
 /* On a phone, one lot faces the original, and a row's heading goes above its left-hand cell. */
 @media screen and (width < 44rem) {
   main { padding-inline: 0.5rem }

@@ -25,6 +25,7 @@ main {
 .stalk { fill: none; stroke: var(--ink); stroke-width: 1.6; stroke-linecap: round }
 
 .tools { display: flex; flex-wrap: wrap; gap: 0.25rem }
+.tools button:not(.ghost, .primary, :hover) { background: var(--paper) }
 
 button { font-size: 1rem }
 .ghost:disabled { background: none }
@@ -43,7 +44,7 @@ main > .alert { margin-bottom: 0.9rem }
 
 @media print {
   html:root { background: none; font-size: 10px; print-color-adjust: exact }
-  main :is(.tools, .remove, .thumb-index, .slip button) { display: none }
+  main :is(.tools, .remove, .shares, .thumb-index, .slip button) { display: none }
   main .slip { position: static }
   main .lot { min-width: 0; padding-inline: 0.5rem }
 
