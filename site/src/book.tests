@@ -105,6 +105,13 @@ test "a long name leaves its drawing and figures in line with its neighbors'" {
   }
 }
 
+test "a phone's first screen shows a slider, clear of the slip" {
+  tab = if each(true, false) { open_on_a_phone() } else { open_tab("/") }
+  tab.resize(390, 800)
+  slider = tab.bounding_box("Citrus weight")
+  expect slider.y + slider.height < tab.bounding_box(css(".slip")).y < 800.0
+}
+
 test "a printout has the blends, with both amounts" {
   tab = open_with_blend(1, 2, 3)
   tab.resize(718, 1047)

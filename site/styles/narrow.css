@@ -40,7 +40,20 @@
 
 /* On a phone, one lot faces the original, and a row's heading goes above its left-hand cell. */
 @media screen and (width < 44rem) {
-  main { padding-inline: 0.5rem }
+  main { padding: 0.5rem 0.5rem 0 }
+
+  /* All that's above the sliders is kept short, so that the first screen shows one. */
+  .masthead { gap: 0.4rem 0.6rem; align-items: center; margin-bottom: 0.5rem }
+  .masthead h1 { font-size: 1.4rem }
+  .masthead p { font-size: 0.82rem; line-height: 1.15 }
+  .cone { width: 2.1rem; height: 3.1rem }
+  .tools { flex: 1 1 100%; justify-content: space-between; gap: 0.15rem }
+  .tools button:not(.icon) { padding-inline: 0.5rem; font-size: 0.92rem }
+  .tools button:not(.icon) svg { display: none }
+  .thumb-index [role="tab"] { padding-block: 0.1rem; font-size: 0.95rem; line-height: 1.1 }
+  .pages thead th { padding-top: 0.5rem }
+  .hop-name { font-size: 1.2rem }
+  .verso .standing, .chapter p { font-size: 0.82rem; line-height: 1.15 }
 
   .book { --verso-width: 50%; border-width: 4px }
   .book::after { opacity: 0.6 }
@@ -58,7 +71,7 @@
   .chapter .lot, .total .lot, .contribution .lot { align-content: end }
   tbody tr:not(.chapter, .total, .contribution) > .lot { padding-top: 1.73rem }
   .chapter h2 { font-size: 1.02rem; letter-spacing: 0 }
-  thead + tbody .chapter > * { padding-top: 0.8rem }
+  thead + tbody .chapter > * { padding-top: 0.3rem }
 
   .weight { --multiplier-width: 0px; position: relative }
   .multiplier { position: absolute; right: 0; bottom: 100% }
