@@ -140,7 +140,6 @@ view EmptyBench() {
   }
 
   <td class="empty-bench">
-    <p class="hop-name">"The bench is clear."</p>
     <p class="instruction">
       "Write your own hop over the original, in parts II to IV below. Then add each sample."
     </p>

@@ -35,6 +35,7 @@ test "a cleared bench keeps the original, and takes a first lot" {
   tab.reload()
   expect headline(tab) == "There’s nothing to compare yet."
   expect tab.value("Name of the original") == "Larkhill Gold"
+  expect tab.texts(css(".hop-name")) == ["Larkhill Gold", "The bench is clear."]
 
   tab.click("Add the first lot")
   describe_tinker(tab)

@@ -1,5 +1,6 @@
 .pages thead th { padding: 0.9rem 0.75rem 0; text-align: center; vertical-align: top }
-.pages .portraits > td { padding: 0 0.25rem; text-align: center; vertical-align: top }
+.portraits td { padding-block: 0; text-align: center; vertical-align: top }
+.portraits .lot { padding-inline: 0.25rem }
 
 .kicker { color: var(--ink); font-size: 0.92rem; font-variant-caps: small-caps; letter-spacing: 0.14em }
 .hop-name { font-size: 1.4rem }

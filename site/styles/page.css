@@ -36,7 +36,7 @@ main > .alert { margin-bottom: 0.9rem }
   padding: 0.75rem 1.75rem 3rem;
 
   h2 { margin: 0 0 0.75rem; font-size: 1.2rem; font-weight: 400; font-variant-caps: small-caps; letter-spacing: 0.06em; text-align: center }
-  dl { display: grid; grid-template-columns: repeat(auto-fit, minmax(12rem, 1fr)); gap: 1rem 2.25rem; margin: 0 }
+  dl { display: grid; grid-template-columns: repeat(auto-fit, minmax(11rem, 1fr)); gap: 1rem 2.25rem; margin: 0 }
   dl div { display: block }
   dt { color: var(--rubric); font-size: 1.05rem; font-style: italic }
   dd { margin: 0; font-size: 1rem; line-height: 1.35 }
