@@ -64,6 +64,11 @@ pub fn Bench.pairing_for(self, blend: Blend) -> Pairing {
   }
 }
 
+// Saving a blend doesn't change it.
+pub proof fn a_saved_blend_mixes_as_it_did(bench: Bench, pairing: Pairing) {
+  claim if bench.mix(pairing) is some(blend) { bench.mix(bench.pairing_for(blend)) == blend }
+}
+
 // What the columns judge: the lots as they were entered, and then the blends.
 pub fn Bench.field(self) -> List<Candidate> {
   claim result.size == @lots.size + @blends.size

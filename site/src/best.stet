@@ -13,25 +13,13 @@ type Total = Points where 0 <= it <= 600
 pub data Offer { first: Size, second: Size, share: Share, total: Total, cost: Cost }
 
 pub fn best_blend(original: Original, lots: [Lot], weights: Weights) -> Offer? {
-  // It covers a batch, and its total and cost are those that its column would show.
-  claim if result is some(found) {
-    found.first < found.second < lots.size
-      and describes(
-        original,
-        weights,
-        found,
-        blend_of(lots, found.first, found.second, found.share),
-      )
-  }
+  claim is_sound(original, lots, weights, result)
 
   // If any blend covers a batch then one is found, and no other is to be preferred.
   claim every later in 0..lots.size {
     every earlier in 0..later {
       every tenths: Share {
-        spec other = blend_of(lots, earlier, later, tenths)
-        if other.can_make(original, 1) {
-          result is some(found) and is_as_good(original, weights, found, other)
-        }
+        holds_off(original, weights, result, blend_of(lots, earlier, later, tenths))
       }
     }
   }
@@ -41,11 +29,53 @@ pub fn best_blend(original: Original, lots: [Lot], weights: Weights) -> Offer? {
 
   var best: Offer? = none
   for second in 0..lots.size {
-    for first in 0..second {
-      for share in 1..10 {
-        best = better(best, offer(original, weights, blend_of(lots, first, second, share)))
+    invariant every later in 0..second {
+      every earlier in 0..later {
+        every tenths: Share {
+          holds_off(original, weights, best, blend_of(lots, earlier, later, tenths))
+        }
       }
     }
+
+    best = better(best, best_with_an_earlier(original, lots, weights, second))
+  }
+
+  best
+}
+
+fn best_with_an_earlier(original: Original, lots: [Lot], weights: Weights, second: Size) -> Offer? {
+  require second < lots.size
+  claim is_sound(original, lots, weights, result)
+  claim every earlier in 0..second {
+    every tenths: Share {
+      holds_off(original, weights, result, blend_of(lots, earlier, second, tenths))
+    }
+  }
+
+  var best: Offer? = none
+  for first in 0..second {
+    best = better(best, best_shares(original, lots, weights, first, second))
+  }
+
+  best
+}
+
+fn best_shares(
+  original: Original,
+  lots: [Lot],
+  weights: Weights,
+  first: Size,
+  second: Size,
+) -> Offer? {
+  require first < second < lots.size
+  claim is_sound(original, lots, weights, result)
+  claim every tenths in 1..10 {
+    holds_off(original, weights, result, blend_of(lots, first, second, tenths))
+  }
+
+  var best: Offer? = none
+  for share in 1..10 {
+    best = better(best, offer(original, weights, blend_of(lots, first, second, share)))
   }
 
   best
@@ -73,15 +103,22 @@ fn Offer.rank(self) -> (Int, Int, Int, Int, Int) {
   (-@total.units, @cost.units, @first, @second, -@share)
 }
 
-spec fn describes(original: Original, weights: Weights, found: Offer, blend: Blend) -> Bool {
+// The answer covers a batch, and its total and cost are those that its column would show.
+spec fn is_sound(original: Original, lots: [Lot], weights: Weights, answer: Offer?) -> Bool {
+  found = answer else return true
+  if not (found.first < found.second < lots.size) { return false }
+  blend = blend_of(lots, found.first, found.second, found.share)
   blend.can_make(original, 1)
     and found.total == weights.total(marks_for(original, :blend(blend)))
     and found.cost == blend.batch(original).cost
 }
 
-// The higher total is better. Ties go to the cheaper batch, then the earlier letters, and then the
-// larger share of the earlier lot.
-spec fn is_as_good(original: Original, weights: Weights, found: Offer, other: Blend) -> Bool {
+// Whether the answer is at least as good as the other blend, if that covers a batch. The higher
+// total is better. Ties go to the cheaper batch, then the earlier letters, and then the larger
+// share of the earlier lot.
+spec fn holds_off(original: Original, weights: Weights, answer: Offer?, other: Blend) -> Bool {
+  if not other.can_make(original, 1) { return true }
+  found = answer else return false
   (total, cost) = (weights.total(marks_for(original, :blend(other))), other.batch(original).cost)
   if found.total != total { return found.total > total }
   if found.cost != cost { return found.cost < cost }

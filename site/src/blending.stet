@@ -66,6 +66,7 @@ pub fn Blend.batch(self, original: Original) -> Batch {
 
   first = weigh_out(original, @first, @alpha())
   second = weigh_out(original, @second, @alpha())
+  proof shares_bring_the_acid(original, self, first.amount, second.amount)
   (amount, cost) = (first.amount + second.amount, first.cost + second.cost)
   Batch { amount, cost, covered: min(first.batches, second.batches), first, second }
 }
@@ -91,6 +92,23 @@ pub fn Batch.first_to_run_out(self) -> List<Portion> {
 // The lots that haven't enough for one batch.
 pub fn Batch.shortages(self) -> List<Portion> {
   [@first, @second].filter(portion => portion.missing > 0)
+}
+
+// Each amount is at least its share of the exact weight, so it brings at least its share of the
+// acid.
+proof fn shares_bring_the_acid(original: Original, blend: Blend, first: Amount, second: Amount) {
+  spec acid = original.dose.units * original.alpha.units
+  spec strength = acid_in_ten_grams(blend)
+  spec (one, other) = (blend.first.lot.alpha.units, blend.second.lot.alpha.units)
+
+  require first.units * strength >= acid * blend.first.share
+  require second.units * strength >= acid * blend.second.share
+
+  claim first.units * one + second.units * other >= acid
+
+  prove first.units * strength * one >= acid * blend.first.share * one
+  prove second.units * strength * other >= acid * blend.second.share * other
+  prove (first.units * one + second.units * other) * strength >= acid * strength
 }
 
 pub spec fn Blend.can_make(self, original: Original, batches: Int) -> Bool {
@@ -120,4 +138,29 @@ spec fn is_portion_of(original: Original, blend: Blend, part: Part, portion: Por
     and can_supply(original, blend, part, portion.batches)
     and not can_supply(original, blend, part, portion.batches + 1)
     and portion.missing.units == max(0, grams - part.lot.stock.units)
+}
+
+pub proof fn the_right_lots_are_named(original: Original, blend: Blend) {
+  spec batch = blend.batch(original)
+  claim every portion in [batch.first, batch.second] {
+    batch.shortages().has(portion) == not can_supply(original, blend, portion.part, 1)
+  }
+
+  claim every portion in [batch.first, batch.second] {
+    batch.first_to_run_out().has(portion)
+      == not can_supply(original, blend, portion.part, batch.covered + 1)
+  }
+
+  prove every portion in [batch.first, batch.second] {
+    can_supply(original, blend, portion.part, batch.covered + 1)
+      == (batch.covered < portion.batches)
+  } by {
+    supplies_just_its_batches(original, blend, portion, batch.covered)
+  }
+}
+
+proof fn supplies_just_its_batches(original: Original, blend: Blend, portion: Portion, made: Size) {
+  require can_supply(original, blend, portion.part, portion.batches)
+  require not can_supply(original, blend, portion.part, portion.batches + 1)
+  claim can_supply(original, blend, portion.part, made + 1) == (made < portion.batches)
 }

@@ -1,10 +1,11 @@
 // Puts the result into words: which lot or blend wins, and the smallest change that would pick
 // another.
 import ./bench { Bench }
-import ./candidates { covers_a_batch }
+import ./candidates { Candidate, covers_a_batch }
 import ./columns { lay_out }
 import ./contest { Contender, find_contenders, is_winner }
-import ./marks { Criterion, marks_for }
+import ./hops { Original }
+import ./marks { Criterion, Marks, marks_for }
 import ./names { name_of, part_names, told_apart }
 import ./upset { is_upset, smallest_upset }
 import ./weights { Weight, Weights }
@@ -102,6 +103,21 @@ spec fn unseats(bench: Bench, changed: Weights) -> Bool {
 proof fn an_upset_unseats(bench: Bench, changed: Weights) {
   spec contenders = find_contenders(bench.original, bench.field())
   claim unseats(bench, changed) == is_upset(contenders, bench.weights, changed)
+
+  an_upset_unseats_among(bench.original, bench.field(), bench.weights, changed)
+}
+
+proof fn an_upset_unseats_among(
+  original: Original,
+  field: [Candidate],
+  start: Weights,
+  changed: Weights,
+) {
+  claim is_upset(find_contenders(original, field), start, changed)
+    == any position in 0..field.size {
+      is_winner(original, field, start, position)
+        and not is_winner(original, field, changed, position)
+    }
 }
 
 // The positions of the lots that would carry a stamp at these weights.
@@ -245,4 +261,11 @@ pub proof fn a_settled_winner_is_outmarked_in_nothing(
   // Otherwise the rival would be ahead with all the weight on that one criterion.
   nothing = Weights { citrus: 0, pine: 0, fruit: 0, earth: 0, cost: 0, supply: 0 }
   prove if judge(bench).suggestion is none { not unseats(bench, nothing.moved(criterion, 1)) }
+  prove if judge(bench).suggestion is none {
+    is_winner(original, field, nothing.moved(criterion, 1), winner)
+  }
+
+  prove every earned: Marks {
+    nothing.moved(criterion, 1).total(earned) == earned.of(criterion)
+  }
 }
