@@ -106,8 +106,6 @@ proof fn shares_bring_the_acid(original: Original, blend: Blend, first: Amount, 
 
   claim first.units * one + second.units * other >= acid
 
-  prove first.units * strength * one >= acid * blend.first.share * one
-  prove second.units * strength * other >= acid * blend.second.share * other
   prove (first.units * one + second.units * other) * strength >= acid * strength
 }
 

@@ -261,9 +261,6 @@ pub proof fn a_settled_winner_is_outmarked_in_nothing(
   // Otherwise the rival would be ahead with all the weight on that one criterion.
   nothing = Weights { citrus: 0, pine: 0, fruit: 0, earth: 0, cost: 0, supply: 0 }
   prove if judge(bench).suggestion is none { not unseats(bench, nothing.moved(criterion, 1)) }
-  prove if judge(bench).suggestion is none {
-    is_winner(original, field, nothing.moved(criterion, 1), winner)
-  }
 
   prove every earned: Marks {
     nothing.moved(criterion, 1).total(earned) == earned.of(criterion)
