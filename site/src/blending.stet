@@ -155,6 +155,11 @@ pub proof fn the_right_lots_are_named(original: Original, blend: Blend) {
   } by {
     supplies_just_its_batches(original, blend, portion, batch.covered)
   }
+
+  // The first claim takes a long search without this.
+  prove every portion in [batch.first, batch.second] {
+    can_supply(original, blend, portion.part, 1) == (portion.missing == 0)
+  }
 }
 
 proof fn supplies_just_its_batches(original: Original, blend: Blend, portion: Portion, made: Size) {

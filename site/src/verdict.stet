@@ -216,6 +216,12 @@ fn list_names(bench: Bench, winners: [Size]) -> Text {
 
 // What the slip calls each column.
 fn distinct_names(bench: Bench) -> List<Text> {
+  claim result.size == bench.lots.size + bench.blends.size
+  claim every position, lot in bench.lots.values() {
+    result[position] == lot.name
+      or result[position] == "{lot.name} ({names.label(:lot(lot), position)})"
+  }
+
   (field, parts) = (bench.field(), part_names(bench.lots.values()))
   told_apart(field, field.map(candidate => name_of(candidate, parts)))
 }
