@@ -31,8 +31,8 @@ For your own hops, press **Clear the bench**, write over the original's scores a
 **Add a lot** for each sample. Changes can be undone until you reload, or change the bench in another
 tab. The bench and a half-filled form are saved in your browser, which asks before you leave a figure
 unfinished or a change unsaved, though a phone may not. On a phone, one lot faces the original at a
-time. A printout shrinks to fit every lot. A window 1280 wide fits five columns beside the original,
-and at 390 by 800 the example's first screen shows a slider.
+time. A printout shrinks to fit every lot. A window 1280 wide fits five columns beside the
+original, and at 390 by 800 the example's first screen shows a slider.
 
 ## The scoring
 
@@ -83,24 +83,35 @@ Where the ticket is silent, these were decided:
 ## What's proved
 
 These hold for every bench that the page accepts. They're about the functions that work out the
-figures and the verdict, and stop where a view takes over. The files are in site/src.
+figures and the verdict, and stop where a view takes over. The files are in site/src. From the totals
+on, what's said of a lot's column, stamp or notch holds for a blend's too.
 
 - **Scaling** (scaling.stet). A lot's amount supplies the original's acid, and a gram less wouldn't.
   Its cost, to the nearest cent, comes from that amount. It covers exactly the whole batches that its
   stock has the acid for.
-- **Each mark is what the table above says** (marks.stet). An aroma mark comes from its own note,
-  and too much loses as much as too little. Cost and supply come from the scaled figures, and a lot
-  is never marked down for being stronger, cheaper or more plentiful.
+- **A blend's two amounts bring at least the original's acid** (blending.stet). Its alpha acid,
+  scores, amounts and costs are as above. It covers exactly the whole batches that both stocks can
+  supply, before rounding. The lots listed as short, or as running out first, are just those that are.
+- **No blend that covers a batch beats the one that's found for the form** (best.stet), by its total
+  or by the rules for ties. That one covers a batch, and is found whenever any does. The single lot
+  beside it has the highest total in the running. That the form opens on them is only tested.
+- **A blend's column has its two lots as they now stand,** the earlier first, each at its chosen share
+  (bench.stet).
+- **Each mark is what the table above says** (marks.stet), for a lot or a blend. An aroma mark comes
+  from its own note, and too much loses as much as too little. Cost and supply come from the scaled
+  figures, and a lot is never marked down for being stronger, cheaper or more plentiful.
 - **Each total equals its contributions** (weights.stet). There's one for each criterion, in order,
   and it's that criterion's mark times its weight.
 - **A short lot stays, and never wins** (columns.stet). Every lot gets a column, and is called short
-  exactly when its stock has too little acid for one batch. The figure given is what it lacks.
+  exactly when its stock has too little acid for one batch, or for a blend, when either stock is
+  under its share. The figure given is what it lacks.
 - **The stamp is on every lot with the highest total in the running, and no other** (contest.stet,
   columns.stet). It's "Best stand-in" if there's one, and "Tied for first" if there are several. The
   others in the running are behind by the difference in their totals.
 - **The slip names the stamped lots** (verdict.stet), and so never a short one. If they tie because
-  every weight is zero, it says that instead. For one winner, that's proved down to the name in the
-  headline. Joining several names, and when a name gets its letter, are only tested.
+  every weight is zero, it says that instead. For one winning lot, that's proved down to the name in
+  the headline. Wording a blend's name, joining several names, and when a name gets its letter, are
+  only tested. It adds the batches covered exactly when a sole winner covers too few.
 - **The smallest change is the smallest** (overtaking.stet, upset.stet, verdict.stet). The change
   that the slip offers takes the stamp off a winner, no setting that's fewer notches away does, and
   one is offered whenever one exists. It moves a single slider if that takes no more notches. The
@@ -108,30 +119,33 @@ figures and the verdict, and stop where a view takes over. The files are in site
   its direction and both notches. Putting those moves into the sentence is only tested.
 - **A notch shows a lot exactly when sliding there would make it "Best stand-in"** (columns.stet).
   Turning that lot into a color and a letter is only tested.
-- **Changing a weight changes nothing else** that was entered (bench.stet), and no weight has a part
-  in any mark (columns.stet). Adding or removing a lot changes no other entry, and keeps the lots in
-  order. That each control calls the right one of these functions is only tested.
-- **The columns, the slip and the tracks always get worked out,** with no panic or endless loop,
-  short of running out of memory or stack.
+- **Changing a weight changes nothing else** that was entered, such as a blend's lots or shares
+  (bench.stet), and no weight has a part in any mark (columns.stet). Removing a lot removes just its
+  own blends. Otherwise adding or removing a lot or a blend, or changing its shares, changes no other
+  entry, and keeps their order. That each control calls the right one of these is only tested.
+- **The columns, the slip, the tracks and the best blend always get worked out,** with no panic or
+  endless loop, short of running out of memory or stack.
 
 ## What's only tested
 
 by_hand.tests has a plain model of the comparison, which calls none of the page's rules. It also
-makes close benches, on which lots often tie or miss a batch by a gram.
+makes close benches, on which lots and blends often tie or miss a batch by a gram.
 
 - The rest of the slip's wording, such as the reason it gives when nothing would change the winner.
   The whole slip is compared with the model's, on close benches and on any that Stet draws.
-- All that's drawn, and state.stet, which feeds it. On 24 close benches, a page test reads back the
-  totals, contributions, standings, thumb index and tracks, and compares them with the model. Others
-  compare the amounts, costs, bars, aroma drawings and casks with answers worked out by hand.
-- Reading what's typed, the form for a new lot, saving and leaving, two tabs (even if one has missed
-  a save), Undo, touch, the phone's layout and printing.
+- All that's drawn, and state.stet, which feeds it. On 24 close benches, with and without blends, page
+  tests read back the totals, contributions, standings, thumb index and tracks, and compare them with
+  the model. Others compare the amounts, costs, bars, aroma drawings and casks with answers worked out
+  by hand, or given in the ticket for blends.
+- Reading what's typed, the forms for a new lot and a new blend, saving and leaving, a save from before
+  there were blends, two tabs (even if one has missed a save), Undo, touch, the layout and printing.
 
 ## What's checked at run time
 
 - The limits on each figure (hops.stet), as it's typed and as a saved bench is read.
-- A few indexes in the views, and that a new lot's id doesn't overflow, which only a save that's
-  been edited by hand could cause.
+- That each blend is of two different lots on the bench (bench.stet), as a bench is read or changed.
+- A few indexes in the views, and that a new id doesn't overflow, which only a save that's been edited
+  by hand could cause.
 
 ## Stet's parts
 
