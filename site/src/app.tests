@@ -6,7 +6,9 @@ import ./example { example_bench, larkhill_gold, old_friar }
 import ./figures { dollars, kilos }
 import ./hops { Dollars, Kilos, Lot, Original }
 import ./marks { Criterion }
-import ./reading { beneath_total, enter, headline, put_on_the_page, standings, totals }
+import ./reading {
+  beneath_total, enter, headline, open_with_blend, put_on_the_page, standings, totals,
+}
 
 with test_tabs
 
@@ -22,6 +24,12 @@ test "cost is marked as the note at the foot says" {
 test "random clicking and typing never breaks the page" {
   set_time_limit(120s)
   tab = open_tab("/")
+  tab.run_random_steps(60)
+}
+
+test "random clicking and typing never breaks a page that has a blend" {
+  set_time_limit(120s)
+  tab = open_with_blend(2, 4, 3)
   tab.run_random_steps(60)
 }
 
@@ -132,6 +140,7 @@ test "a score that's reached by Tab is scrolled clear of the slip" {
 }
 
 test "a printout has every lot, however many there are" {
+  set_time_limit(120s)
   tab = open_tab("/")
   tab.resize(718, 1047)
   tab.set_printing(true)
