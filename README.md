@@ -154,5 +154,7 @@ The page uses the starter's look, icons, dialog, toasts, tabs, tooltips and extr
 - extra/data_table, which has a row for each record, to sort and filter. Here a record is a column,
   and each row is a different kind of figure or control.
 - extra/sortable, since the order of the lots makes no difference to the result.
+- combobox and the menus' Select, for a blend's lots and shares. Those are short lists of plain text,
+  which the browser's own select suits.
 - Fields tied to Decimals, which refused a bad figure with only "This isn't valid". entries.stet
   reads them instead, and says what to write.
