@@ -9,6 +9,12 @@ Chromium.
     stet prove --thorough && stet test --thorough --scripts
     stet release        # writes the site to site/dist
 
+## A question for the owner
+
+- **Should "Leaders only" put away a column that can't cover a batch?** The ticket doesn't mention
+  those, and SPEC.md says that one "stays visible with the reason". So it stays, however many are
+  ahead of it. The cost is that several short lots can still push a leader off the window's edge.
+
 ## The owner's decisions
 
 - **A batch counts if the stock has the acid,** even if it's under a gram short of the amount shown.
@@ -71,6 +77,7 @@ It's marked, stamped, saved, undone and printed as a lot is, and it goes when ei
   rounded up to the gram, and priced to the nearest cent. The weight and cost are the sums of the two.
 - It covers the whole batches that both stocks allow, counted before rounding. Every column is judged
   on its lots' whole stock, so a lot that's short by itself may be part of a winning blend.
+- The thumb index calls its lots by their letters, as in "50% A, 50% B".
 
 Where the ticket is silent, these were decided:
 
@@ -79,6 +86,27 @@ Where the ticket is silent, these were decided:
 - The same blend can be added twice. The slip then adds its letter, as in "(blend E)". A lot that has
   a namesake keeps its own letter inside a blend's name and figures.
 - If another tab removes a lot that's chosen in the form, the form says so, and adds nothing.
+
+## Leaders only
+
+While this switch is on, a column is put away if three or more others are ahead of it, so those that
+tie for third place stay. The rest keep their order, letters and colors, and a line above the book
+names those put away. The thumb index, a phone and a printout show the same columns.
+
+- A column that can't cover a batch stays, with its reason. It's ahead of none, whatever its total,
+  so it never takes a leader's place.
+- The leaders follow every change at once, and a slider doesn't move under her hand as they do.
+- A column that's put away is still on the bench, for the slip, the notches and **Add a blend**.
+- If the column that faces the original on a phone is put away, the book turns to the first that stays.
+- The switch is off when the page opens, and adding a lot or a blend turns it off. It isn't saved,
+  shared between tabs or undone.
+
+Where the ticket is silent, these were decided:
+
+- Only the two forms turn the switch off. It stays on when a column comes by Undo, Redo, bringing back
+  the example, or another tab.
+- The line calls a column what the slip does, so namesakes get their letters.
+- A phone doesn't turn back when the column that it turned from returns.
 
 ## What's proved
 
