@@ -106,6 +106,22 @@ pub fn winners(given: Bench, setting: [Int]) -> List<Int> {
   found
 }
 
+// The positions that "Leaders only" shows: down to third place in the running, and all that are
+// short.
+pub fn staying(given: Bench) -> List<Int> {
+  (original, all, setting) = (given.original, columns_of(given), sliders(given.weights))
+  running = all.filter(column => not is_short(original, column))
+  ranked = running.map(column => total(original, column, setting)).sorted().reversed()
+  var found = List<Int>()
+  for position, column in all {
+    if ranked.size < 3 or is_short(original, column) or total(original, column, setting) >= ranked[2] {
+      found.push(position)
+    }
+  }
+
+  found
+}
+
 // Up to five lots, made from so few values that they often tie, or miss a batch by a gram. Benches
 // that Stet draws by itself seldom do either. Their ids are out of order, as a save's may be.
 pub fn close_bench(seed: u64) -> Bench {

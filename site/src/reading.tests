@@ -57,3 +57,13 @@ pub fn open_with_blend(first: Int, second: Int, share: Share) -> BrowserTab {
   put_on_the_page(tab, given)
   tab
 }
+
+// The example with 5 kg of Morning Star and two blends. From A to F, the totals are 196.6, 189.3,
+// 184.4, 208.7, 213.2 and 207.0.
+pub fn six_columns() -> Bench {
+  var given = example_bench()
+  if edit given.lots.get(4) is some(lot) { lot.stock = 5 }
+  given.add_blend(Pairing { first: 1, second: 2, share: 5 })
+  given.add_blend(Pairing { first: 2, second: 3, share: 5 })
+  given
+}
