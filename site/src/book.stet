@@ -8,13 +8,22 @@ import ./scaled { Scaled }
 import ./sniffing { Sniffing }
 import ./spread { LotName }
 import ./state
+import ./verdict { list_names }
 
 // This many columns fit a window 1280 wide, which then has no need of the index.
 const columns_that_fit = 5
 
+// The left-hand page's width, and whether there's an index, go by the whole bench. So neither
+// changes as the leaders come and go.
 pub view Book() {
+  <LeadersSwitch/>
   if not state.lot_columns.is_empty() { <ThumbIndex/> }
-  <tabs.Panel id="lots" class="book" style.--lots={state.lot_columns.size}>
+  <tabs.Panel
+    id="lots"
+    class="book"
+    style.--lots={state.lot_columns.size}
+    style.--shown={state.showing.shown.size}
+  >
     <div class="pages">
       <table aria-label="The original hop, and the lots that might replace it">
         <Heads/>
@@ -27,6 +36,25 @@ pub view Book() {
   </tabs.Panel>
 }
 
+view LeadersSwitch() {
+  live put_away = state.showing.put_away.map(column => column.position)
+
+  <div class="leaders">
+    <label>
+      <input
+        type="checkbox"
+        role="switch"
+        checked={state.is_leaders_only}
+        on.change={state.set_leaders_only(checked)}
+      />
+      "Leaders only"
+    </label>
+    if not @put_away.is_empty() {
+      <p class="put-away">"Put away: {list_names(state.current, @put_away)}."</p>
+    }
+  </div>
+}
+
 view ThumbIndex() {
   <div
     class="thumb-index"
@@ -36,7 +64,7 @@ view ThumbIndex() {
     <tabs.Tabs
       id="lots"
       aria-label="Turn to a lot"
-      items={state.lot_columns.map(column => column.position)}
+      items={state.showing.shown.map(column => column.position)}
       selected={facing.position}
       on.select={facing.turn_to(state.lot_columns[value].id)}
     >

@@ -4,7 +4,17 @@ import ./state
 var chosen_id: Int? = none
 
 // It's the first lot until one is chosen, and again if that one is removed.
-pub live position = state.lot_columns.find_where(column => column.id == @chosen_id) else 0
+live chosen = state.lot_columns.find_where(column => column.id == @chosen_id) else 0
+live is_put_away = state.showing.put_away.any(column => column.position == @chosen)
+
+pub live position = if @is_put_away { state.showing.shown[0].position } else { @chosen }
+
+// The book stays where it has turned, even if the other column comes back.
+task keep_the_turn {
+  run while @is_put_away
+
+  @chosen_id = state.lot_columns[@position].id
+}
 
 pub action turn_to(id: Int) {
   restart if running

@@ -20,7 +20,7 @@ pub view Heads() {
         <p class="kicker">"The original"</p>
         <p class="hop-name">{state.original.name}</p>
       </th>
-      for column in state.lot_columns { <LotHead column={column}/> }
+      for column in state.showing.shown { <LotHead column={column}/> }
       if state.lot_columns.is_empty() {
         <td class="empty-bench"><p class="hop-name">"The bench is clear."</p></td>
       }

@@ -1,9 +1,14 @@
+import json
+import test_tabs { BrowserTab, css, open_tab }
 import ./bench { Pairing }
 import ./by_hand { blended_bench }
 import ./example { example_bench, morning_star, old_friar }
 import ./hops { Lot, letter }
 import ./marks { Criterion }
-import ./reading { six_columns }
+import ./reading {
+  describe_tinker, enter, letters, lot_names, open_on_the_leaders, put_on_the_page, six_columns,
+  standings, totals,
+}
 
 test "the three highest totals stay, in their order, and only while the switch is on" {
   expect leading_letters(six_columns()) == "DEF"
@@ -41,6 +46,151 @@ test "on close benches, the same columns stay as in the plain model" {
 
   expect put_away > 100
 }
+
+test "the leaders keep their letters and colors, under a line that names the rest" with test_tabs {
+  tab = open_on_the_leaders()
+  expect letters(tab) == "DEF"
+  expect tab.texts(css(".total :is(.ink-4, .ink-5, .ink-6)")) == ["208.7", "213.2", "207.0"]
+  expect standings(tab) == ["4.5 points behind", "Best stand-in", "6.2 points behind"]
+  expect line(tab) == ["Put away: Wren’s Early, North Beacon and Old Friar."]
+
+  tab.click("Add a blend")
+  expect tab.texts(css(".this-blend p:not(.kicker)")) == ["50% Wren’s Early with 50% North Beacon"]
+  for lot in ["A. Wren’s Early", "B. North Beacon", "C. Old Friar", "D. Morning Star"] {
+    tab.type("First lot", lot)
+  }
+
+  tab.click("Cancel")
+  expect letters(tab) == "DEF"
+  tab.click("Leaders only")
+  expect letters(tab) == "ABCDEF" and line(tab).is_empty()
+}
+
+test "the slip may offer a column that's put away, and Try it brings it back" with test_tabs {
+  tab = open_on_the_leaders()
+  tab.type("Citrus weight", "5")
+  tab.type("Pine weight", "0")
+  expect letters(tab) == "BEF" and totals(tab) == ["149.3", "163.2", "157.0"]
+  expect tab.has_text(
+    css(".sentence"),
+    "2 notches: lower the supply weight from 3 to 1, and Morning Star wins.",
+  )
+  tab.click("Try it")
+  expect letters(tab) == "DEF"
+    and standings(tab)[0] == "Best stand-in"
+    and totals(tab)[0] == "143.7"
+}
+
+test "adding a blend turns the switch off, and with no weights nothing is put away" with test_tabs {
+  tab = open_on_the_leaders()
+  tab.click("Add a blend")
+  tab.type("First lot", "C. Old Friar")
+  tab.click("Add to the bench")
+  expect not tab.is_checked("Leaders only") and letters(tab) == "ABCDEFG"
+  tab.click("Leaders only")
+  expect letters(tab) == "DEFG" and totals(tab)[2..] == ["207.0", "207.0"]
+
+  tab.type("Supply weight", "0")
+  twin = "50% North Beacon with 50% Old Friar"
+  expect line(tab) == ["Put away: North Beacon, Old Friar, {twin} (blend F) and {twin} (blend G)."]
+  for criterion in Criterion.all { tab.type("{criterion.label} weight", "0") }
+  expect tab.is_checked("Leaders only") and letters(tab) == "ABCDEFG" and line(tab).is_empty()
+}
+
+test "adding a lot turns the switch off, but a form that's refused doesn't" with test_tabs {
+  tab = open_on_the_leaders()
+  for control in ["Add a lot", "Add to the bench"] { tab.click(control) }
+  expect tab.count(css(".leaders :checked")) == 1
+  describe_tinker(tab)
+  tab.click("Add to the bench")
+  expect not tab.is_checked("Leaders only") and letters(tab) == "ABCDEFG"
+}
+
+test "when a leader is removed, the next takes its place" with test_tabs {
+  tab = open_on_the_leaders()
+  tab.click("Remove lot D")
+  expect letters(tab) == "ADE" and totals(tab) == ["196.6", "213.2", "207.0"]
+  for control in ["Remove blend E", "Remove blend D"] { tab.click(control) }
+  expect tab.is_checked("Leaders only") and letters(tab) == "ABC" and line(tab).is_empty()
+}
+
+test "a leader that falls short stays with its reason, beside three that can win" with test_tabs {
+  tab = open_on_the_leaders()
+  enter(tab, "Stock of lot D", "1.8")
+  expect letters(tab) == "ADEF"
+  expect standings(tab)[1] == "Can’t cover one batch: its 1.8 kg is 0.36 kg short"
+}
+
+test "a phone turns to the first column that stays, and doesn't turn back" with test_tabs {
+  tab = open_tab("/")
+  tab.resize(390, 800)
+  put_on_the_page(tab, six_columns())
+  expect lot_names(tab) == ["Wren’s Early"]
+  tab.click("Leaders only")
+  expect lot_names(tab) == ["Morning Star"] and thumbs(tab) == "DEF"
+  tab.click("Citrus of lot D: 3")
+  expect lot_names(tab) == ["Wren’s Early"] and thumbs(tab) == "AEF"
+
+  tab.click("Leaders only")
+  expect lot_names(tab) == ["Wren’s Early"] and tab.texts(css(".thumb-index small"))[3] == "194.7"
+}
+
+test "a phone keeps to a column that stays, though another comes before it" with test_tabs {
+  tab = open_on_the_leaders()
+  tab.resize(390, 800)
+  tab.type("Supply weight", "0")
+  expect letters(tab) == "D" and thumbs(tab) == "ADE"
+  tab.click(css("[role=tab]:nth-of-type(3)"))
+  tab.type("Supply weight", "7")
+  expect letters(tab) == "E" and thumbs(tab) == "CEF"
+}
+
+test "a printout has the leaders and the line, and doesn't shrink for the rest" with test_tabs {
+  tab = open_tab("/")
+  tab.resize(718, 1047)
+  tab.click("Leaders only")
+  tab.set_printing(true)
+  full_size = tab.bounding_box(css(".total .ink-4 b")).height
+  put_on_the_page(tab, six_columns())
+  expect letters(tab) == "DEF" and not tab.is_visible("Leaders only")
+  expect line(tab) == ["Put away: Wren’s Early, North Beacon and Old Friar."]
+  expect tab.bounding_box(css(".total .ink-4 b")).height == full_size
+  expect not tab.overflows_horizontally(css(".pages, html"))
+}
+
+test "the switch isn't saved, shared between tabs or undone" with test_tabs {
+  (tab, other) = (open_on_the_leaders(), open_tab("/"))
+  expect letters(tab) == "DEF" and tab.is_disabled("Undo")
+  expect letters(other) == "ABCDEF" and not other.is_checked("Leaders only")
+  other.type("Supply weight", "7")
+  expect letters(tab) == "CEF"
+  tab.reload()
+  expect letters(tab) == "ABCDEF" and not tab.is_checked("Leaders only")
+}
+
+test "on close benches, the switch changes nothing but which columns show" with test_tabs {
+  set_time_limit(120s)
+  tab = open_tab("/")
+  benches = List
+    .filled_by(100, seed => blended_bench(u64(seed)))
+    .filter(given => by_hand.staying(given).size < given.lots.size + given.blends.size)
+  for given in benches[..10] {
+    put_on_the_page(tab, given)
+    staying = by_hand.staying(given)
+    cells = staying.map(position => ".lot.ink-{position + 1}").join(", ")
+    (whole, kept) = (tab.texts(css("main")), tab.texts(css(".slip, .verso, {cells}")))
+
+    tab.click("Leaders only")
+    expect tab.texts(css(".slip, .verso, .lot")) == kept
+    expect tab.stored(:local, "stand-in-hop") == json.encode(given)
+    tab.click("Leaders only")
+    expect tab.texts(css("main")) == whole
+  }
+}
+
+fn line(tab: BrowserTab) -> List<Text> { tab.texts(css(".put-away")) }
+
+fn thumbs(tab: BrowserTab) -> Text { tab.texts(css(".thumb-index .lot-letter")).join("") }
 
 fn leading_letters(given: Bench) -> Text {
   sift(lay_out(given), true).shown.map(column => letter(column.position)).join("")

@@ -78,6 +78,7 @@ fn submit(chosen: Pairing) {
   blend = state.current.mix(chosen) else return
   toasts.show("{name_of(:blend(blend), state.part_names)} is on the bench.")
   @is_open = false
+  state.set_leaders_only(false)
   if state.lot_columns.last() is some(added) { facing.turn_to(added.id) }
 }
 

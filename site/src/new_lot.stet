@@ -63,6 +63,7 @@ fn submit() {
   state.add_lot(lot)
   toasts.show("{lot.name} is on the bench.")
   close_and_clear()
+  state.set_leaders_only(false)
   if state.current.lots.keys().last() is some(added) { facing.turn_to(added) }
 }
 

@@ -67,3 +67,16 @@ pub fn six_columns() -> Bench {
   given.add_blend(Pairing { first: 2, second: 3, share: 5 })
   given
 }
+
+// Opens those six columns, and turns on "Leaders only".
+pub fn open_on_the_leaders() -> BrowserTab {
+  tab = open_tab("/")
+  put_on_the_page(tab, six_columns())
+  tab.click("Leaders only")
+  tab
+}
+
+// The letters of the columns that show, as in "DEF".
+pub fn letters(tab: BrowserTab) -> Text {
+  tab.texts(css(".lot .kicker")).join("").replace("Lot ", "").replace("Blend ", "")
+}

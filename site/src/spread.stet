@@ -38,7 +38,7 @@ pub view Row(label: Str, original: view(), lot: view(Column), ...tr) {
 
 pub view LotCells(cell: view(Column)) {
   if state.lot_columns.is_empty() { <td></td> }
-  for column in state.lot_columns {
+  for column in state.showing.shown {
     <td
       class="lot ink-{ink_of(column.position)}"
       class.facing={column.position == facing.position}

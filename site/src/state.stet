@@ -8,6 +8,7 @@ import ./columns { lay_out }
 import ./contest { find_contenders }
 import ./example { example_bench }
 import ./hops { Lot, Original }
+import ./leaders { sift }
 import ./marks { Criterion }
 import ./names
 import ./verdict { judge }
@@ -18,6 +19,9 @@ var history = History<Bench>.new()
 // The bench from before the slider that's held was moved. All of one drag is a single step to undo.
 var before_drag: Bench? = none
 
+// It's no part of the bench, so it isn't saved, shared between tabs or undone.
+pub var is_leaders_only = false
+
 live saved = storage.slot("stand-in-hop", example_bench(), on.outside_change: forget_history())
 
 pub live current = @saved.value
@@ -25,6 +29,7 @@ pub live is_save_unreadable = @saved.is_unreadable
 pub live original = @current.original
 pub live priorities = @current.weights
 pub live lot_columns = lay_out(@current)
+pub live showing = sift(@lot_columns, @is_leaders_only)
 pub live part_names = names.part_names(@current.lots.values())
 pub live contenders = find_contenders(@original, @current.field())
 pub live outcome = judge(@current)
@@ -36,6 +41,8 @@ task guard_the_bench {
 
   await router.ask_before_leaving("Leave without saving the bench?")
 }
+
+pub fn set_leaders_only(is_on: Bool) { @is_leaders_only = is_on }
 
 pub fn slide(criterion: Criterion, weight: Weight) {
   before = save(it => it.set_weight(criterion, weight))

@@ -50,6 +50,8 @@
   .tools { flex: 1 1 100%; justify-content: space-between; gap: 0.15rem }
   .tools button:not(.icon) { padding-inline: 0.5rem; font-size: 0.92rem }
   .tools button:not(.icon) svg { display: none }
+  .leaders label { font-size: 0.92rem }
+  .put-away { font-size: 0.88rem; line-height: 1.15 }
   .thumb-index [role="tab"] { padding-block: 0.1rem; font-size: 0.95rem; line-height: 1.1 }
   .pages thead th { padding-top: 0.5rem }
   .hop-name { font-size: 1.2rem }

@@ -32,6 +32,19 @@ button { font-size: 1rem }
 
 main > .alert { margin-bottom: 0.9rem }
 
+.leaders {
+  display: flex;
+  flex-wrap: wrap;
+  align-items: start;
+  gap: 0.2rem 1.25rem;
+  margin-bottom: 0.5rem;
+  line-height: 1.35rem;
+
+  label { margin: 0; font: inherit; font-size: 1rem }
+}
+
+.put-away { flex: 1 1 20rem; margin: 0; color: var(--faded); font-size: 1rem; font-style: italic; overflow-wrap: anywhere }
+
 .method {
   padding: 0.75rem 1.75rem 3rem;
 
@@ -44,10 +57,10 @@ main > .alert { margin-bottom: 0.9rem }
 
 @media print {
   html:root { background: none; font-size: 10px; print-color-adjust: exact }
-  main :is(.tools, .remove, .shares, .thumb-index, .slip button) { display: none }
+  main :is(.tools, .leaders label, .remove, .shares, .thumb-index, .slip button) { display: none }
   main .slip { position: static }
   main .lot { min-width: 0; padding-inline: 0.5rem }
 
   /* Paper doesn't scroll. It has room for 6.3 lots' width, of which the original takes 2.3. */
-  main .book { zoom: min(1, 6.3 / (var(--lots) + 2.3)) }
+  main .book { zoom: min(1, 6.3 / (var(--shown) + 2.3)) }
 }
