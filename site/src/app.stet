@@ -8,10 +8,11 @@ import ./new_blend { NewBlendDialog }
 import ./new_lot { NewLotDialog }
 import ./slip { Slip }
 import ./state
+import ./steady
 import ./toolbar { Toolbar }
 
 view Page() {
-  <main>
+  <main style.--steady-gap="{steady.gap}px" style.--steady-scroll="{steady.scrolled}px">
     <header class="masthead">
       <Cone/>
       <hgroup>

@@ -18,6 +18,7 @@ const columns_that_fit = 5
 pub view Book() {
   <LeadersSwitch/>
   if not state.lot_columns.is_empty() { <ThumbIndex/> }
+  <div class="steady-gap"></div>
   <tabs.Panel
     id="lots"
     class="book"

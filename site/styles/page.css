@@ -45,6 +45,13 @@ main > .alert { margin-bottom: 0.9rem }
 
 .put-away { flex: 1 1 20rem; margin: 0; color: var(--faded); font-size: 1rem; font-style: italic; overflow-wrap: anywhere }
 
+/* steady.stet sets these, to keep a held slider still. A scrollbar that came would shift it sideways. */
+@media screen {
+  .steady-gap { height: var(--steady-gap) }
+  main { min-height: calc(100vh + var(--steady-scroll)) }
+  :root:has(.leaders :checked) { overflow-y: scroll }
+}
+
 .method {
   padding: 0.75rem 1.75rem 3rem;
 
