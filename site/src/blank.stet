@@ -1,4 +1,5 @@
 // A line in the book to write on.
+import browser
 import router
 import ./entries { Entry }
 
@@ -34,6 +35,12 @@ pub view Blank<T: Copy + Owned>(label: Str, entry: Entry<T>, held: T, on.enter: 
       {entry.advice}
     </p>
   }
+}
+
+// An unfinished entry goes with its column, so a control that may put one away takes the focus
+// first. That finishes the entry by the next draw, which `Window.focus` would wait for.
+pub fn focus_at_once(id: Str) {
+  if document.get_element_by_id(id) is some(control) { control.focus(prevent_scroll: true) }
 }
 
 // The field itself, with its unit printed after it.

@@ -1,6 +1,9 @@
 import test_tabs { BrowserTab, css, open_blank_tab, open_tab, wait }
 import ./marks { Criterion }
-import ./reading { describe_tinker, enter, lot_names, open_with_blend, standings, totals }
+import ./reading {
+  describe_tinker, enter, letters, lot_names, open_on_the_leaders, open_with_blend, put_on_the_page,
+  scores, six_columns, standings, totals,
+}
 
 with test_tabs
 
@@ -83,6 +86,71 @@ test "a figure that was just typed counts once a finger drags a slider" {
   expect standings(tab) == ["Can’t cover one batch: its 1 kg is 1.7 kg short"]
 }
 
+test "a figure that was just typed is kept, though a finger's drag puts its column away" {
+  tab = open_the_leaders_on_a_phone()
+  tab.type("Price of lot D", "32")
+  tab.scroll_by(css(".slip"), 0.0, -300.0)
+  wait(1s)
+  tab.finger_down("Supply weight", 110.0, 14.0)
+  track = tab.bounding_box("Supply weight")
+  expect letters(tab) == "C"
+  tab.finger_move("Supply weight", 5.0, 14.0)
+  tab.finger_up()
+  expect letters(tab) == "D" and tab.bounding_box("Supply weight") == track
+  expect tab.value("Price of lot D") == "32.00"
+}
+
+test "a figure that was just typed is kept, though a score or Try it puts its column away" {
+  tab = open_on_the_leaders()
+  tab.type("Price of lot D", "32")
+  tab.click("Citrus of lot D: 3")
+  expect letters(tab) == "AEF"
+  tab.click("Undo")
+  expect tab.value("Price of lot D") == "32.00"
+
+  for (slider, notch) in [("Citrus weight", 5), ("Pine weight", 0)] { tab.type(slider, "{notch}") }
+  tab.type("Price of lot B", "37")
+  tab.click("Try it")
+  expect letters(tab) == "DEF"
+  tab.click("Leaders only")
+  expect tab.value("Price of lot B") == "37.00"
+}
+
+test "a slider stays under a finger as the book turns from a blend to a lot" {
+  tab = open_the_leaders_on_a_phone()
+  tab.resize(390, 1400)
+  tab.tap(css("[role=tab]:nth-of-type(3)"))
+  track = tab.bounding_box("Supply weight")
+  tab.finger_down("Supply weight", 50.0, 14.0)
+  tab.finger_move("Supply weight", 5.0, 14.0)
+  expect letters(tab) == "A" and tab.bounding_box("Supply weight") == track
+}
+
+test "a score that follows typing is kept, though the entry puts its column away" {
+  set_time_limit(120s)
+  tab = open_the_leaders_on_a_phone()
+  tab.type("Price of lot D", "300")
+  if each(true, false) { tab.tap("Pine of lot D: 1") } else { tab.click("Pine of lot D: 1") }
+  expect letters(tab) == "A"
+  tab.resize(1280, 800)
+  tab.click("Leaders only")
+  expect tab.value("Price of lot D") == "300.00" and scores(tab, "lot D") == [4, 1, 3, 2]
+}
+
+test "a scroll that begins on a slider doesn't turn the book from a leader" {
+  tab = open_the_leaders_on_a_phone()
+  tab.click(css("[role=tab]:nth-of-type(3)"))
+  swipe(tab, "Supply weight", (5.0, 14.0), (5.0, -100.0))
+  expect tab.value("Supply weight") == "3" and letters(tab) == "F"
+}
+
+test "the focus stays in its row when its column is put away" {
+  tab = open_the_leaders_on_a_phone()
+  enter(tab, "Price of lot D", "300")
+  tab.press("tab")
+  expect tab.is_focused("Price of the original")
+}
+
 test "at 1280 wide, five whole columns fit beside the original, with no need of the index" {
   tab = open_with_blend(1, 2, 5)
   for width in [1280, 1320, 1920] {
@@ -125,6 +193,13 @@ fn open_on_a_phone() -> BrowserTab {
   tab.add_touch_screen()
   tab.visit("/")
   tab.resize(390, 800)
+  tab
+}
+
+fn open_the_leaders_on_a_phone() -> BrowserTab {
+  tab = open_on_a_phone()
+  put_on_the_page(tab, six_columns())
+  tab.tap("Leaders only")
   tab
 }
 

@@ -2,6 +2,7 @@
 import ./state
 
 var chosen_id: Int? = none
+var marked_id: Int? = none
 
 // It's the first lot until one is chosen, and again if that one is removed.
 live chosen = state.lot_columns.find_where(column => column.id == @chosen_id) else 0
@@ -15,6 +16,11 @@ task keep_the_turn {
 
   @chosen_id = state.lot_columns[@position].id
 }
+
+// A scroll that begins on a slider moves it for a moment, which mustn't leave the book turned.
+pub fn mark_the_place() { @marked_id = @chosen_id }
+
+pub fn turn_back() { @chosen_id = @marked_id }
 
 pub action turn_to(id: Int) {
   restart if running

@@ -1,5 +1,7 @@
 // Each lot's total, with its contributions beneath it. A weight faces the row that it multiplies.
+import ./blank { focus_at_once }
 import ./contest { winners_along }
+import ./facing
 import ./hops { letter }
 import ./marks { Criterion }
 import ./spread { Chapter, Row, ink_of }
@@ -30,6 +32,18 @@ pub view Reckoning() {
 view WeightSlider(criterion: Criterion) {
   live weight = state.priorities.of(criterion)
 
+  // A slide may put columns away, so an entry can't wait for the release. steady.stet also finds
+  // the slider by its focus.
+  fn take_hold() {
+    if state.is_leaders_only { focus_at_once("weight-{criterion.name}") }
+    facing.mark_the_place()
+  }
+
+  fn give_way_to_a_scroll() {
+    state.cancel_drag()
+    facing.turn_back()
+  }
+
   <div class="weight">
     <Track criterion={criterion}/>
     // A finger doesn't give a slider the focus, which would leave an entry out of the verdict.
@@ -42,8 +56,9 @@ view WeightSlider(criterion: Criterion) {
       value={@weight}
       on.input={state.slide(criterion, value)}
       on.change={state.release_slider()}
+      on.pointerdown={take_hold()}
       on.pointerup={Window.focus("weight-{criterion.name}")}
-      on.pointercancel={state.cancel_drag()}
+      on.pointercancel={give_way_to_a_scroll()}
     />
     <span class="multiplier" aria-hidden="true">"× {@weight}"</span>
   </div>

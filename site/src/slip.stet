@@ -1,4 +1,5 @@
 // The verdict, on a slip of paper that stays in sight as the book scrolls.
+import ./blank { focus_at_once }
 import ./state
 
 pub view Slip() {
@@ -16,8 +17,10 @@ pub view Slip() {
         class="primary"
         on.mousedown.prevent={}
         on.click={
-          if event.click_count <= 1 { state.set_weights(changed) }
-          Window.focus("try-it")
+          as_read = copy changed
+          focus_at_once("try-it")
+          await next_draw()
+          if event.click_count <= 1 { state.set_weights(as_read) }
         }
       >
         "Try it"

@@ -1,5 +1,6 @@
 // The brewer's own scores for each hop's aroma.
 import page
+import ./blank { focus_at_once }
 import ./figures { steps }
 import ./hops { Note, Score, Steps, max_score }
 import ./spread { Chapter, Row }
@@ -47,7 +48,8 @@ pub view ScorePicker(label: Str, score: Score?, usual: Score? = none, on.pick: S
   <div class="scores" role="radiogroup" aria-label={label}>
     for choice in 0..=max_score {
       <label class.usual={choice == usual}>
-        // Taking the focus finishes an entry, which can move the page. So it waits for the release.
+        // Taking the focus finishes an entry, which can move the page or put this column away. So
+        // it waits until the score is picked.
         <input
           type="radio"
           id="score-{@group}-{choice}"
@@ -55,8 +57,12 @@ pub view ScorePicker(label: Str, score: Score?, usual: Score? = none, on.pick: S
           aria-label="{label}: {choice}"
           checked={choice == score}
           on.mousedown.prevent={}
-          on.mouseup={Window.focus("score-{@group}-{choice}")}
-          on.change={on.pick(choice)}
+          on.mouseup={if choice == score { focus_at_once("score-{@group}-{choice}") }}
+          on.change={
+            focus_at_once("score-{@group}-{choice}")
+            await next_draw()  // The entry comes first, so Undo takes the two back in order.
+            await on.pick(choice)
+          }
         />
         <span aria-hidden="true">"{choice}"</span>
       </label>

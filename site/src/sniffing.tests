@@ -51,3 +51,10 @@ test "a score is taken even if the entry that its click finishes moves the page"
   expect not tab.bounding_box("Pine of lot B: 1").overlaps(before)
   expect scores(tab, "lot B") == [5, 1, 2, 2]
 }
+
+test "the arrow keys move a score, and keep the focus on it" {
+  tab = open_tab("/")
+  tab.click("Pine of lot B: 1")
+  for _ in 0..2 { tab.press("right") }
+  expect tab.is_checked("Pine of lot B: 3") and tab.is_focused("Pine of lot B: 3")
+}

@@ -27,7 +27,7 @@ pub view Chapter(numeral: Str, title: Str, note: Str, children: view(), ...tbody
 }
 
 pub view Row(label: Str, original: view(), lot: view(Column), ...tr) {
-  <tr ...>
+  <tr tabindex="-1" ...>
     <th class="verso" scope="row">{label}</th>
     <td class="verso">original()</td>
     <LotCells>

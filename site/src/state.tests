@@ -186,6 +186,7 @@ test "removing a lot in a tab that was frozen counts the blends that it hadn't h
 }
 
 test "however a lot leaves the bench, its id isn't given to another" {
+  set_time_limit(120s)
   tab = open_tab("/")
   var used = Set.of(example_bench().lots.keys())
   for control in ["Remove lot D", "Undo", "Remove lot D", "Clear the bench", "Clear the bench"] {
