@@ -2,6 +2,7 @@
 import widgets/tabs
 import ./facing
 import ./heads { Heads }
+import ./names { short_name }
 import ./particulars { Particulars }
 import ./reckoning { Reckoning }
 import ./scaled { Scaled }
@@ -71,7 +72,7 @@ view ThumbIndex() {
     >
       view label(position) {
         column = state.lot_columns.get(position) else return
-        <LotName column={column}/>
+        <LotName column={column} name={short_name(column.candidate)}/>
         <small>
           match column.standing {
             :wins => "{column.card.total}, the best"

@@ -163,6 +163,18 @@ test "at 1280 wide, five whole columns fit beside the original, with no need of 
   expect tab.is_visible(css(".thumb-index"))
 }
 
+test "the index has room for both of a blend's lots, by their present letters" {
+  tab = open_with_blend(2, 4, 3)
+  for width in [330, 390, 1024] {
+    tab.resize(width, 800)
+    expect tab.texts(css(".thumb-index .lot-name"))[3..] == ["D Morning Star", "E 30% B, 70% D"]
+    expect not tab.overflows_horizontally(css("[role=tab]:nth-of-type(5) .lot-name"))
+  }
+
+  tab.click("Remove lot A")
+  expect tab.texts(css(".thumb-index .lot-name"))[3] == "D 30% A, 70% C"
+}
+
 test "a long name leaves its drawing and figures in line with its neighbors'" {
   tab = open_with_blend(1, 2, 5)
   tab.resize(1280, 800)

@@ -24,6 +24,16 @@ pub fn name_of(candidate: Candidate, parts: [Text]) -> Text {
   }
 }
 
+// The name in the thumb index, which only has room for the letters of a blend's lots.
+pub fn short_name(candidate: Candidate) -> Text {
+  match candidate {
+    :lot(lot) => lot.name
+    :blend(blend) => {
+      [blend.first, blend.second].map(part => "{10 * part.share}% {letter(part.position)}").join(", ")
+    }
+  }
+}
+
 // Two lots may well be of one variety, and two blends of the same lots, and then their letters tell
 // them apart. A name that has a lot or a blend in it gets its letter too, or it could point to
 // another column.

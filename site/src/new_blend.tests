@@ -122,8 +122,7 @@ test "a phone turns to what was added, though a new lot stands before the blends
   describe_tinker(tab)
   tab.click("Add to the bench")
   expect lot_names(tab) == ["Tinker"]
-  expect tab.texts(css(".thumb-index .lot-name"))[4..]
-    == ["E Tinker", "F 50% Wren’s Early with 50% North Beacon"]
+  expect tab.texts(css(".thumb-index .lot-name"))[4..] == ["E Tinker", "F 50% A, 50% B"]
 }
 
 fn forecast(tab: BrowserTab) -> List<Text> {

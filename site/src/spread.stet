@@ -19,7 +19,7 @@ pub view Chapter(numeral: Str, title: Str, note: Str, children: view(), ...tbody
         <p>{note}</p>
       </th>
       <LotCells>
-        view cell(column) { <LotName column={column}/> }
+        view cell(column) { <LotName column={column} name={name_of(column)}/> }
       </LotCells>
     </tr>
     children()
@@ -50,10 +50,10 @@ pub view LotCells(cell: view(Column)) {
   }
 }
 
-pub view LotName(column: Column) {
+pub view LotName(column: Column, name: Str) {
   <span class="lot-name">
     <span class="lot-letter ink-{ink_of(column.position)}">{letter(column.position)}</span>
-    " {name_of(column)}"
+    " {name}"
   </span>
 }
 
