@@ -163,6 +163,14 @@ test "at 1280 wide, five whole columns fit beside the original, with no need of 
   expect tab.is_visible(css(".thumb-index"))
 }
 
+test "beside five columns, the original's note stands clear of the heading below it" {
+  tab = open_with_blend(1, 2, 5)
+  tab.resize(1280, 800)
+  note = tab.bounding_box(css(".verso .standing"))
+  heading = tab.bounding_boxes(css(".chapter h2"))[0]
+  expect heading.y - (note.y + note.height) >= 12.0
+}
+
 test "the index has room for both of a blend's lots, by their present letters" {
   tab = open_with_blend(2, 4, 3)
   for width in [330, 390, 1024] {

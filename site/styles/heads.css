@@ -18,6 +18,7 @@ thead .shares {
 }
 
 .standing { margin-top: 0.35rem; min-height: 2.5em; font-size: 0.95rem; font-style: italic }
+.verso .standing { min-height: 0; margin-bottom: 0.9rem; text-wrap: balance }
 .short .standing { color: var(--rubric) }
 .short .standing strong { display: block; font-style: normal }
 

@@ -55,6 +55,7 @@
   .thumb-index [role="tab"] { padding-block: 0.1rem; font-size: 0.95rem; line-height: 1.1 }
   .pages thead th { padding-top: 0.5rem }
   .hop-name { font-size: 1.2rem }
+  .verso .standing { margin-bottom: 0.3rem }
   .verso .standing, .chapter p { font-size: 0.82rem; line-height: 1.15 }
 
   .book { --verso-width: 50%; border-width: 4px }
