@@ -54,3 +54,14 @@ pub proof fn a_stamped_or_short_column_is_never_put_away(bench: Bench, is_leader
     }
   }
 }
+
+// She's never left with an empty book, or shown a choice while one that's as good is out of sight.
+pub proof fn nothing_as_good_is_put_away(bench: Bench, is_leaders_only: Bool) {
+  spec showing = sift(lay_out(bench), is_leaders_only)
+  claim showing.put_away.is_empty() or showing.shown.any(column => column.is_winning())
+  claim every hidden in showing.put_away {
+    every column in showing.shown {
+      column.standing is :short(_) or hidden.card.total < column.card.total
+    }
+  }
+}
