@@ -7,7 +7,8 @@ import ./figures { dollars, kilos }
 import ./hops { Dollars, Kilos, Lot, Original }
 import ./marks { Criterion }
 import ./reading {
-  beneath_total, enter, headline, open_with_blend, put_on_the_page, standings, totals,
+  beneath_total, enter, headline, open_on_the_leaders, open_with_blend, put_on_the_page, standings,
+  totals,
 }
 
 with test_tabs
@@ -31,6 +32,11 @@ test "random clicking and typing never breaks a page that has a blend" {
   set_time_limit(120s)
   tab = open_with_blend(2, 4, 3)
   tab.run_random_steps(60)
+}
+
+test "random clicking and typing never breaks a page that shows the leaders only" {
+  set_time_limit(120s)
+  open_on_the_leaders().run_random_steps(60)
 }
 
 test "on close benches, the page shows what the plain model works out" {

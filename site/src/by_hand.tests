@@ -114,7 +114,9 @@ pub fn staying(given: Bench) -> List<Int> {
   ranked = running.map(column => total(original, column, setting)).sorted().reversed()
   var found = List<Int>()
   for position, column in all {
-    if ranked.size < 3 or is_short(original, column) or total(original, column, setting) >= ranked[2] {
+    if ranked.size < 3
+        or is_short(original, column)
+        or total(original, column, setting) >= ranked[2] {
       found.push(position)
     }
   }

@@ -29,7 +29,9 @@ pub fn short_name(candidate: Candidate) -> Text {
   match candidate {
     :lot(lot) => lot.name
     :blend(blend) => {
-      [blend.first, blend.second].map(part => "{10 * part.share}% {letter(part.position)}").join(", ")
+      [blend.first, blend.second]
+        .map(part => "{10 * part.share}% {letter(part.position)}")
+        .join(", ")
     }
   }
 }
