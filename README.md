@@ -105,7 +105,7 @@ Where the ticket is silent, these were decided:
 
 - Only the two forms turn the switch off. It stays on when a column comes by Undo, Redo, bringing back
   the example, or another tab.
-- The line calls a column what the slip does, so namesakes get their letters.
+- The line gives each column's letter and color, since the notches still use them.
 - A phone doesn't turn back when the column that it turned from returns.
 
 ## What's proved

@@ -7,9 +7,8 @@ import ./particulars { Particulars }
 import ./reckoning { Reckoning }
 import ./scaled { Scaled }
 import ./sniffing { Sniffing }
-import ./spread { LotName }
+import ./spread { LotName, name_of }
 import ./state
-import ./verdict { list_names }
 
 // This many columns fit a window 1280 wide, which then has no need of the index.
 const columns_that_fit = 5
@@ -39,7 +38,7 @@ pub view Book() {
 }
 
 view LeadersSwitch() {
-  live put_away = state.showing.put_away.map(column => column.position)
+  live put_away = state.showing.put_away
 
   <div class="leaders">
     <label>
@@ -52,7 +51,18 @@ view LeadersSwitch() {
       "Leaders only"
     </label>
     if not @put_away.is_empty() {
-      <p class="put-away">"Put away: {list_names(state.current, @put_away)}."</p>
+      // Each has its letter and ink, since the notches and the thumb index still use them.
+      <p class="put-away">
+        "Put away: "
+        for at, column in @put_away {
+          <LotName column={column} name={name_of(column)}/>
+          match @put_away.size - at {
+            1 => "."
+            2 => " and "
+            else => ", "
+          }
+        }
+      </p>
     }
   </div>
 }

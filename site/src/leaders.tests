@@ -52,7 +52,7 @@ test "the leaders keep their letters and colors, under a line that names the res
   expect letters(tab) == "DEF"
   expect tab.texts(css(".total :is(.ink-4, .ink-5, .ink-6)")) == ["208.7", "213.2", "207.0"]
   expect standings(tab) == ["4.5 points behind", "Best stand-in", "6.2 points behind"]
-  expect line(tab) == ["Put away: Wren’s Early, North Beacon and Old Friar."]
+  expect line(tab) == ["Put away: A Wren’s Early, B North Beacon and C Old Friar."]
 
   tab.click("Add a blend")
   expect tab.texts(css(".this-blend p:not(.kicker)")) == ["50% Wren’s Early with 50% North Beacon"]
@@ -92,7 +92,7 @@ test "adding a blend turns the switch off, and with no weights nothing is put aw
 
   tab.type("Supply weight", "0")
   twin = "50% North Beacon with 50% Old Friar"
-  expect line(tab) == ["Put away: North Beacon, Old Friar, {twin} (blend F) and {twin} (blend G)."]
+  expect line(tab) == ["Put away: B North Beacon, C Old Friar, F {twin} and G {twin}."]
   for criterion in Criterion.all { tab.type("{criterion.label} weight", "0") }
   expect tab.is_checked("Leaders only") and letters(tab) == "ABCDEFG" and line(tab).is_empty()
 }
@@ -153,7 +153,7 @@ test "a printout has the leaders and the line, and doesn't shrink for the rest" 
   full_size = tab.bounding_box(css(".total .ink-4 b")).height
   put_on_the_page(tab, six_columns())
   expect letters(tab) == "DEF" and not tab.is_visible("Leaders only")
-  expect line(tab) == ["Put away: Wren’s Early, North Beacon and Old Friar."]
+  expect line(tab) == ["Put away: A Wren’s Early, B North Beacon and C Old Friar."]
   expect tab.bounding_box(css(".total .ink-4 b")).height == full_size
   expect not tab.overflows_horizontally(css(".pages, html"))
 }

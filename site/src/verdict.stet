@@ -206,12 +206,12 @@ fn describe_move(label: Str, from: Weight, to: Weight) -> Text {
   "{verb} the {label} weight from {from} to {to}"
 }
 
-pub fn list_names(bench: Bench, positions: [Size]) -> Text {
-  require positions.all(position => position < bench.lots.size + bench.blends.size)
-  claim if positions is [only] { result == distinct_names(bench)[only] }
+fn list_names(bench: Bench, winners: [Size]) -> Text {
+  require winners.all(winner => winner < bench.lots.size + bench.blends.size)
+  claim if winners is [only] { result == distinct_names(bench)[only] }
 
   distinct = distinct_names(bench)
-  in_a_list(positions.map(position => distinct[position]))
+  in_a_list(winners.map(winner => distinct[winner]))
 }
 
 // What the slip calls each column.

@@ -44,6 +44,7 @@ main > .alert { margin-bottom: 0.9rem }
 }
 
 .put-away { flex: 1 1 20rem; margin: 0; color: var(--faded); font-size: 1rem; font-style: italic; overflow-wrap: anywhere }
+.put-away .lot-name { display: inline-block; color: var(--text); font-style: normal }
 
 /* steady.stet sets these, to keep a held slider still. A scrollbar that came would shift it sideways. */
 @media screen {
