@@ -37,8 +37,8 @@ For your own hops, press **Clear the bench**, write over the original's scores a
 **Add a lot** for each sample. Changes can be undone until you reload, or change the bench in another
 tab. The bench and a half-filled form are saved in your browser, which asks before you leave a figure
 unfinished or a change unsaved, though a phone may not. On a phone, one lot faces the original at a
-time. A printout shrinks to fit every lot. A window 1280 wide fits five columns beside the
-original, and at 390 by 800 the example's first screen shows a slider.
+time. A printout shrinks to fit every column that shows. A window 1280 wide fits five columns beside
+the original, and at 390 by 800 the example's first screen shows a slider.
 
 ## The scoring
 
@@ -107,6 +107,10 @@ Where the ticket is silent, these were decided:
   the example, or another tab.
 - The line gives each column's letter and color, since the notches still use them.
 - A phone doesn't turn back when the column that it turned from returns.
+- The line, the thumb index and the columns' heads change height above a held slider. The page scrolls
+  to make up for that, or at its very top leaves a gap above the book until another kind of change.
+- A figure that's still being typed is kept before a slider, a score or **Try it** can put its column
+  away.
 
 ## What's proved
 
@@ -151,8 +155,13 @@ on, what's said of a lot's column, stamp or notch holds for a blend's too.
   (bench.stet), and no weight has a part in any mark (columns.stet). Removing a lot removes just its
   own blends. Otherwise adding or removing a lot or a blend, or changing its shares, changes no other
   entry, and keeps their order. That each control calls the right one of these is only tested.
-- **The columns, the slip, the tracks and the best blend always get worked out,** with no panic or
-  endless loop, short of running out of memory or stack.
+- **"Leaders only" puts away just the columns that have three or more ahead of them** (leaders.stet).
+  A column with a stamp is never put away, nor is one that can't cover a batch. Any that's put away
+  has a lower total than all that stay in the running. Those that stay are unchanged and in order, and
+  with the switch off they all stay. That the switch leaves the entries and the slip alone is only
+  tested.
+- **The columns, the leaders, the slip, the tracks and the best blend always get worked out,** with no
+  panic or endless loop, short of running out of memory or stack.
 
 ## What's only tested
 
@@ -167,6 +176,9 @@ makes close benches, on which lots and blends often tie or miss a batch by a gra
   by hand, or given in the ticket for blends.
 - Reading what's typed, the forms for a new lot and a new blend, saving and leaving, a save from before
   there were blends, two tabs (even if one has missed a save), Undo, touch, the layout and printing.
+- The "Leaders only" switch, its line, which column a phone turns to, and that a slider stays put under
+  a mouse, a finger or the keys. The ticket's seven cases are tests, and the columns that stay are
+  compared with the model's.
 
 ## What's checked at run time
 
