@@ -49,7 +49,7 @@ sum. Nothing is rounded after the marks, so the figures that are shown are the o
 |-|-|
 | Citrus, pine, fruit and earthiness | They're scored from 0 to 5. Matching the original earns 10, and each step away loses 2. |
 | Cost | A batch at the usual cost earns 5, at half of it 7.5, and at double 2.5. It's rounded to the nearest tenth, and from halfway toward 5. |
-| Supply | It's the share of the batches wanted that the lot covers. Any more earns nothing. |
+| Supply | It's the share of the batches wanted that the lot covers, rounded down to a tenth of a mark. Any more earns nothing. |
 
 Where the brief is silent, these were decided:
 
@@ -114,54 +114,57 @@ Where the ticket is silent, these were decided:
 
 ## What's proved
 
-These hold for every bench that the page accepts. They're about the functions that work out the
-figures and the verdict, and stop where a view takes over. The files are in site/src. From the totals
-on, what's said of a lot's column, stamp or notch holds for a blend's too.
+These hold for every bench that the page accepts. A column is a lot or a blend. It's *short* if it
+can't cover one batch, and otherwise it's *in the running*. The files are in site/src.
 
-- **Scaling** (scaling.stet). A lot's amount supplies the original's acid, and a gram less wouldn't.
-  Its cost, to the nearest cent, comes from that amount. It covers exactly the whole batches that its
-  stock has the acid for.
+Two gaps apply throughout:
+
+- The proofs cover working out the figures and the verdict. That each control makes the right change,
+  and that the page shows what was worked out, are only tested.
+- Which columns the slip speaks of is proved, but what it calls them is proved only for one lot named
+  alone. A blend's name, the list of names in a tie, and all letters and colors are only tested.
+
+The rules:
+
+- **A lot's amount supplies the original's acid,** and a gram less wouldn't (scaling.stet). Its cost,
+  to the nearest cent, comes from that amount. It covers exactly the whole batches that its stock has
+  the acid for.
 - **A blend's two amounts bring at least the original's acid** (blending.stet). Its alpha acid,
-  scores, amounts and costs are as above. It covers exactly the whole batches that both stocks can
-  supply, before rounding. The lots listed as short, or as running out first, are just those that are.
-- **No blend that covers a batch beats the one that's found for the form** (best.stet), by its total
-  or by the rules for ties. That one covers a batch, and is found whenever any does. The single lot
-  beside it has the highest total in the running. That the form opens on them is only tested.
-- **A blend's column has its two lots as they now stand,** the earlier first, each at its chosen share
+  scores, amounts, costs and batches are as "Blends" says. The right lots are picked out as short, or
+  as running out first.
+- **A blend uses its two lots as they now stand,** the earlier first, each at its chosen share
   (bench.stet).
-- **Each mark is what the table above says** (marks.stet), for a lot or a blend. An aroma mark comes
-  from its own note, and too much loses as much as too little. Cost and supply come from the scaled
-  figures, and a lot is never marked down for being stronger, cheaper or more plentiful.
-- **Each total equals its contributions** (weights.stet). There's one for each criterion, in order,
-  and it's that criterion's mark times its weight.
-- **A short lot stays, and never wins** (columns.stet). Every lot gets a column, and is called short
-  exactly when its stock has too little acid for one batch, or for a blend, when either stock is
-  under its share. The figure given is what it lacks.
-- **The stamp is on every lot with the highest total in the running, and no other** (contest.stet,
+- **The best blend is found whenever any covers a batch** (best.stet). It covers one itself, and no
+  other that does beats it, by its total or by the rules for ties. The best single lot has the highest
+  total of the lots in the running.
+- **Each mark is what the table in "The scoring" says** (marks.stet). Too much of an aroma loses as
+  much as too little. Cost and supply come from the scaled figures, and a lot is never marked down for
+  being stronger, cheaper or more plentiful.
+- **Each total equals its six contributions,** and each of those is a mark times its weight
+  (weights.stet).
+- **A short lot or blend keeps its column, and never wins** (columns.stet). It's called short exactly
+  when it can't cover one batch, and the figure given is what its stock lacks.
+- **The stamp is on every column with the highest total in the running, and no other** (contest.stet,
   columns.stet). It's "Best stand-in" if there's one, and "Tied for first" if there are several. The
   others in the running are behind by the difference in their totals.
-- **The slip names the stamped lots** (verdict.stet), and so never a short one. If they tie because
-  every weight is zero, it says that instead. For one winning lot, that's proved down to the name in
-  the headline. Wording a blend's name, joining several names, and when a name gets its letter, are
-  only tested. It adds the batches covered exactly when a sole winner covers too few.
-- **The smallest change is the smallest** (overtaking.stet, upset.stet, verdict.stet). The change
-  that the slip offers takes the stamp off a winner, no setting that's fewer notches away does, and
-  one is offered whenever one exists. It moves a single slider if that takes no more notches. The
-  sentence gives its size, and the lots that would then win. Each slider that moves is described, by
-  its direction and both notches. Putting those moves into the sentence is only tested.
-- **A notch shows a lot exactly when sliding there would make it "Best stand-in"** (columns.stet).
-  Turning that lot into a color and a letter is only tested.
-- **Changing a weight changes nothing else** that was entered, such as a blend's lots or shares
-  (bench.stet), and no weight has a part in any mark (columns.stet). Removing a lot removes just its
-  own blends. Otherwise adding or removing a lot or a blend, or changing its shares, changes no other
-  entry, and keeps their order. That each control calls the right one of these is only tested.
-- **"Leaders only" puts away just the columns that have three or more ahead of them** (leaders.stet).
-  A column with a stamp is never put away, nor is one that can't cover a batch. Any that's put away
-  has a lower total than all that stay in the running. Those that stay are unchanged and in order, and
-  with the switch off they all stay. That the switch leaves the entries and the slip alone is only
-  tested.
-- **The columns, the leaders, the slip, the tracks and the best blend always get worked out,** with no
-  panic or endless loop, short of running out of memory or stack.
+- **The slip's winners are the stamped columns** (verdict.stet). If they tie because every weight is
+  zero, it says that instead. It adds the batches covered exactly when a sole winner covers too few.
+- **The smallest change is the smallest** (overtaking.stet, upset.stet, verdict.stet). It takes the
+  stamp off a winner, no change of fewer notches does, and one is offered whenever one exists. It moves
+  a single slider if that takes no more notches. The sentence gives its size, and who would then win.
+  The words for each slider's move are proved, but putting them into the sentence is only tested.
+- **A notch belongs to a column exactly when sliding there would make it "Best stand-in"**
+  (columns.stet).
+- **Changing a weight changes no other entry, and no mark** (bench.stet, columns.stet).
+- **Adding or removing a column, or changing a blend's shares, leaves the rest as they were,** and in
+  order (bench.stet). The exception is that a removed lot takes its blends with it. That it takes no
+  other blend is only tested.
+- **"Leaders only" puts away just the columns that have three or more ahead of them** (leaders.stet),
+  counting only those in the running. It never puts away a stamped or a short one. Those that stay are
+  unchanged and in order, and with the switch off they all stay. That the switch leaves the entries and
+  the slip alone is only tested.
+- **The columns, the leaders, the slip, the notches and the best blend always get worked out,** with no
+  crash or endless loop, unless memory or stack runs out.
 
 ## What's only tested
 
