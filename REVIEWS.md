@@ -52,3 +52,65 @@ All of it was on the released site, in Chromium.
 - Printouts of 3 and 31 columns, which fit the paper. A bench of 100 lots opens in under two seconds.
 - Five columns at 1280 wide overflow by 8 px where the window's scrollbar takes up room. I didn't count
   that as a bug.
+
+## 2027-01-08, a second review, at 7a038be
+
+Three more bugs, all in what's shown. None loses an entry, or changes a total or the winner. The code
+is as it was for the review above, so its two bugs still stand. "The six columns" are the same.
+
+### Bugs
+
+**1. Using the left-hand page scrolls the book away from the columns that she has turned to.**
+
+- Input: the six columns on a tablet, at 1024 by 768 with touch, and the switch off. Tap F in the thumb
+  index, so that D, E and F are in sight. Drag the cost weight from 4 to 8 with a finger, and lift it.
+- Right answer: D, E and F stay beside the original, as they do when a mouse or the keys move the
+  weight. She turned to them to watch what a weight does, and the slider was already in full sight.
+- What it did: as the finger lifted, the book jumped back to A. The winner, E, went out of sight with
+  F. A tap on a slider does it too, and E and F also go at 820 by 1180 and at 844 by 390.
+- Typing in the original's fields does the same, with no touch. At 1024 by 768, click F in the index,
+  and type `35` over the original's price. The book slides 142 px, which hides most of F, and it slides
+  further with each field that she types in.
+- On a phone, at 390 by 800, a tap on a slider that's 5 px above the slip scrolls the page by 30 px.
+
+**2. On a printout's second sheet, every aroma drawing is empty.**
+
+- Input: the ticket's case 7. With the six columns and the switch on, print to PDF on Letter paper,
+  upright. The book runs onto a second sheet, which repeats the columns' heads.
+- Right answer: the repeated heads have the same drawings as the first sheet's, or leave them out.
+- What it did: each has its four labels and its center dot, but no bracts, as if every score were 0.
+  The original's still says "Its aroma is traced in dashes over each lot’s", and there are no dashes.
+  The first sheet is right. Seven columns printed sideways, with the switch off, do the same.
+
+**3. With "Leaders only" on, the focus is lost if an entry puts away the field that she's moving to.**
+This one is small.
+
+- Input: the six columns at 1280 by 900, with the switch on. Type `6` over Morning Star's alpha acid,
+  and without pressing Enter, click its price. The 6 is kept, and the column is put away. Press Tab.
+- Right answer: she carries on in the Particulars, as she does if she ends the entry with Enter or Tab.
+  book.tests has the rule as "the focus stays in its row when its column is put away".
+- What it did: nothing had the focus, and Tab scrolled the page to its top and landed on **Undo**.
+
+### For the owner to decide
+
+- **Should a refused figure be announced outside its own column?** On a phone, with the switch off,
+  type `1,500` over Morning Star's stock and tap E in the thumb index. The book turns, and the slip
+  goes by the old 5 kg. "“1,500” wasn’t kept" is only seen if she turns back to Morning Star. Whoever
+  mends the first review's bug 1 should try this too.
+- **Does the page have to fit a phone 320 wide?** There the form for a new lot hides each score of 5
+  past its right edge, until the form is scrolled sideways. It fits at 360.
+
+### What I tried
+
+All of it was on the released site, in Chromium. I left the arithmetic to the review above.
+
+- 1,440 random key presses in the book, with the switch on and off. After each, the sliders, scores,
+  shares and finished fields matched the save. Undo led back to the first bench, and Redo to the last.
+- Leaving and coming Back, with and without the browser's page cache, after another tab had changed the
+  bench. No old value came back. With storage full, the page warns, and asks before a reload.
+- The form for a new lot by keys alone, with an input method, and open in two tabs. It adds one lot.
+- Enter held down on Remove and on **Try it**, the browser's own Ctrl+Z, and plain HTTP.
+- Dark mode, high contrast, and PDFs from a dark page and from a book that was scrolled sideways.
+- Tablets, phones on their side, and long names in a tie, where the slip takes up to 55% of a small
+  screen. A pinch that begins on a slider moves it and doesn't zoom. I didn't count either as a bug.
+- 40 lots and 39 blends, many of them tied. A slider and the blend form each answer within a second.
