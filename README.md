@@ -9,12 +9,6 @@ Chromium.
     stet prove --thorough && stet test --thorough --scripts
     stet release        # writes the site to site/dist
 
-## A question for the owner
-
-- **Should "Leaders only" put away a column that can't cover a batch?** The ticket doesn't mention
-  those, and SPEC.md says that one "stays visible with the reason". So it stays, however many are
-  ahead of it. The cost is that several short lots can still push a leader off the window's edge.
-
 ## The owner's decisions
 
 - **A batch counts if the stock has the acid,** even if it's under a gram short of the amount shown.
@@ -26,6 +20,11 @@ Chromium.
   Undo, which a reload or a change in another tab takes away.
 - **The bench has no backup.** A browser that's killed can lose the last minute's changes. A save that
   can't be read is set aside in the browser, where the page has no way to get it back.
+- **Under "Leaders only", a column that can't cover a batch stays with its reason,** and is ahead of
+  none, even if that pushes a leader off the edge.
+- **The other decisions under "Leaders only" stand,** except that a score, a figure or a change of
+  shares no longer puts a column away.
+- **The page is made for windows at least 360 wide.**
 
 ## Using it
 
