@@ -1,8 +1,8 @@
 import test_tabs { BrowserTab, css, open_blank_tab, open_tab, wait }
 import ./marks { Criterion }
 import ./reading {
-  describe_tinker, enter, letters, lot_names, open_on_the_leaders, open_with_blend, put_on_the_page,
-  scores, six_columns, standings, totals,
+  describe_tinker, enter, letters, lot_names, open_on_the_leaders, open_with_blend, open_with_touch,
+  scores, standings, totals,
 }
 
 with test_tabs
@@ -217,8 +217,7 @@ fn open_on_a_phone() -> BrowserTab {
 }
 
 fn open_the_leaders_on_a_phone() -> BrowserTab {
-  tab = open_on_a_phone()
-  put_on_the_page(tab, six_columns())
+  tab = open_with_touch(390, 800)
   tab.tap("Leaders only")
   tab
 }

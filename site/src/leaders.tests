@@ -1,13 +1,13 @@
 import json
-import test_tabs { BrowserTab, css, open_tab }
+import test_tabs { BrowserTab, css, open_tab, wait }
 import ./bench { Pairing }
 import ./by_hand { blended_bench }
 import ./example { example_bench, morning_star, old_friar }
 import ./hops { Lot, letter }
 import ./marks { Criterion }
 import ./reading {
-  describe_tinker, enter, letters, lot_names, open_on_the_leaders, put_on_the_page, six_columns,
-  standings, totals,
+  describe_tinker, enter, letters, lot_names, open_on_the_leaders, open_with_touch, put_on_the_page,
+  scores, six_columns, standings, tap_at, totals,
 }
 
 test "the three highest totals stay, in their order, and only while the switch is on" {
@@ -133,6 +133,45 @@ test "a phone turns to the first column that stays, and doesn't turn back" with 
 
   tab.click("Leaders only")
   expect lot_names(tab) == ["Wren’s Early"] and tab.texts(css(".thumb-index small"))[3] == "194.7"
+}
+
+test "on a phone, a second score lands on the same lot as the first" with test_tabs {
+  tab = open_with_touch(390, 800)
+  tab.tap("Leaders only")
+  tab.scroll_by(css(".slip"), 0.0, 600.0)
+  wait(1s)
+  pine = tab.bounding_box("Pine of lot D: 1")
+  tab.tap("Citrus of lot D: 3")
+  expect lot_names(tab) == ["Morning Star"] and totals(tab) == ["194.7"] and thumbs(tab) == "ADEF"
+  expect line(tab) == ["Put away: B North Beacon and C Old Friar."]
+  tap_at(tab, pine)
+  expect lot_names(tab) == ["Morning Star"] and totals(tab) == ["186.7"]
+
+  tab.type("Supply weight", "4")
+  expect thumbs(tab) == "AEF" and lot_names(tab) == ["Wren’s Early"]
+  expect tab.texts(css(".thumb-index small")) == ["201.6", "223.2, the best", "217.0"]
+  expect scores(tab, "lot A") == [4, 2, 4, 1]
+}
+
+test "a figure leaves its column and the focus in place, until Undo or Redo" with test_tabs {
+  tab = open_on_the_leaders()
+  tab.resize(1280, 900)
+  tab.type("Alpha acid of lot D", "6")
+  tab.click("Price of lot D")
+  expect letters(tab) == "ADEF" and totals(tab)[1] == "196.4" and tab.is_focused("Price of lot D")
+  tab.click("Undo")
+  expect letters(tab) == "DEF"
+  tab.click("Redo")
+  expect letters(tab) == "AEF"
+}
+
+test "a change of shares leaves its blend in place, until the switch is turned on again"
+    with test_tabs {
+  tab = open_on_the_leaders()
+  tab.type("Shares of blend F", "90% and 10%")
+  expect letters(tab) == "ADEF" and totals(tab)[3] == "194.3"
+  for _ in 0..2 { tab.click("Leaders only") }
+  expect letters(tab) == "ADE"
 }
 
 test "a phone keeps to a column that stays, though another comes before it" with test_tabs {

@@ -1,6 +1,6 @@
 // Helpers that read the page back, for the page tests.
 import json
-import test_tabs { BrowserTab, css, open_tab }
+import test_tabs { BoundingBox, BrowserTab, css, open_blank_tab, open_tab }
 import ./bench { Bench, Pairing }
 import ./blending { Share }
 import ./example { example_bench }
@@ -74,6 +74,24 @@ pub fn open_on_the_leaders() -> BrowserTab {
   put_on_the_page(tab, six_columns())
   tab.click("Leaders only")
   tab
+}
+
+// Opens those six columns on a touch screen of this size.
+pub fn open_with_touch(width: Int, height: Int) -> BrowserTab {
+  tab = open_blank_tab()
+  tab.add_touch_screen()
+  tab.visit("/")
+  tab.resize(width, height)
+  put_on_the_page(tab, six_columns())
+  tab
+}
+
+// Taps whatever is now in the middle of this part of the window.
+pub fn tap_at(tab: BrowserTab, place: BoundingBox) {
+  main = tab.bounding_box(css("main"))
+  (x, y) = (place.x + place.width / 2.0, place.y + place.height / 2.0)
+  tab.finger_down(css("main"), x - main.x, y - main.y)
+  tab.finger_up()
 }
 
 // The letters of the columns that show, as in "DEF".
