@@ -187,4 +187,4 @@ pub fn blended_bench(seed: u64) -> Bench {
   given
 }
 
-fn one_of(edit rng: Rng, choices: [Int]) -> Int { choices[rng.below(choices.size)] }
+pub fn one_of(edit rng: Rng, choices: [Int]) -> Int { choices[rng.below(choices.size)] }

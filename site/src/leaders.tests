@@ -1,13 +1,14 @@
 import json
-import test_tabs { BrowserTab, css, open_tab, wait }
+import random { Rng }
+import test_tabs { BrowserTab, css, open_tab, role, wait }
 import ./bench { Pairing }
-import ./by_hand { blended_bench }
+import ./by_hand { blended_bench, one_of }
 import ./example { example_bench, morning_star, old_friar }
-import ./hops { Lot, letter }
+import ./hops { Lot, Note, letter }
 import ./marks { Criterion }
 import ./reading {
   describe_tinker, enter, letters, lot_names, open_on_the_leaders, open_with_touch, put_on_the_page,
-  scores, six_columns, standings, tap_at, totals,
+  saved_bench, scores, six_columns, standings, tap_at, totals,
 }
 
 test "the three highest totals stay, in their order, and only while the switch is on" {
@@ -224,6 +225,67 @@ test "on close benches, the switch changes nothing but which columns show" with 
     expect tab.stored(:local, "stand-in-hop") == json.encode(given)
     tab.click("Leaders only")
     expect tab.texts(css("main")) == whole
+  }
+}
+
+test "in any session, entries only bring columns back, and other changes leave the leaders"
+    with test_tabs {
+  set_time_limit(120s)
+  var rng = random.new(u64(each(0..4))), shown: List<Int> = [3, 4, 5], spared = 0
+  (tab, other) = (open_on_the_leaders(), open_tab("/"))
+  for _ in 0..30 {
+    if rng.chance(0.7) {
+      make_an_entry(if rng.chance(0.8) { tab } else { other }, one_of(edit rng, shown), edit rng)
+    } else {
+      make_another_change(tab, other, edit rng)
+      shown.clear()
+    }
+
+    leading = by_hand.staying(saved_bench(tab))
+    shown = List.filled_by(6, at => at).filter(at => leading.has(at) or shown.has(at))
+    expect letters(tab) == shown.map(at => letter(at)).join("")
+    spared += shown.size - leading.size
+  }
+
+  expect spared > 0
+}
+
+// Changes a score, a figure or the shares of the original, or of one of the six columns.
+fn make_an_entry(tab: BrowserTab, position: Size, edit rng: Rng) {
+  (note, score) = (Note.all[rng.below(4)].label, rng.below(6))
+  figure = "{one_of(edit rng, [1, 6, 14, 40])}"
+  if rng.chance(0.1) {
+    tab.click("{note} of the original: {score}")
+  } else if rng.chance(0.2) {
+    fields = [
+      "Name of the original",
+      "Alpha acid of the original",
+      "Price of the original",
+      "Amount of the original in one batch",
+      "Batches wanted",
+    ]
+    enter(tab, fields[rng.below(5)], figure)
+  } else if position >= 4 {
+    share = 10 + 10 * rng.below(9)
+    tab.type("Shares of blend {letter(position)}", "{share}% and {100 - share}%")
+  } else if rng.chance(0.5) {
+    tab.click("{note} of lot {letter(position)}: {score}")
+  } else {
+    field = ["Name", "Alpha acid", "Price", "Stock"][rng.below(4)]
+    enter(tab, "{field} of lot {letter(position)}", figure)
+  }
+}
+
+fn make_another_change(tab: BrowserTab, other: BrowserTab, edit rng: Rng) {
+  control = ["Undo", "Redo", "Try it", "Leaders only"][rng.below(4)]
+  if control == "Leaders only" {
+    for _ in 0..2 { tab.click(control) }
+  } else if tab.is_visible(role(:button, control)) and tab.is_enabled(role(:button, control)) {
+    tab.click(role(:button, control))
+  } else {
+    slider = "{Criterion.all[rng.below(6)].label} weight"
+    weight = tab.value(slider).to_int() else panic("a weight is a number")
+    (if rng.chance(0.5) { tab } else { other }).type(slider, "{(weight + 1 + rng.below(10)) % 11}")
   }
 }
 

@@ -49,6 +49,10 @@ pub fn put_on_the_page(tab: BrowserTab, given: Bench) {
   tab.store(:local, "stand-in-hop", json.encode(given))
 }
 
+pub fn saved_bench(tab: BrowserTab) -> Bench {
+  json.decode<Bench>(tab.stored(:local, "stand-in-hop") else panic("nothing was saved"))
+}
+
 // Opens the example with a blend, as E. The example's lots have the ids 1 to 4.
 pub fn open_with_blend(first: Int, second: Int, share: Share) -> BrowserTab {
   var given = example_bench()

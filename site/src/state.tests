@@ -2,7 +2,7 @@ import json
 import test_tabs { BrowserTab, css, open_tab, role, wait }
 import ./bench { Pairing }
 import ./example { old_friar }
-import ./reading { describe_tinker, enter, lot_names, open_with_blend, scores, totals }
+import ./reading { describe_tinker, enter, lot_names, open_with_blend, saved_bench, scores, totals }
 
 with test_tabs
 
@@ -220,10 +220,6 @@ fn drag_cost_weight(tab: BrowserTab, notches: [Int]) {
   }
 
   tab.pointer_up()
-}
-
-fn saved_bench(tab: BrowserTab) -> Bench {
-  json.decode<Bench>(tab.stored(:local, "stand-in-hop") else panic("nothing was saved"))
 }
 
 // A tab that the browser has frozen isn't told what another saves.

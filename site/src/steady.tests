@@ -1,6 +1,8 @@
 import test_tabs { BrowserTab, css, open_tab, wait }
 import ./bench { Bench }
-import ./reading { headline, letters, open_on_the_leaders, put_on_the_page, six_columns, totals }
+import ./reading {
+  headline, letters, open_on_the_leaders, open_with_touch, put_on_the_page, six_columns, totals,
+}
 import ./weights { Weights }
 
 with test_tabs
@@ -51,6 +53,30 @@ test "in any window, a slider stays put as the line, the blends and rows of the 
       }
 
       tab.focus("Leaders only")
+    }
+  }
+}
+
+test "on a phone, the scores stay under her finger as a score brings columns back" {
+  set_time_limit(120s)
+  tab = open_with_touch(390, 800)
+  for (height, scrolled) in [(800, 600.0), (1600, 0.0), (1600, 40.0)] {
+    tab.resize(390, height)
+    for (price, score) in [
+      ("", "Citrus of lot D: 0"),
+      ("", "Citrus of the original: 0"),
+      ("300", "Fruit of lot D: 2"),
+    ] {
+      put_on_the_page(tab, six_columns())
+      tab.reload()
+      tab.tap("Leaders only")
+      if price != "" { tab.type("Price of lot D", price) }
+      for distance in [-3000.0, scrolled] { tab.scroll_by(css(".slip"), 0.0, distance) }
+      wait(1s)
+      pine = tab.bounding_box("Pine of lot D: 1")
+      tab.tap(score)
+      expect tab.count(css("[role=tab]")) > 3 and letters(tab) == "D"
+      expect tab.bounding_box("Pine of lot D: 1") == pine
     }
   }
 }
