@@ -94,7 +94,10 @@ names those put away. The thumb index, a phone and a printout show the same colu
 
 - A column that can't cover a batch stays, with its reason. It's ahead of none, whatever its total,
   so it never takes a leader's place.
-- The leaders follow every change at once, and a slider doesn't move under her hand as they do.
+- Changing a hop's score or figure, the original's included, or a blend's shares, can bring a column
+  back at once, but never puts one away. Columns that no longer lead show as usual until the next
+  change of any other kind, such as a weight, Undo, or turning the switch on again.
+- A slider doesn't move under her hand as the leaders change, and the scores don't move up or down.
 - A column that's put away is still on the bench, for the slip, the notches and **Add a blend**.
 - If the column that faces the original on a phone is put away, the book turns to the first that stays.
 - The switch is off when the page opens, and adding a lot or a blend turns it off. It isn't saved,
@@ -106,10 +109,13 @@ Where the ticket is silent, these were decided:
   the example, or another tab.
 - The line gives each column's letter and color, since the notches still use them.
 - A phone doesn't turn back when the column that it turned from returns.
-- The line, the thumb index and the columns' heads change height above a held slider. The page scrolls
-  to make up for that, or at its very top leaves a gap above the book until another kind of change.
-- A figure that's still being typed is kept before a slider, a score or **Try it** can put its column
-  away.
+- The line, the thumb index and the columns' heads change height above a held slider or score. The page
+  scrolls to make up for that, or at its very top leaves a gap above the book until another kind of
+  change.
+- A figure that's still being typed is kept before a slider or **Try it** can put its column away.
+- A hop's name and the batches wanted count as figures. So does a score, a figure or a change of shares
+  that comes from another tab, even by that tab's Undo.
+- A scroll that begins on a slider isn't a change, and nor is a tap on the notch that it's already at.
 
 ## What's proved
 
@@ -159,9 +165,12 @@ The rules:
   order (bench.stet). The exception is that a removed lot takes its blends with it. That it takes no
   other blend is only tested.
 - **"Leaders only" puts away just the columns that have three or more ahead of them** (leaders.stet),
-  counting only those in the running. It never puts away a stamped or a short one. Those that stay are
-  unchanged and in order, and with the switch off they all stay. That the switch leaves the entries and
-  the slip alone is only tested.
+  counting only those in the running, and less any that are spared. It never puts away a stamped or a
+  short one. Those that stay are unchanged and in order, and with the switch off they all stay. That
+  the switch leaves the entries and the slip alone is only tested.
+- **A score, a figure or a change of shares spares every column that was on show** (leaders.stet). A
+  new weight, or a column that comes or goes, spares none. Keeping note of what was on show, and
+  dropping that note for Undo, Redo and the switch, are only tested.
 - **The columns, the leaders, the slip, the notches and the best blend always get worked out,** with no
   crash or endless loop, unless memory or stack runs out.
 
@@ -179,8 +188,8 @@ makes close benches, on which lots and blends often tie or miss a batch by a gra
 - Reading what's typed, the forms for a new lot and a new blend, saving and leaving, a save from before
   there were blends, two tabs (even if one has missed a save), Undo, touch, the layout and printing.
 - The "Leaders only" switch, its line, which column a phone turns to, and that a slider stays put under
-  a mouse, a finger or the keys. The ticket's seven cases are tests, and the columns that stay are
-  compared with the model's.
+  a mouse, a finger or the keys, as the scores do under a finger. The columns that stay are compared
+  with the model's, on close benches and after each step of four random sessions in two tabs.
 
 ## What's checked at run time
 

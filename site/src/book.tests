@@ -100,11 +100,11 @@ test "a figure that was just typed is kept, though a finger's drag puts its colu
   expect tab.value("Price of lot D") == "32.00"
 }
 
-test "a figure that was just typed is kept, though a score or Try it puts its column away" {
+test "a figure that was just typed is kept, though a score or Try it changes the leaders" {
   tab = open_on_the_leaders()
   tab.type("Price of lot D", "32")
   tab.click("Citrus of lot D: 3")
-  expect letters(tab) == "AEF"
+  expect letters(tab) == "ADEF"
   tab.click("Undo")
   expect tab.value("Price of lot D") == "32.00"
 
@@ -126,12 +126,12 @@ test "a slider stays under a finger as the book turns from a blend to a lot" {
   expect letters(tab) == "A" and tab.bounding_box("Supply weight") == track
 }
 
-test "a score that follows typing is kept, though the entry puts its column away" {
+test "a score that follows typing is kept, though the entry drops its column from the leaders" {
   set_time_limit(120s)
   tab = open_the_leaders_on_a_phone()
   tab.type("Price of lot D", "300")
   if each(true, false) { tab.tap("Pine of lot D: 1") } else { tab.click("Pine of lot D: 1") }
-  expect letters(tab) == "A"
+  expect letters(tab) == "D"
   tab.resize(1280, 800)
   tab.click("Leaders only")
   expect tab.value("Price of lot D") == "300.00" and scores(tab, "lot D") == [4, 1, 3, 2]
@@ -144,9 +144,18 @@ test "a scroll that begins on a slider doesn't turn the book from a leader" {
   expect tab.value("Supply weight") == "3" and letters(tab) == "F"
 }
 
+test "a scroll that begins on a slider doesn't put away a column that she's scoring" {
+  tab = open_the_leaders_on_a_phone()
+  tab.tap("Citrus of lot D: 3")
+  swipe(tab, "Supply weight", (5.0, 14.0), (5.0, -100.0))
+  expect tab.value("Supply weight") == "3" and letters(tab) == "D" and totals(tab) == ["194.7"]
+}
+
 test "the focus stays in its row when its column is put away" {
   tab = open_the_leaders_on_a_phone()
   enter(tab, "Price of lot D", "300")
+  expect tab.is_focused("Price of lot D")
+  open_tab("/").type("Supply weight", "4")
   tab.press("tab")
   expect tab.is_focused("Price of the original")
 }

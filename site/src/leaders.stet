@@ -7,6 +7,25 @@ const leading_places = 3
 
 pub data Showing { shown: List<Column>, put_away: List<Column> }
 
+// The ids of the columns that were on show for a bench.
+pub data Seen { bench: Bench, ids: List<Int> }
+
+// Whether two benches differ in nothing but their scores, figures and shares.
+fn has_only_new_entries(before: Bench, after: Bench) -> Bool {
+  before.weights == after.weights
+    and before.lots.keys() == after.lots.keys()
+    and before.blends.keys() == after.blends.keys()
+}
+
+// The ids of the columns that stay even if they no longer lead, since she may be working on one.
+pub fn spared(seen: Seen?, bench: Bench) -> List<Int> {
+  claim never panics
+  claim terminates
+
+  last = seen else return []
+  if has_only_new_entries(last.bench, bench) { last.ids } else { [] }
+}
+
 // A column that can't cover a batch has no place in the running. It has to stay visible with its
 // reason, and if it counted as ahead of the others, three like it could put the winner away.
 spec fn is_ahead(one: Column, other: Column) -> Bool {
@@ -15,15 +34,15 @@ spec fn is_ahead(one: Column, other: Column) -> Bool {
     and one.card.total > other.card.total
 }
 
-spec fn stays(column: Column, all: [Column]) -> Bool {
-  all.count(other => is_ahead(other, column)) < 3
+spec fn stays(column: Column, all: [Column], spared_ids: [Int]) -> Bool {
+  spared_ids.has(column.id) or all.count(other => is_ahead(other, column)) < 3
 }
 
-pub fn sift(all: [Column], is_leaders_only: Bool) -> Showing {
+pub fn sift(all: [Column], is_leaders_only: Bool, spared_ids: [Int]) -> Showing {
   // Each column is in just one of the lists, unchanged and in its order.
   claim if is_leaders_only {
-    result.shown == all.filter(column => stays(column, all))
-      and result.put_away == all.filter(column => not stays(column, all))
+    result.shown == all.filter(column => stays(column, all, spared_ids))
+      and result.put_away == all.filter(column => not stays(column, all, spared_ids))
   } else {
     result.shown == all and result.put_away.is_empty()
   }
@@ -33,21 +52,27 @@ pub fn sift(all: [Column], is_leaders_only: Bool) -> Showing {
 
   if not is_leaders_only { return Showing { shown: all, put_away: [] } }
   Showing {
-    shown: all.filter(column => not is_outrun(column, all)),
-    put_away: all.filter(column => is_outrun(column, all)),
+    shown: all.filter(column => not goes(column, all, spared_ids)),
+    put_away: all.filter(column => goes(column, all, spared_ids)),
   }
 }
 
-fn is_outrun(column: Column, all: [Column]) -> Bool {
-  if column.standing is :short(_) { return false }
+fn goes(column: Column, all: [Column], spared_ids: [Int]) -> Bool {
+  claim result == not stays(column, all, spared_ids)
+
+  if column.standing is :short(_) or spared_ids.has(column.id) { return false }
   ahead =
     all.count(other => other.standing is not :short(_) and other.card.total > column.card.total)
   ahead >= leading_places
 }
 
-pub proof fn a_stamped_or_short_column_is_never_put_away(bench: Bench, is_leaders_only: Bool) {
+pub proof fn a_stamped_or_short_column_is_never_put_away(
+  bench: Bench,
+  is_leaders_only: Bool,
+  spared_ids: [Int],
+) {
   spec all = lay_out(bench)
-  spec showing = sift(all, is_leaders_only)
+  spec showing = sift(all, is_leaders_only, spared_ids)
   claim every column in all {
     if column.is_winning() or not covers_a_batch(bench.original, column.candidate) {
       showing.shown.has(column) and not showing.put_away.has(column)
@@ -55,13 +80,40 @@ pub proof fn a_stamped_or_short_column_is_never_put_away(bench: Bench, is_leader
   }
 }
 
-// She's never left with an empty book, or shown a choice while one that's as good is out of sight.
-pub proof fn nothing_as_good_is_put_away(bench: Bench, is_leaders_only: Bool) {
-  spec showing = sift(lay_out(bench), is_leaders_only)
+// She's never left with an empty book, or shown a choice while one that's as good is out of sight,
+// unless an entry has spared that choice.
+pub proof fn nothing_as_good_is_put_away(bench: Bench, is_leaders_only: Bool, spared_ids: [Int]) {
+  spec showing = sift(lay_out(bench), is_leaders_only, spared_ids)
   claim showing.put_away.is_empty() or showing.shown.any(column => column.is_winning())
   claim every hidden in showing.put_away {
     every column in showing.shown {
-      column.standing is :short(_) or hidden.card.total < column.card.total
+      column.standing is :short(_)
+        or spared_ids.has(column.id)
+        or hidden.card.total < column.card.total
     }
+  }
+}
+
+// Whatever she writes in a hop, and however she scores it, every column that was on show still is.
+pub proof fn a_score_or_a_figure_puts_nothing_away(
+  before: Bench,
+  after: Bench,
+  is_leaders_only: Bool,
+  shown_ids: List<Int>,
+) {
+  require after.weights == before.weights
+  require after.lots.keys() == before.lots.keys() and after.blends.keys() == before.blends.keys()
+
+  spec showing =
+    sift(lay_out(after), is_leaders_only, spared(Seen { bench: before, ids: shown_ids }, after))
+  claim every id in shown_ids { not showing.put_away.any(column => column.id == id) }
+}
+
+// A new weight, or a column that comes or goes, leaves just the leaders and those that are short.
+pub proof fn any_other_change_spares_nothing(seen: Seen, after: Bench) {
+  spec (was, is_now) = (lay_out(seen.bench), lay_out(after))
+  claim if after.weights != seen.bench.weights
+      or is_now.map(column => column.id) != was.map(column => column.id) {
+    spared(seen, after).is_empty()
   }
 }

@@ -13,7 +13,7 @@ import ./reading {
 
 test "the three highest totals stay, in their order, and only while the switch is on" {
   expect leading_letters(six_columns()) == "DEF"
-  expect sift(lay_out(six_columns()), false).shown.size == 6
+  expect sift(lay_out(six_columns()), false, []).shown.size == 6
 }
 
 test "columns that tie for third place stay" {
@@ -40,7 +40,7 @@ test "on close benches, the same columns stay as in the plain model" {
   var put_away = 0
   for seed in 0..600 {
     given = blended_bench(u64(seed))
-    showing = sift(lay_out(given), true)
+    showing = sift(lay_out(given), true, [])
     expect showing.shown.map(column => Int(column.position)) == by_hand.staying(given)
     put_away += showing.put_away.size
   }
@@ -130,10 +130,11 @@ test "a phone turns to the first column that stays, and doesn't turn back" with 
   tab.click("Leaders only")
   expect lot_names(tab) == ["Morning Star"] and thumbs(tab) == "DEF"
   tab.click("Citrus of lot D: 3")
+  tab.type("Supply weight", "4")
   expect lot_names(tab) == ["Wren’s Early"] and thumbs(tab) == "AEF"
 
   tab.click("Leaders only")
-  expect lot_names(tab) == ["Wren’s Early"] and tab.texts(css(".thumb-index small"))[3] == "194.7"
+  expect lot_names(tab) == ["Wren’s Early"] and tab.texts(css(".thumb-index small"))[3] == "197.2"
 }
 
 test "on a phone, a second score lands on the same lot as the first" with test_tabs {
@@ -294,5 +295,5 @@ fn line(tab: BrowserTab) -> List<Text> { tab.texts(css(".put-away")) }
 fn thumbs(tab: BrowserTab) -> Text { tab.texts(css(".thumb-index .lot-letter")).join("") }
 
 fn leading_letters(given: Bench) -> Text {
-  sift(lay_out(given), true).shown.map(column => letter(column.position)).join("")
+  sift(lay_out(given), true, []).shown.map(column => letter(column.position)).join("")
 }

@@ -8,7 +8,7 @@ import ./columns { lay_out }
 import ./contest { find_contenders }
 import ./example { example_bench }
 import ./hops { Lot, Original }
-import ./leaders { sift }
+import ./leaders { Seen, sift, spared }
 import ./marks { Criterion }
 import ./names
 import ./verdict { judge }
@@ -16,20 +16,23 @@ import ./weights { Weight, Weights }
 
 var history = History<Bench>.new()
 
-// The bench from before the slider that's held was moved. All of one drag is a single step to undo.
-var before_drag: Bench? = none
+// How things stood before the slider that's held was moved. All of one drag is a single step to undo.
+var before_drag: Seen? = none
 
 // It's no part of the bench, so it isn't saved, shared between tabs or undone.
 pub var is_leaders_only = false
 
-live saved = storage.slot("stand-in-hop", example_bench(), on.outside_change: forget_history())
+// What was on show after the last change. Setting it to none leaves just the leaders.
+var seen: Seen? = none
+
+live saved = storage.slot("stand-in-hop", example_bench(), on.outside_change: follow_another_tab())
 
 pub live current = @saved.value
 pub live is_save_unreadable = @saved.is_unreadable
 pub live original = @current.original
 pub live priorities = @current.weights
 pub live lot_columns = lay_out(@current)
-pub live showing = sift(@lot_columns, @is_leaders_only)
+pub live showing = sift(@lot_columns, @is_leaders_only, spared(@seen, @current))
 pub live part_names = names.part_names(@current.lots.values())
 pub live contenders = find_contenders(@original, @current.field())
 pub live outcome = judge(@current)
@@ -42,20 +45,24 @@ task guard_the_bench {
   await router.ask_before_leaving("Leave without saving the bench?")
 }
 
-pub fn set_leaders_only(is_on: Bool) { @is_leaders_only = is_on }
+pub fn set_leaders_only(is_on: Bool) {
+  (@is_leaders_only, @seen) = (is_on, none)
+  note_what_shows()
+}
 
 pub fn slide(criterion: Criterion, weight: Weight) {
+  ids = shown_ids()
   before = save(it => it.set_weight(criterion, weight))
-  if @before_drag is none { @before_drag = before }
+  if @before_drag is none { @before_drag = Seen { bench: before, ids } }
 }
 
 pub fn release_slider() {
-  if @before_drag.take() is some(before) { record_step(before) }
+  if @before_drag.take() is some(before) { record_step(before.bench) }
 }
 
 // A slider jumps to a finger as it lands, before the browser knows whether it's there to scroll.
 pub fn cancel_drag() {
-  if @before_drag.take() is some(before) { restore(before) }
+  if @before_drag.take() is some(before) { restore(before.bench, before) }
 }
 
 pub fn set_weights(changed: Weights) { change(it => it.set_weights(changed)) }
@@ -100,17 +107,18 @@ pub fn restore_example() { change(it => it = example_bench()) }
 pub fn go_back() {
   release_slider()
   var restored = copy @current
-  if @history.undo(edit restored) { restore(restored) }
+  if @history.undo(edit restored) { restore(restored, none) }
 }
 
 pub fn go_forward() {
   release_slider()
   var restored = copy @current
-  if @history.redo(edit restored) { restore(restored) }
+  if @history.redo(edit restored) { restore(restored, none) }
 }
 
-fn restore(restored: Bench) {
+fn restore(restored: Bench, as_seen: Seen?) {
   shown = copy @current
+  @seen = as_seen
   _ = save(it => if it == shown { it = restored })
 }
 
@@ -134,8 +142,18 @@ fn save(make_change: pure fn(edit Bench)) -> Bench {
   })
 
   if before != shown { forget_history() }
+  note_what_shows()
   before
 }
+
+fn follow_another_tab() {
+  forget_history()
+  note_what_shows()
+}
+
+fn note_what_shows() { @seen = Seen { bench: @current, ids: shown_ids() } }
+
+fn shown_ids() -> List<Int> { @showing.shown.map(column => column.id) }
 
 // Once another tab has changed the bench, undoing here would erase that tab's work.
 fn forget_history() {

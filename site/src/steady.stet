@@ -1,5 +1,6 @@
-// Keeps a slider under her hand as the leaders come and go. The line, the thumb index and the heads
-// of the columns are all above it, and each changes height with the columns that show.
+// Keeps a slider or a score under her hand as the leaders come and go. The line, the thumb index
+// and the heads of the columns are all above it, and each changes height with the columns that
+// show.
 import browser
 import page
 import ./state
@@ -10,16 +11,16 @@ pub var gap = 0.0
 // The page is kept long enough to scroll down this many pixels, even in a very tall window.
 pub var scrolled = 0.0
 
-task hold_the_slider_still {
+task hold_the_control_still {
   restart on state.showing, state.is_leaders_only
 
-  before = held_slider() else {
+  before = held_control() else {
     (@gap, @scrolled) = (0.0, 0.0)
     return
   }
 
   await next_draw()
-  after = held_slider() else return
+  after = held_control() else return
   if after.y == before.y { return }
 
   needed = window.scroll_y + after.y - before.y - @gap
@@ -29,6 +30,7 @@ task hold_the_slider_still {
   window.scroll_to(top: @scrolled, behavior: :instant)
 }
 
-fn held_slider() -> page.Rect? {
-  if state.is_leaders_only { page.rect(".weight input:is(:focus, :active)") } else { none }
+fn held_control() -> page.Rect? {
+  if not state.is_leaders_only { return none }
+  page.rect(":is(.weight, .sniffed) input:is(:focus, :active)")
 }

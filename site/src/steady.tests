@@ -1,7 +1,8 @@
 import test_tabs { BrowserTab, css, open_tab, wait }
 import ./bench { Bench }
 import ./reading {
-  headline, letters, open_on_the_leaders, open_with_touch, put_on_the_page, six_columns, totals,
+  headline, letters, open_on_the_leaders, open_with_touch, put_on_the_page, six_columns, tap_at,
+  totals,
 }
 import ./weights { Weights }
 
@@ -65,7 +66,7 @@ test "on a phone, the scores stay under her finger as a score brings columns bac
     for (price, score) in [
       ("", "Citrus of lot D: 0"),
       ("", "Citrus of the original: 0"),
-      ("300", "Fruit of lot D: 2"),
+      ("300", "Citrus of lot D: 2"),
     ] {
       put_on_the_page(tab, six_columns())
       tab.reload()
@@ -74,7 +75,7 @@ test "on a phone, the scores stay under her finger as a score brings columns bac
       for distance in [-3000.0, scrolled] { tab.scroll_by(css(".slip"), 0.0, distance) }
       wait(1s)
       pine = tab.bounding_box("Pine of lot D: 1")
-      tab.tap(score)
+      tap_at(tab, tab.bounding_box(score))
       expect tab.count(css("[role=tab]")) > 3 and letters(tab) == "D"
       expect tab.bounding_box("Pine of lot D: 1") == pine
     }
