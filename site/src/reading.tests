@@ -90,6 +90,10 @@ pub fn open_with_touch(width: Int, height: Int) -> BrowserTab {
   tab
 }
 
+pub fn point_at_notch(tab: BrowserTab, slider: Str, notch: Int) {
+  tab.point_at(slider, (F64(notch) + 0.5) * tab.bounding_box(slider).width / 11.0, 14.0)
+}
+
 // Taps whatever is now in the middle of this part of the window.
 pub fn tap_at(tab: BrowserTab, place: BoundingBox) {
   main = tab.bounding_box(css("main"))

@@ -16,7 +16,8 @@ import ./weights { Weight, Weights }
 
 var history = History<Bench>.new()
 
-// How things stood before the slider that's held was moved. All of one drag is a single step to undo.
+// How things stood before the slider that's held was moved. All of one drag is a single step to
+// undo.
 var before_drag: Seen? = none
 
 // It's no part of the bench, so it isn't saved, shared between tabs or undone.

@@ -1,8 +1,8 @@
-import test_tabs { BrowserTab, css, open_tab, wait }
+import test_tabs { css, open_tab, wait }
 import ./bench { Bench }
 import ./reading {
-  headline, letters, open_on_the_leaders, open_with_touch, put_on_the_page, six_columns, tap_at,
-  totals,
+  headline, letters, open_on_the_leaders, open_with_touch, point_at_notch, put_on_the_page,
+  six_columns, tap_at, totals,
 }
 import ./weights { Weights }
 
@@ -100,8 +100,4 @@ fn only_pine(weight: Int) -> Bench {
   given.weights = Weights { citrus: 0, pine: weight, fruit: 0, earth: 0, cost: 0, supply: 0 }
   if edit given.lots.get(2) is some(lot) { lot.name = "North Beacon, from last year’s harvest" }
   given
-}
-
-fn point_at_notch(tab: BrowserTab, slider: Str, notch: Int) {
-  tab.point_at(slider, (F64(notch) + 0.5) * tab.bounding_box(slider).width / 11.0, 14.0)
 }
