@@ -1,8 +1,8 @@
 // A figure that she types is either kept, or she's told in sight that it wasn't.
-import test_tabs { BrowserTab, css, open_tab, role }
+import test_tabs { BrowserTab, css, open_tab, role, wait }
 import ./reading {
   enter, headline, letters, open_on_the_leaders, open_with_touch, point_at_notch, put_on_the_page,
-  six_columns, totals,
+  saved_bench, six_columns, totals,
 }
 
 with test_tabs
@@ -44,6 +44,127 @@ test "a refused figure is reported, though the switch puts its column away" {
   tab.click("Leaders only")
   expect letters(tab) == "DEF"
   expect warning_in_sight(tab) == "“1,500” wasn’t kept as Wren’s Early’s stock. {stock_advice}"
+}
+
+type Ending =
+  | enter_key
+  | tab_key
+  | score
+  | slider
+  | try_it
+  | switch
+  | thumb_index
+  | undo
+  | lot_form
+  | blend_form
+  | unit
+  | another_window
+
+test "whatever ends an entry that's refused, the warning is in sight afterwards" {
+  set_time_limit(120s)
+  tab = open_tab("/")
+  (width, height) = each((1024, 768), (360, 740))
+  tab.resize(width, height)
+  for ending in Ending.all {
+    put_on_the_page(tab, six_columns())
+    tab.reload()
+    tab.type("Citrus weight", "6")
+    tab.type("Stock of lot A", "1,500")
+    end_the_entry(tab, ending)
+    expect warning_in_sight(tab) == "“1,500” wasn’t kept as Wren’s Early’s stock. {stock_advice}"
+  }
+}
+
+test "the warning stays in sight from the top of the page to its foot" {
+  tab = open_tab("/")
+  enter(tab, "Stock of lot A", "1,500")
+  for (width, height) in [(1280, 900), (360, 640), (844, 390)] {
+    tab.resize(width, height)
+    for distance in [-5000.0, 900.0, 5000.0] {
+      tab.scroll_by(role(:alert), 0.0, distance)
+      wait(1s)
+      expect warning_in_sight(tab).starts_with("“1,500” wasn’t kept")
+    }
+  }
+}
+
+test "every field's warning names its hop and its figure, and outlasts the next one" {
+  set_time_limit(120s)
+  tab = open_tab("/")
+  tab.resize(1280, 900)
+  var said = List<Text>()
+  for (field, figure) in [
+    ("Name of the original", "Larkhill Gold’s name"),
+    ("Alpha acid of the original", "Larkhill Gold’s alpha acid"),
+    ("Price of the original", "Larkhill Gold’s price"),
+    ("Amount of the original in one batch", "Larkhill Gold’s amount for one batch"),
+    ("Batches wanted", "Larkhill Gold’s batches wanted"),
+    ("Name of lot A", "Wren’s Early’s name"),
+    ("Alpha acid of lot B", "North Beacon’s alpha acid"),
+    ("Price of lot C", "Old Friar’s price"),
+    ("Stock of lot C", "Old Friar’s stock"),
+    ("Stock of lot D", "Morning Star’s stock"),
+  ] {
+    enter(tab, field, " ")
+    said.insert(0, "A blank wasn’t kept as {figure}")
+    expect tab.texts(role(:alert)).map(text => Text(text.cut('.').0)) == said
+    expect tab.bounding_boxes(role(:alert))[0].y >= 450.0
+  }
+}
+
+test "an entry that another tab cuts short is reported too" {
+  tab = open_on_the_leaders()
+  tab.type("Stock of lot D", "2")
+  var theirs = six_columns()
+  theirs.set_weight(:supply, 10)
+  put_on_the_page(tab, theirs)
+  expect letters(tab) == "CEF" and saved_bench(tab) == theirs
+  expect warning_in_sight(tab)
+    == "“2” wasn’t kept as Morning Star’s stock. Its column was put away before you had finished."
+}
+
+test "a warning that comes as she takes hold of a slider doesn't move it" {
+  set_time_limit(120s)
+  tab = open_tab("/")
+  for (width, height) in [(1280, 900), (1920, 3000), (390, 800)] {
+    tab.resize(width, height)
+    for field in ["Price of the original", "Stock of lot D"] {
+      put_on_the_page(tab, six_columns())
+      tab.reload()
+      tab.click("Leaders only")
+      if field == "Price of the original" { tab.click("Leaders only") }
+      tab.type(field, "x".repeat(60))
+      point_at_notch(tab, "Supply weight", 10)
+      track = tab.bounding_box("Supply weight")
+      tab.pointer_down()
+      expect tab.count(role(:alert)) == 1 and tab.bounding_box("Supply weight") == track
+      tab.pointer_up()
+      expect tab.value("Supply weight") == "10" and tab.bounding_box("Supply weight") == track
+    }
+  }
+}
+
+fn end_the_entry(tab: BrowserTab, ending: Ending) {
+  match ending {
+    :enter_key => tab.press("enter")
+    :tab_key => tab.press("tab")
+    :score => tab.click("Pine of the original: 1")
+    :slider => tab.click("Supply weight")
+    :try_it => tab.click("Try it")
+    :switch => tab.click("Leaders only")
+    :thumb_index => tab.click(css("[role=tab]:nth-of-type(6)"))
+    :undo => tab.click("Undo")
+    :lot_form => tab.click("Add a lot")
+    :blend_form => tab.click("Add a blend")
+    :unit => {
+      tab.click(css("[aria-label='Stock of lot A'] + span"))
+      if tab.value("Stock of lot A") == "1,500" { tab.press("enter") }
+    }
+    // The field keeps the focus, but hears of her going and of her coming back.
+    :another_window => for event in ["blur", "focus"] { tab.fire_event("Stock of lot A", event) }
+  }
+
+  wait(1s)
 }
 
 // What the only warning says. It has to be inside the window, uncovered, and clear of the slip.
