@@ -39,6 +39,21 @@ unfinished or a change unsaved, though a phone may not. On a phone, one lot face
 time. A printout shrinks to fit every column that shows. A window 1280 wide fits five columns beside
 the original, and at 390 by 800 the example's first screen shows a slider.
 
+## A figure that isn't kept
+
+If what she types can't be read, the field goes back to its old figure, and says how to write it. A
+warning also stands on the slip, wherever the book has turned or scrolled, and names the hop and the
+figure. It never covers the slip or moves a slider.
+
+Where the ticket is silent, these were decided:
+
+- The warning on the slip shows even while its field is in sight. An open form shows it at its top.
+- Each field has its own, with the newest first. It goes when she dismisses it, returns to the field,
+  finishes another entry there, or removes the lot. Coming back from another window doesn't count.
+- If another tab's change puts a column away as she's typing in it, the entry isn't kept, since it may
+  be half a number. The warning says so.
+- A click on a field's unit doesn't finish its entry.
+
 ## The scoring
 
 A lot gets six marks out of ten. Each is multiplied by a weight from 0 to 10, and the total is their
@@ -187,6 +202,7 @@ makes close benches, on which lots and blends often tie or miss a batch by a gra
   by hand, or given in the ticket for blends.
 - Reading what's typed, the forms for a new lot and a new blend, saving and leaving, a save from before
   there were blends, two tabs (even if one has missed a save), Undo, touch, the layout and printing.
+- That a figure which isn't kept is reported in sight, for each field and each way to end an entry.
 - The "Leaders only" switch, its line, which column a phone turns to, and that a slider stays put under
   a mouse, a finger or the keys, as the scores do under a finger. The columns that stay are compared
   with the model's, on close benches and after each step of four random sessions in two tabs.
@@ -207,5 +223,6 @@ The page uses the starter's look, icons, dialog, toasts, tabs, tooltips and extr
 - extra/sortable, since the order of the lots makes no difference to the result.
 - combobox and the menus' Select, for a blend's lots and shares. Those are short lists of plain text,
   which the browser's own select suits.
+- toasts, for a figure that isn't kept. They float at a fixed height, where they'd cover a tall slip.
 - Fields tied to Decimals, which refused a bad figure with only "This isn't valid". entries.stet
   reads them instead, and says what to write.

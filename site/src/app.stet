@@ -10,6 +10,7 @@ import ./slip { Slip }
 import ./state
 import ./steady
 import ./toolbar { Toolbar }
+import ./warnings { Warnings }
 
 view Page() {
   <main style.--steady-gap="{steady.gap}px" style.--steady-scroll="{steady.scrolled}px">
@@ -29,7 +30,10 @@ view Page() {
       </p>
     }
     <Book/>
-    <Slip/>
+    <div class="foot">
+      <Warnings/>
+      <Slip/>
+    </div>
     <Method/>
     <NewLotDialog/>
     <NewBlendDialog/>

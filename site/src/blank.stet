@@ -2,39 +2,56 @@
 import browser
 import router
 import ./entries { Entry }
+import ./warnings { Advice, Field, warn, withdraw }
 
 // An entry counts once it's finished, so that the verdict never follows a half-typed number. If it
-// can't be read, the field goes back to the figure that's in use, and says why.
-pub view Blank<T: Copy + Owned>(label: Str, entry: Entry<T>, held: T, on.enter: T) {
+// can't be read, the field goes back to the figure that's in use, and a warning says why.
+pub view Blank<T: Copy + Owned>(
+  label: Str,
+  lot_id: Int? = none,
+  entry: Entry<T>,
+  held: T,
+  on.enter: T,
+) {
+  live field = Field { lot_id, figure: entry.figure }
   var unfinished: Text? = none
-  var refused: Text? = none
+
+  // Going to another window ends an entry, and coming back gives its field the focus again.
+  var is_in_another_window = false
 
   task guard_the_entry {
     run while @unfinished is not none
+
+    on_exit(() => if @unfinished is some(typed) {
+      warn(@field, typed, "Its column was put away before you had finished.")
+    })
 
     await router.ask_before_leaving("Leave without finishing this entry?")
   }
 
   fn finish(typed: Str) {
-    (@unfinished, @refused) = (none, none)
-    if entry.read(typed) is some(entered) { on.enter(entered) } else { @refused = typed }
+    @unfinished = none
+    withdraw(@field)
+    if entry.read(typed) is some(entered) {
+      on.enter(entered)
+    } else {
+      warn(@field, typed, entry.advice)
+    }
   }
 
   <Line
     entry={entry}
     aria-label={label}
     value={@unfinished else entry.write(held)}
-    on.focus={@refused = none}
+    on.focus={if not @is_in_another_window { withdraw(@field) }}
     on.input={@unfinished = value}
     on.change={finish(value)}
-    on.blur={if @unfinished is not none { finish(value) }}
+    on.blur={
+      @is_in_another_window = document.active_element?.get_attribute("aria-label") == label
+      if @unfinished is not none { finish(value) }
+    }
   />
-  if @refused is some(typed) {
-    <p class="advice" role="alert">
-      if not typed.is_blank() { "“{typed}” wasn’t kept. " }
-      {entry.advice}
-    </p>
-  }
+  <Advice field={@field}/>
 }
 
 // An unfinished entry goes with its column, so a control that may put one away takes the focus
@@ -43,10 +60,15 @@ pub fn focus_at_once(id: Str) {
   if document.get_element_by_id(id) is some(control) { control.focus(prevent_scroll: true) }
 }
 
-// The field itself, with its unit printed after it.
+// The field itself, with its unit printed after it. A press on that doesn't take the focus away.
 pub view Line<T: Copy + Owned>(entry: Entry<T>, ...input) {
-  <label class="blank">
-    <input inputmode={if entry.unit is none { "text" } else { "decimal" }} autocomplete="off" .../>
+  <label class="blank" on.mousedown.prevent={}>
+    <input
+      inputmode={if entry.unit is none { "text" } else { "decimal" }}
+      autocomplete="off"
+      on.mousedown={event.stop_propagation()}
+      ...
+    />
     if entry.unit is some(unit) { <span>{unit}</span> }
   </label>
 }

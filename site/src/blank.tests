@@ -123,6 +123,26 @@ test "an entry that another tab cuts short is reported too" {
     == "“2” wasn’t kept as Morning Star’s stock. Its column was put away before you had finished."
 }
 
+test "a warning goes when it's dismissed, or with its lot, and no toast covers it till then" {
+  tab = open_tab("/")
+  tab.resize(390, 800)
+  enter(tab, "Price of the original", "dear")
+  enter(tab, "Stock of lot A", "1,500")
+  tab.click("Dismiss the warning about Larkhill Gold’s price")
+  expect tab.texts(css(".advice")) == ["“1,500” wasn’t kept. {stock_advice}"]
+  tab.click(css("[role=tab]:nth-of-type(2)"))
+  tab.click("Remove lot B")
+  wait(1s)
+  expect tab.has_text(css(".toasts"), "Removed North Beacon")
+  expect not tab.bounding_box(css(".toasts")).overlaps(tab.bounding_box(css(".warnings")))
+
+  tab.type("Price of lot A", "cheap")
+  for control in ["Clear the bench", "Bring back the example"] {
+    tab.click(control)
+    expect tab.count(css(".warnings, .advice")) == 0
+  }
+}
+
 test "a warning that comes as she takes hold of a slider doesn't move it" {
   set_time_limit(120s)
   tab = open_tab("/")

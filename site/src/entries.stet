@@ -5,10 +5,11 @@ import ./hops {
   Alpha, BatchesWanted, Dollars, Dose, Kilos, Name, Percent, Price, Stock, UsualPrice,
 }
 
-// `advice` is shown when what's typed can't be read.
-pub data Entry<T> { unit: Text?, advice: Text, read: fn(Str) -> T?, write: fn(T) -> Text }
+// If what's typed can't be read, a warning calls it by `figure`, and gives the `advice`.
+pub data Entry<T> { figure: Text, unit: Text?, advice: Text, read: fn(Str) -> T?, write: fn(T) -> Text }
 
 pub const name = Entry<Name> {
+  figure: "name",
   unit: none,
   advice: "Give the hop a name.",
   read: read_name,
@@ -16,6 +17,7 @@ pub const name = Entry<Name> {
 }
 
 pub const alpha = Entry<Alpha> {
+  figure: "alpha acid",
   unit: "%",
   advice: "Write a percentage from 0.1 to 100, with up to 2 digits after a point.",
   read: read_alpha,
@@ -23,6 +25,7 @@ pub const alpha = Entry<Alpha> {
 }
 
 pub const price = Entry<Price> {
+  figure: "price",
   unit: "$/kg",
   advice: "Write a price from 0 to 10000, with up to 2 digits after a point.",
   read: read_price,
@@ -30,6 +33,7 @@ pub const price = Entry<Price> {
 }
 
 pub const usual_price = Entry<UsualPrice> {
+  figure: "price",
   unit: "$/kg",
   advice: "Write a price from 0.01 to 10000, with up to 2 digits after a point.",
   read: read_usual_price,
@@ -37,6 +41,7 @@ pub const usual_price = Entry<UsualPrice> {
 }
 
 pub const stock = Entry<Stock> {
+  figure: "stock",
   unit: "kg",
   advice: "Write an amount from 0 to 100000, with up to 3 digits after a point.",
   read: read_stock,
@@ -44,6 +49,7 @@ pub const stock = Entry<Stock> {
 }
 
 pub const dose = Entry<Dose> {
+  figure: "amount for one batch",
   unit: "kg",
   advice: "Write an amount from 0.001 to 500, with up to 3 digits after a point.",
   read: read_dose,
@@ -51,6 +57,7 @@ pub const dose = Entry<Dose> {
 }
 
 pub const batches = Entry<BatchesWanted> {
+  figure: "batches wanted",
   unit: "wanted",
   advice: "Write a whole number from 1 to 999.",
   read: read_batches,

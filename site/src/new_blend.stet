@@ -10,6 +10,7 @@ import ./hops { letter }
 import ./marks { marks_for }
 import ./names { name_of }
 import ./state
+import ./warnings { Warnings }
 
 var is_open = false
 
@@ -18,6 +19,7 @@ pub fn open() { @is_open = true }
 pub view NewBlendDialog() {
   if @is_open {
     <dialog.Dialog class="new-lot new-blend" aria-label="A new blend" on.close={@is_open = false}>
+      <Warnings/>
       <h2>"A New Blend"</h2>
       if state.current.lots.size >= 2 {
         <Form/>

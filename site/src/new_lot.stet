@@ -10,6 +10,7 @@ import ./facing
 import ./hops { Aroma, Lot, Note, Score }
 import ./sniffing { ScorePicker }
 import ./state
+import ./warnings { Warnings }
 import ./blank
 
 data Form {
@@ -70,6 +71,7 @@ fn submit() {
 pub view NewLotDialog() {
   if @is_open {
     <dialog.Dialog class="new-lot" aria-label="A new lot" on.close={@is_open = false}>
+      <Warnings/>
       <form on.submit={submit()}>
         <h2>"A New Lot"</h2>
         <Field

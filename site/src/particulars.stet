@@ -34,6 +34,7 @@ view Names() {
         :lot(sample) => {
           <Blank
             label="Name of {column.label()}"
+            lot_id={column.id}
             entry={entries.name}
             held={sample.name}
             on.enter={change_lot(column.id, it => it.name = copy value)}
@@ -60,6 +61,7 @@ view AlphaAcids() {
         :lot(sample) => {
           <Blank
             label="Alpha acid of {column.label()}"
+            lot_id={column.id}
             entry={entries.alpha}
             held={sample.alpha}
             on.enter={change_lot(column.id, it => it.alpha = value)}
@@ -86,6 +88,7 @@ view Prices() {
         :lot(sample) => {
           <Blank
             label="Price of {column.label()}"
+            lot_id={column.id}
             entry={entries.price}
             held={sample.price}
             on.enter={change_lot(column.id, it => it.price = value)}
@@ -110,6 +113,7 @@ view Stocks() {
         :lot(sample) => {
           <Blank
             label="Stock of {column.label()}"
+            lot_id={column.id}
             entry={entries.stock}
             held={sample.stock}
             on.enter={change_lot(column.id, it => it.stock = value)}

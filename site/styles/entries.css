@@ -69,7 +69,7 @@
 
 .verso .blank { max-width: 12rem; margin-left: auto }
 
-.advice { margin: 0; padding-top: 0.2rem; color: var(--rubric); font-size: 0.88rem; line-height: 1.2 }
+.advice { margin: 0; padding-top: 0.2rem; color: var(--rubric); font-size: 0.88rem; line-height: 1.2; overflow-wrap: anywhere }
 
 .figure { text-align: right }
 .figure em { color: var(--faded) }

@@ -79,6 +79,8 @@
   .weight { --multiplier-width: 0px; position: relative }
   .multiplier { position: absolute; right: 0; bottom: 100% }
 
-  .slip { gap: 0.6rem; margin-inline: -0.5rem; padding: 0.7rem 0.9rem; border-radius: 0; font-size: 0.92rem }
+  .foot { margin-inline: -0.5rem }
+  .foot .warnings { width: auto; margin-inline: 0.5rem; font-size: 0.88rem }
+  .slip { gap: 0.6rem; padding: 0.7rem 0.9rem; border-radius: 0; font-size: 0.92rem }
   .slip .headline { font-size: 1.1rem }
 }

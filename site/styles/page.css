@@ -65,8 +65,8 @@ main > .alert { margin-bottom: 0.9rem }
 
 @media print {
   html:root { background: none; font-size: 10px; print-color-adjust: exact }
-  main :is(.tools, .leaders label, .remove, .shares, .thumb-index, .slip button) { display: none }
-  main .slip { position: static }
+  main :is(.tools, .leaders label, .remove, .shares, .thumb-index, .slip button, .warnings) { display: none }
+  main .foot { position: static }
   main .lot { min-width: 0; padding-inline: 0.5rem }
 
   /* Paper doesn't scroll. It has room for 6.3 lots' width, of which the original takes 2.3. */
