@@ -107,16 +107,19 @@ pub fn letters(tab: BrowserTab) -> Text {
   tab.texts(css(".lot .kicker")).join("").replace("Lot ", "").replace("Blend ", "")
 }
 
-// The letters of the columns that are in full sight, between the left-hand page and the book's edge.
+// The letters of the columns that are in full sight.
 pub fn letters_in_sight(tab: BrowserTab) -> Text {
-  (left, book) = (tab.bounding_box(css("thead th.verso")), tab.bounding_box(css(".pages")))
   var found = ""
   for at, head in tab.bounding_boxes(css("th.lot")) {
-    // A box scrolls by whole pixels, and a column's width has a fraction.
-    if head.x > left.x + left.width - 1.0 and head.x + head.width < book.x + book.width + 1.0 {
-      found.add(letters(tab)[at..at + 1])
-    }
+    if is_beside_the_original(tab, head) { found.add(letters(tab)[at..at + 1]) }
   }
 
   found
+}
+
+// Whether all of a box is between the left-hand page and the book's edge. The book scrolls by whole
+// pixels, so a fraction of one doesn't count.
+pub fn is_beside_the_original(tab: BrowserTab, box: BoundingBox) -> Bool {
+  (left, book) = (tab.bounding_box(css("thead th.verso")), tab.bounding_box(css(".pages")))
+  box.x > left.x + left.width - 1.0 and box.x + box.width < book.x + book.width + 1.0
 }

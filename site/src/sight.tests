@@ -1,7 +1,12 @@
 // A control on the left-hand page scrolls nothing if it's in full sight, and the keys bring any
 // control into sight.
 import test_tabs { BrowserTab, css, open_tab, wait }
-import ./reading { letters_in_sight, open_with_touch, put_on_the_page, six_columns, tap_at, totals }
+import ./hops { Note }
+import ./marks { Criterion }
+import ./reading {
+  enter, is_beside_the_original, open_with_blend, letters_in_sight, open_with_touch,
+  put_on_the_page, six_columns, tap_at, totals,
+}
 
 with test_tabs
 
@@ -37,6 +42,67 @@ test "on a phone, a tap on a slider just above the slip doesn't scroll the page"
   tap_at(tab, tab.bounding_box("Cost weight"))
   wait(1s)
   expect scrolling(tab) == before and tab.value("Cost weight") == "5"
+}
+
+test "no control on the left-hand page scrolls anything, by finger, mouse or keys" {
+  set_time_limit(120s)
+  tab = open_with_touch(1024, 768)
+  tab.tap(css("[role=tab]:nth-of-type(6)"))
+  is_by_finger = each(true, false)
+  sliders = Criterion.all.map(criterion => "{criterion.label} weight")
+  scores = Note.all.map(note => "{note.label} of the original: 1")
+  fields: List<Text> = [
+    "Name of the original",
+    "Alpha acid of the original",
+    "Price of the original",
+    "Amount of the original in one batch",
+    "Batches wanted",
+  ]
+  for control in sliders + scores + fields {
+    put_on_the_page(tab, six_columns())
+    bring_above_the_slip(tab, control, 50.0)
+    before = scrolling(tab)
+    if is_by_finger { tap_at(tab, tab.bounding_box(control)) } else { tab.click(control) }
+    expect tab.is_focused(control) and scrolling(tab) == before
+
+    tab.hover(css(".slip"))
+    keys: List<Text> = if fields.has(control) {
+      ["ctrl+a", "7", "enter"]
+    } else {
+      ["right", "left"]
+    }
+
+    for key in keys { tab.press(key) }
+    if sliders[1..].has(control) { tab.press("shift+tab") }
+    wait(1s)
+    expect scrolling(tab) == before and letters_in_sight(tab) == "DEF"
+  }
+}
+
+test "every control that Tab reaches comes into full sight, even past a tall slip and a warning" {
+  set_time_limit(120s)
+  tab = open_with_blend(1, 2, 5)
+  (width, height) = each((820, 600), (360, 740))
+  tab.resize(width, height)
+  enter(tab, "Name of lot A", "Hallertauer Mittelfrüh, from last year’s harvest")
+  enter(tab, "Price of the original", "dear")
+  key = each("tab", "shift+tab")
+  tab.focus(if key == "tab" { "Remove lot A" } else { "Batches wanted" })
+  var reached = 0
+  while tab.count(css(".pages :focus")) == 1 {
+    if reached > 0 {
+      control = tab.bounding_box(css(":focus"))
+      expect control.y >= 0.0 and control.y + control.height <= tab.bounding_box(css(".slip")).y
+      expect tab.count(css(".warnings")) == 0
+        or not control.overlaps(tab.bounding_box(css(".warnings")))
+      expect tab.count(css(".lot :focus")) == 0 or is_beside_the_original(tab, control)
+    }
+
+    reached += 1
+    tab.press(key)
+  }
+
+  expect reached >= 20
 }
 
 // How far the book has scrolled sideways, and the page down.
