@@ -2,6 +2,7 @@
 import browser
 import router
 import ./entries { Entry }
+import ./sight
 import ./warnings { Advice, Field, warn, withdraw }
 
 // An entry counts once it's finished, so that the verdict never follows a half-typed number. If it
@@ -44,7 +45,10 @@ pub view Blank<T: Copy + Owned>(
     aria-label={label}
     value={@unfinished else entry.write(held)}
     on.focus={if not @is_in_another_window { withdraw(@field) }}
-    on.input={@unfinished = value}
+    on.input={
+      @unfinished = value
+      sight.follow_the_typing()
+    }
     on.change={finish(value)}
     on.blur={
       @is_in_another_window = document.active_element?.get_attribute("aria-label") == label

@@ -6,6 +6,7 @@ import ./names { short_name }
 import ./particulars { Particulars }
 import ./reckoning { Reckoning }
 import ./scaled { Scaled }
+import ./sight
 import ./sniffing { Sniffing }
 import ./spread { LotName, name_of }
 import ./state
@@ -25,7 +26,7 @@ pub view Book() {
     style.--lots={state.lot_columns.size}
     style.--shown={state.showing.shown.size}
   >
-    <div class="pages">
+    <div class="pages" on.keyup={sight.follow_the_key(event.key)}>
       <table aria-label="The original hop, and the lots that might replace it">
         <Heads/>
         <Reckoning/>

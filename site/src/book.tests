@@ -232,7 +232,7 @@ fn open_the_leaders_on_a_phone() -> BrowserTab {
 }
 
 fn swipe(tab: BrowserTab, control: Str, from: (F64, F64), to: (F64, F64)) {
-  tab.focus(control)  // This brings it clear of the slip.
+  tab.focus(control)
   wait(1s)
   tab.finger_down(control, from.0, from.1)
   tab.finger_move(control, to.0, to.1)

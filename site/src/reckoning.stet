@@ -57,7 +57,7 @@ view WeightSlider(criterion: Criterion) {
       on.input={state.slide(criterion, value)}
       on.change={state.release_slider()}
       on.pointerdown={take_hold()}
-      on.pointerup={Window.focus("weight-{criterion.name}")}
+      on.pointerup={focus_at_once("weight-{criterion.name}")}
       on.pointercancel={give_way_to_a_scroll()}
     />
     <span class="multiplier" aria-hidden="true">"× {@weight}"</span>

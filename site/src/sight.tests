@@ -13,6 +13,7 @@ with test_tabs
 test "a finger that drags a weight leaves the book where it was turned" {
   tab = open_with_touch(1024, 768)
   tab.tap(css("[role=tab]:nth-of-type(6)"))
+  if each(false, true) { tab.type("Name of the original", "Unfinished") }
   bring_above_the_slip(tab, "Cost weight", 100.0)
   (before, notch) = (scrolling(tab), tab.bounding_box("Cost weight").width / 11.0)
   tab.finger_down("Cost weight", 4.5 * notch, 14.0)
@@ -61,7 +62,7 @@ test "no control on the left-hand page scrolls anything, by finger, mouse or key
   for control in sliders + scores + fields {
     put_on_the_page(tab, six_columns())
     bring_above_the_slip(tab, control, 50.0)
-    before = scrolling(tab)
+    (before, place) = (scrolling(tab), tab.bounding_box(control))
     if is_by_finger { tap_at(tab, tab.bounding_box(control)) } else { tab.click(control) }
     expect tab.is_focused(control) and scrolling(tab) == before
 
@@ -75,7 +76,9 @@ test "no control on the left-hand page scrolls anything, by finger, mouse or key
     for key in keys { tab.press(key) }
     if sliders[1..].has(control) { tab.press("shift+tab") }
     wait(1s)
-    expect scrolling(tab) == before and letters_in_sight(tab) == "DEF"
+
+    // An entry can make the heads taller, and the browser then keeps its field where it was.
+    expect scrolling(tab).0 == before.0 and (tab.bounding_box(control).y - place.y).abs() < 1.0
   }
 }
 
@@ -92,7 +95,9 @@ test "every control that Tab reaches comes into full sight, even past a tall sli
   while tab.count(css(".pages :focus")) == 1 {
     if reached > 0 {
       control = tab.bounding_box(css(":focus"))
-      expect control.y >= 0.0 and control.y + control.height <= tab.bounding_box(css(".slip")).y
+
+      // The page scrolls by whole pixels, so a fraction of one doesn't count.
+      expect control.y > -1.0 and control.y + control.height <= tab.bounding_box(css(".slip")).y
       expect tab.count(css(".warnings")) == 0
         or not control.overlaps(tab.bounding_box(css(".warnings")))
       expect tab.count(css(".lot :focus")) == 0 or is_beside_the_original(tab, control)
@@ -103,6 +108,17 @@ test "every control that Tab reaches comes into full sight, even past a tall sli
   }
 
   expect reached >= 20
+}
+
+test "a field that she types in comes out from under the slip and the left-hand page" {
+  tab = open_with_touch(1024, 768)
+  tab.click("Price of lot A")
+  tab.scroll_by(css(".particulars"), 1000.0, 0.0)
+  bring_above_the_slip(tab, "Price of lot A", -50.0)
+  expect not is_beside_the_original(tab, tab.bounding_box("Price of lot A"))
+  tab.press("1")
+  field = tab.bounding_box("Price of lot A")
+  expect is_beside_the_original(tab, field) and not field.overlaps(tab.bounding_box(css(".slip")))
 }
 
 // How far the book has scrolled sideways, and the page down.

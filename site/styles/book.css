@@ -27,7 +27,11 @@
   pointer-events: none;
 }
 
-.pages { position: relative; overflow-x: auto; scroll-padding-left: var(--verso-width) }
+.pages { position: relative; overflow-x: auto }
+
+/* A lot is scrolled clear of the left-hand page. Padding the book instead would have the browser take
+   that page's own controls for hidden, and scroll to show them. */
+.lot, .lot :is(input, select, button) { scroll-margin-left: var(--verso-width) }
 
 .pages table { width: 100%; border-collapse: separate; border-spacing: 0; font-size: inherit }
 

@@ -50,9 +50,6 @@
 .foot:has(~ dialog[open]) .warnings, dialog .warnings button { display: none }
 dialog .warnings { margin-bottom: 0.65rem }
 
-/* A control that takes the focus is scrolled clear of the slip, unless it's under the pointer. */
-.book :is(input, button, textarea):not(:hover) { scroll-margin-bottom: 10rem }
-
 .toasts { --toasts-inset: auto 1rem 8.5rem auto }
 
 /* That would be over a warning. */
