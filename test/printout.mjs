@@ -17,18 +17,31 @@ const scores = {
 }
 
 const letter = { paperWidth: 8.5, paperHeight: 11 }
+const a5 = { paperWidth: 5.83, paperHeight: 8.27 }
 
 const printouts = [
   { blends: 2, isLeadersOnly: true, shown: "DEF", paper: letter },
   { blends: 3, isLeadersOnly: false, shown: "ABCDEFG", paper: { ...letter, landscape: true } },
+  { blends: 0, isLeadersOnly: false, shown: "ABCD", paper: { ...a5, landscape: true } },
+  { blends: 3, isLeadersOnly: true, shown: "DEFG", paper: a5 },
 ]
 
 function check(sheets, shown) {
   const withHeads = sheets.map(drawingsOn).filter(drawings => drawings.length > 0)
   assert(withHeads.length >= 2, "the book should run on to a second sheet")
   for (const drawings of withHeads) {
+    drawings.forEach((drawing, at) => checkAlike(drawing, withHeads[0][at]))
     assert.deepEqual(drawings.map(scoresOf), ["original", ...shown].map(hop => scores[hop]))
   }
+}
+
+// Whatever a drawing has on the first sheet, its veins and dashes too, it has on the others.
+function checkAlike(drawing, first) {
+  assert.equal(drawing.length, first.length, "a drawing should have the first sheet's shapes")
+  drawing.forEach(({ x, y, width, height }, at) => {
+    const differences = [x - first[at].x, y - first[at].y, width - first[at].width, height - first[at].height]
+    assert(differences.every(far => Math.abs(far) < 0.5), "a shape should be as on the first sheet")
+  })
 }
 
 // A drawing is the curved shapes around a small round dot. Their points are measured from that dot,
@@ -41,6 +54,7 @@ function drawingsOn(shapes) {
     return curved
       .map(({ steps, points }) => ({ steps, points: points.map(fromDot) }))
       .filter(({ points }) => points.every(point => Math.hypot(...point) < 66))
+      .map(shape => ({ ...shape, ...extentOf(shape.points) }))
   })
 }
 
