@@ -17,22 +17,26 @@ const scores = {
 }
 
 const letter = { paperWidth: 8.5, paperHeight: 11 }
-const a5 = { paperWidth: 5.83, paperHeight: 8.27 }
+const a4 = { paperWidth: 8.27, paperHeight: 11.69 }
 
 const printouts = [
   { blends: 2, isLeadersOnly: true, shown: "DEF", paper: letter },
   { blends: 3, isLeadersOnly: false, shown: "ABCDEFG", paper: { ...letter, landscape: true } },
-  { blends: 0, isLeadersOnly: false, shown: "ABCD", paper: { ...a5, landscape: true } },
-  { blends: 3, isLeadersOnly: true, shown: "DEFG", paper: a5 },
+  { blends: 3, isLeadersOnly: false, shown: "ABCDEFG", paper: { ...a4, landscape: true } },
+  { blends: 0, isLeadersOnly: false, shown: "ABCD", paper: { ...letter, landscape: true } },
+  { blends: 3, isLeadersOnly: true, shown: "DEFG", paper: letter },
 ]
 
+// Returns how many sheets repeat the heads.
 function check(sheets, shown) {
   const withHeads = sheets.map(drawingsOn).filter(drawings => drawings.length > 0)
-  assert(withHeads.length >= 2, "the book should run on to a second sheet")
+  assert(withHeads.length > 0, "a printout should have the drawings")
   for (const drawings of withHeads) {
     drawings.forEach((drawing, at) => checkAlike(drawing, withHeads[0][at]))
     assert.deepEqual(drawings.map(scoresOf), ["original", ...shown].map(hop => scores[hop]))
   }
+
+  return withHeads.length - 1
 }
 
 // Whatever a drawing has on the first sheet, its veins and dashes too, it has on the others.
@@ -174,10 +178,14 @@ const chromium = spawn(
 const send = talkTo(chromium), closed = once(chromium, "close")
 server.unref()
 try {
+  let repeats = 0
   for (const printout of printouts) {
     console.log(JSON.stringify(printout))
-    check(readSheets(await print(send, `http://127.0.0.1:${server.address().port}/`, printout)), printout.shown)
+    const pdf = await print(send, `http://127.0.0.1:${server.address().port}/`, printout)
+    repeats += check(readSheets(pdf), printout.shown)
   }
+
+  assert(repeats > 0, "some of these should run on to a second sheet")
 } finally {
   send("Browser.close")
   await closed

@@ -4,7 +4,8 @@ import ./bench { Bench, Pairing }
 import ./example { example_bench }
 import ./hops { Aroma, Lot }
 import ./reading {
-  beneath_total, enter, headline, lot_names, open_with_blend, put_on_the_page, standings, totals,
+  beneath_total, bract_length, enter, headline, lot_names, open_with_blend, put_on_the_page,
+  standings, totals,
 }
 
 with test_tabs
@@ -17,7 +18,7 @@ test "a blend stands after the lots, with figures of its own, and may win" {
   expect tab.texts(css(".averaged")) == ["4.5", "3", "3", "1.5"]
   expect tab.texts(css(".sniffed .ink-5 small"))
     == ["0.5 too much", "1 too much", "a match", "0.5 too little"]
-  expect tab.attribute(css(".ink-5 .bract[data-note=citrus]"), "transform") == "scale(0.9)"
+  expect bract_length(tab, ".ink-5 .bract[data-note=citrus]") == "0.90"
   expect tab.texts(css(".amounts .part")) == ["Wren’s Early 0.965 kg", "North Beacon 0.965 kg"]
   expect tab.texts(css(".costs .part")) == ["Wren’s Early $32.81", "North Beacon $34.74"]
   expect tab.texts(css(".ink-5 .figure")) == ["1.93 kg", "$67.55", "10 covered"]
