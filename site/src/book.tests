@@ -1,8 +1,8 @@
 import test_tabs { BrowserTab, css, open_blank_tab, open_tab, wait }
 import ./marks { Criterion }
 import ./reading {
-  describe_tinker, enter, letters, lot_names, open_on_the_leaders, open_with_blend, open_with_touch,
-  scores, standings, totals,
+  describe_tinker, enter, letters, letters_in_sight, put_on_the_page, six_columns, lot_names,
+  open_on_the_leaders, open_with_blend, open_with_touch, scores, standings, totals,
 }
 
 with test_tabs
@@ -18,6 +18,24 @@ test "on a phone one lot faces the original, and the index lists them all" {
   expect standings(tab) == ["Can’t cover one batch: its 1.8 kg is 0.36 kg short"]
   tab.click("Remove lot D")
   expect lot_names(tab) == ["Wren’s Early"]
+}
+
+test "the index turns to its selected tab, once the book has been scrolled away" {
+  tab = open_tab("/")
+  tab.resize(1024, 768)
+  put_on_the_page(tab, six_columns())
+  tab.scroll_by(css(".total"), 1000.0, 0.0)
+  wait(1s)
+  expect letters_in_sight(tab) == "DEF"
+  tab.click(css("[role=tab]:nth-of-type(1)"))
+  expect letters_in_sight(tab) == "ABC"
+
+  tab.click(css("[role=tab]:nth-of-type(6)"))
+  tab.scroll_by(css(".total"), -1000.0, 0.0)
+  wait(1s)
+  expect letters_in_sight(tab) == "ABC"
+  tab.click(css("[role=tab]:nth-of-type(6)"))
+  expect letters_in_sight(tab) == "DEF"
 }
 
 test "a long name doesn't push the page off a phone" {
