@@ -1,4 +1,5 @@
 import test_tabs { BrowserTab, css, open_blank_tab, open_tab, wait }
+import ./hops { letter }
 import ./marks { Criterion }
 import ./reading {
   describe_tinker, enter, letters, letters_in_sight, put_on_the_page, six_columns, lot_names,
@@ -36,6 +37,26 @@ test "the index turns to its selected tab, once the book has been scrolled away"
   expect letters_in_sight(tab) == "ABC"
   tab.click(css("[role=tab]:nth-of-type(6)"))
   expect letters_in_sight(tab) == "DEF"
+}
+
+test "choosing a tab in any way brings its column into sight, wherever the book was" {
+  set_time_limit(120s)
+  tab = open_with_touch(820, 1180)
+  (way, distance) = (each("click", "tap", "key"), each(-1000.0, 1000.0))
+  for at, key in ["home", "enter", "space", "enter", "space", "end"] {
+    thumb = css("[role=tab]:nth-of-type({at + 1})")
+    for _ in 0..2 {  // The second time, it's selected already.
+      tab.scroll_by(css(".total"), distance, 0.0)
+      wait(1s)
+      match way {
+        "click" => tab.click(thumb)
+        "tap" => tab.tap(thumb)
+        else => tab.press_in(thumb, key)
+      }
+
+      expect letters_in_sight(tab).contains(letter(at))
+    }
+  }
 }
 
 test "a long name doesn't push the page off a phone" {
