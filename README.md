@@ -36,7 +36,7 @@ For your own hops, press **Clear the bench**, write over the original's scores a
 **Add a lot** for each sample. Changes can be undone until you reload, or change the bench in another
 tab. The bench and a half-filled form are saved in your browser, which asks before you leave a figure
 unfinished or a change unsaved, though a phone may not. On a phone, one lot faces the original at a
-time. A printout shrinks to fit every column that shows, and repeats their heads on later sheets. A window 1280 wide fits five columns beside
+time. Any tab of the thumb index turns to its column, even the one that's selected. A printout shrinks to fit every column that shows, and repeats their heads on later sheets. A window 1280 wide fits five columns beside
 the original, and at 390 by 800 the example's first screen shows a slider. Using a control on the
 left-hand page that's in full sight scrolls nothing. Any that's reached by the keys, or typed in,
 comes into sight.
@@ -204,7 +204,8 @@ makes close benches, on which lots and blends often tie or miss a batch by a gra
   by hand, or given in the ticket for blends.
 - Reading what's typed, the forms for a new lot and a new blend, saving and leaving, a save from before
   there were blends, two tabs (even if one has missed a save), Undo, touch, the layout and printing.
-- That no control on the left-hand page scrolls the book, and that Tab brings each control into sight.
+- That no control on the left-hand page scrolls the book, that the Tab key brings each control into
+  sight, and that the thumb index brings each column.
 - The aroma drawings on each sheet of a printout, which test/printout.mjs reads back from PDFs.
 - That a figure which isn't kept is reported in sight, for each field and each way to end an entry.
 - The "Leaders only" switch, its line, which column a phone turns to, and that a slider stays put under

@@ -1,4 +1,5 @@
 // The open book, under a thumb index for turning to a lot that's out of sight.
+import browser
 import widgets/tabs
 import ./facing
 import ./heads { Heads }
@@ -73,6 +74,7 @@ view ThumbIndex() {
     class="thumb-index"
     class.spare={state.lot_columns.size < columns_that_fit}
     class.just-fits={state.lot_columns.size == columns_that_fit}
+    on.mount={hear_the_selected_tab(element)}
   >
     <tabs.Tabs
       id="lots"
@@ -96,3 +98,16 @@ view ThumbIndex() {
     </tabs.Tabs>
   </div>
 }
+
+// The tabs only report a new selection, but the book may have been scrolled from the present one.
+// They also keep their events from bubbling, so this listens on the way down.
+fn hear_the_selected_tab(index: HTMLElement) {
+  index.on_click(click => if is_selected(click.target) { turn_again() }, capture: true)
+  index.on_keydown(press => if press.key is "Home" | "End" { turn_again() }, capture: true)
+}
+
+fn is_selected(target: EventTarget?) -> Bool {
+  target?.as<Element>()?.closest("[aria-selected=true]") is not none
+}
+
+fn turn_again() { facing.turn_to(state.lot_columns[facing.position].id) }

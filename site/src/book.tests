@@ -51,7 +51,8 @@ test "choosing a tab in any way brings its column into sight, wherever the book 
       match way {
         "click" => tab.click(thumb)
         "tap" => tab.tap(thumb)
-        else => tab.press_in(thumb, key)
+        else =>
+          tab.press_in(if key is "home" | "end" { css("[aria-selected=true]") } else { thumb }, key)
       }
 
       expect letters_in_sight(tab).contains(letter(at))

@@ -6,7 +6,13 @@ import ./hops {
 }
 
 // If what's typed can't be read, a warning calls it by `figure`, and gives the `advice`.
-pub data Entry<T> { figure: Text, unit: Text?, advice: Text, read: fn(Str) -> T?, write: fn(T) -> Text }
+pub data Entry<T> {
+  figure: Text,
+  unit: Text?,
+  advice: Text,
+  read: fn(Str) -> T?,
+  write: fn(T) -> Text,
+}
 
 pub const name = Entry<Name> {
   figure: "name",

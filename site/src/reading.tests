@@ -28,9 +28,11 @@ pub fn scores(tab: BrowserTab, hop: Str) -> List<Int> {
   picked
 }
 
-// How long a bract or a tracing is, as a share of the longest. Its outline's third point is its tip.
+// How long a bract or a tracing is, as a share of the longest. Its outline's third point is its
+// tip.
 pub fn bract_length(tab: BrowserTab, shape: Str) -> Text {
-  outline = tab.attribute(css("path:is({shape}, {shape} > :first-child)"), "d") else panic("it has no outline")
+  outline = tab.attribute(css("path:is({shape}, {shape} > :first-child)"), "d")
+    else panic("it has no outline")
   numbers = outline.replace("M0 0C", "").split(' ').list().filter_map(word => word.to_float())
   ((numbers[4] * numbers[4] + numbers[5] * numbers[5]).sqrt() / 62.0).to_fixed(2)
 }
