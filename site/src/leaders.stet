@@ -92,6 +92,9 @@ pub proof fn nothing_as_good_is_put_away(bench: Bench, is_leaders_only: Bool, sp
         or hidden.card.total < column.card.total
     }
   }
+
+  // There's a winner if anything is put away, and this keeps it on show.
+  a_stamped_or_short_column_is_never_put_away(bench, is_leaders_only, spared_ids)
 }
 
 // Whatever she writes in a hop, and however she scores it, every column that was on show still is.

@@ -172,6 +172,9 @@ test "a change of shares leaves its blend in place, until the switch is turned o
   tab = open_on_the_leaders()
   tab.type("Shares of blend F", "90% and 10%")
   expect letters(tab) == "ADEF" and totals(tab)[3] == "194.3"
+  tab.set_printing(true)
+  expect letters(tab) == "ADEF" and line(tab) == ["Put away: B North Beacon and C Old Friar."]
+  tab.set_printing(false)
   for _ in 0..2 { tab.click("Leaders only") }
   expect letters(tab) == "ADE"
 }

@@ -48,7 +48,7 @@ pub view ScorePicker(label: Str, score: Score?, usual: Score? = none, on.pick: S
   <div class="scores" role="radiogroup" aria-label={label}>
     for choice in 0..=max_score {
       <label class.usual={choice == usual}>
-        // Taking the focus finishes an entry, which can move the page or put this column away. So
+        // Taking the focus finishes an entry, which can move the page or bring a column back. So
         // it waits until the score is picked.
         <input
           type="radio"
