@@ -9,6 +9,14 @@ Chromium.
     stet prove --thorough && stet test --thorough --scripts
     stet release        # writes the site to site/dist
 
+## A question for the owner
+
+- **On a wide window, should a column wait to come back while she's scoring another?** It comes back
+  at once and in its order, as the ticket asks, so the columns after it shift to the right. With the
+  ticket's six columns and "Leaders only" on, at 1024 or 1280 wide, score Morning Star's citrus 3.
+  Wren’s Early's scores are then where Morning Star's were, and a second click there would change one.
+  A phone isn't affected.
+
 ## The owner's decisions
 
 - **A batch counts if the stock has the acid,** even if it's under a gram short of the amount shown.
@@ -35,17 +43,20 @@ would win there. If a sole winner runs out early, the slip says how many batches
 For your own hops, press **Clear the bench**, write over the original's scores and figures, and
 **Add a lot** for each sample. Changes can be undone until you reload, or change the bench in another
 tab. The bench and a half-filled form are saved in your browser, which asks before you leave a figure
-unfinished or a change unsaved, though a phone may not. On a phone, one lot faces the original at a
-time. Any tab of the thumb index turns to its column, even the one that's selected. A printout shrinks to fit every column that shows, and repeats their heads on later sheets. A window 1280 wide fits five columns beside
-the original, and at 390 by 800 the example's first screen shows a slider. Using a control on the
-left-hand page that's in full sight scrolls nothing. Any that's reached by the keys, or typed in,
-comes into sight.
+unfinished or a change unsaved, though a phone may not.
+
+On a phone, one lot faces the original at a time. A window 1280 wide fits five columns beside the
+original, and at 390 by 800 the example's first screen shows a slider. Any tab of the thumb index
+turns to its column, even the one that's selected. Using a control on the left-hand page that's in
+full sight scrolls nothing, and any control that's reached by the keys, or typed in, comes into sight.
+A printout shrinks to fit every column that shows. Heads that are repeated on a later sheet have the
+first sheet's drawings.
 
 ## A figure that isn't kept
 
 If what she types can't be read, the field goes back to its old figure, and says how to write it. A
 warning also stands on the slip, wherever the book has turned or scrolled, and names the hop and the
-figure. It never covers the slip or moves a slider.
+figure. It doesn't cover the slip or move a slider.
 
 Where the ticket is silent, these were decided:
 
@@ -207,7 +218,8 @@ makes close benches, on which lots and blends often tie or miss a batch by a gra
 - That no control on the left-hand page scrolls the book, that the Tab key brings each control into
   sight, and that the thumb index brings each column.
 - The aroma drawings on each sheet of a printout, which test/printout.mjs reads back from PDFs.
-- That a figure which isn't kept is reported in sight, for each field and each way to end an entry.
+- That a figure which isn't kept is reported in sight, for each field, and for the keys, clicks and
+  changes of window or tab that end an entry.
 - The "Leaders only" switch, its line, which column a phone turns to, and that a slider stays put under
   a mouse, a finger or the keys, as the scores do under a finger. The columns that stay are compared
   with the model's, on close benches and after each step of four random sessions in two tabs.
