@@ -7,8 +7,8 @@ import ./example { example_bench, morning_star, old_friar }
 import ./hops { Lot, Note, letter }
 import ./marks { Criterion }
 import ./reading {
-  describe_tinker, enter, letters, lot_names, open_on_the_leaders, open_with_touch, put_on_the_page,
-  saved_bench, scores, six_columns, standings, tap_at, totals,
+  describe_tinker, enter, letters, line, lot_names, open_on_the_leaders, open_with_touch, put_on_the_page,
+  saved_bench, scores, six_columns, standings, tap_at, thumbs, totals,
 }
 
 test "the three highest totals stay, in their order, and only while the switch is on" {
@@ -292,10 +292,6 @@ fn make_another_change(tab: BrowserTab, other: BrowserTab, edit rng: Rng) {
     (if rng.chance(0.5) { tab } else { other }).type(slider, "{(weight + 1 + rng.below(10)) % 11}")
   }
 }
-
-fn line(tab: BrowserTab) -> List<Text> { tab.texts(css(".put-away")) }
-
-fn thumbs(tab: BrowserTab) -> Text { tab.texts(css(".thumb-index .lot-letter")).join("") }
 
 fn leading_letters(given: Bench) -> Text {
   sift(lay_out(given), true, []).shown.map(column => letter(column.position)).join("")

@@ -111,9 +111,29 @@ pub fn tap_at(tab: BrowserTab, place: BoundingBox) {
   tab.finger_up()
 }
 
+// The same, with a mouse.
+pub fn click_at(tab: BrowserTab, place: BoundingBox) {
+  main = tab.bounding_box(css("main"))
+  (x, y) = (place.x + place.width / 2.0, place.y + place.height / 2.0)
+  tab.point_at(css("main"), x - main.x, y - main.y)
+  tab.pointer_down()
+  tab.pointer_up()
+}
+
 // The letters of the columns that show, as in "DEF".
 pub fn letters(tab: BrowserTab) -> Text {
   tab.texts(css(".lot .kicker")).join("").replace("Lot ", "").replace("Blend ", "")
+}
+
+// The same for the thumb index.
+pub fn thumbs(tab: BrowserTab) -> Text { tab.texts(css(".thumb-index .lot-letter")).join("") }
+
+// The line that names the columns that are put away.
+pub fn line(tab: BrowserTab) -> List<Text> { tab.texts(css(".put-away")) }
+
+// How far each column that shows is from the window's left edge, and how wide it is.
+pub fn places(tab: BrowserTab) -> List<(F64, F64)> {
+  tab.bounding_boxes(css("th.lot")).map(head => (head.x, head.width))
 }
 
 // The letters of the columns that are in full sight.
