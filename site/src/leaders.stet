@@ -112,6 +112,23 @@ pub proof fn a_score_or_a_figure_puts_nothing_away(
   claim every id in shown_ids { not showing.put_away.any(column => column.id == id) }
 }
 
+// Nor does any of them change places, so her next entry goes to the lot that she was working on.
+pub proof fn a_score_or_a_figure_moves_no_column(
+  before: Bench,
+  after: Bench,
+  is_leaders_only: Bool,
+  seen: Seen?,
+) {
+  require after.weights == before.weights
+  require after.lots.keys() == before.lots.keys() and after.blends.keys() == before.blends.keys()
+
+  spec was = sift(lay_out(before), is_leaders_only, spared(seen, before)).shown
+  spec ids = was.map(column => column.id)
+  spec is_now =
+    sift(lay_out(after), is_leaders_only, spared(Seen { bench: before, ids }, after)).shown
+  claim every place, column in was { place < is_now.size and is_now[place].id == column.id }
+}
+
 // A new weight, or a column that comes or goes, leaves just the leaders and those that are short.
 pub proof fn any_other_change_spares_nothing(seen: Seen, after: Bench) {
   spec (was, is_now) = (lay_out(seen.bench), lay_out(after))

@@ -7,8 +7,9 @@ import ./example { example_bench, morning_star, old_friar }
 import ./hops { Lot, Note, letter }
 import ./marks { Criterion }
 import ./reading {
-  describe_tinker, enter, letters, line, lot_names, open_on_the_leaders, open_with_touch, put_on_the_page,
-  saved_bench, scores, six_columns, standings, tap_at, thumbs, totals,
+  describe_tinker, enter, letters, letters_in_sight, line, places, lot_names, open_on_the_leaders,
+  open_with_touch, put_on_the_page, saved_bench, scores, six_columns, standings, tap_at, thumbs,
+  totals,
 }
 
 test "the three highest totals stay, in their order, and only while the switch is on" {
@@ -232,7 +233,7 @@ test "on close benches, the switch changes nothing but which columns show" with 
   }
 }
 
-test "in any session, entries only bring columns back, and other changes leave the leaders"
+test "in any session, entries only add columns at the end, and other changes leave the leaders"
     with test_tabs {
   set_time_limit(120s)
   var rng = random.new(u64(each(0..4))), shown: List<Int> = [3, 4, 5], spared = 0
@@ -246,12 +247,46 @@ test "in any session, entries only bring columns back, and other changes leave t
     }
 
     leading = by_hand.staying(saved_bench(tab))
-    shown = List.filled_by(6, at => at).filter(at => leading.has(at) or shown.has(at))
-    expect letters(tab) == shown.map(at => letter(at)).join("")
+    shown.append(leading.filter(at => not shown.has(at)))
+    expect letters(tab) == shown.map(at => letter(at)).join("") and thumbs(tab) == letters(tab)
     spared += shown.size - leading.size
   }
 
   expect spared > 0
+}
+
+test "in any window, no entry moves a column sideways, and each is as wide as with the switch off"
+    with test_tabs {
+  set_time_limit(120s)
+  (width, blends) = each((740, 2), (1024, 2), (1111, 0), (1280, 1), (1920, 0), (1920, 2))
+  var rng = random.new(u64(width + blends)), given = six_columns(), came_back = 0
+  for id in given.blends.keys()[blends..] { given.remove_blend(id) }
+  (tab, other) = (open_tab("/"), open_tab("/"))
+  tab.resize(width, 900)
+  put_on_the_page(tab, given)
+  usual_width = places(tab)[0].1
+  tab.click("Leaders only")
+  for step in 0..12 {
+    if step % 4 == 0 {
+      put_on_the_page(tab, given)
+      for _ in 0..2 { tab.click("Leaders only") }
+    }
+
+    // The book may be turned to either end, and she works on a column that's in sight.
+    tab.scroll_by(css(".total"), if rng.chance(0.5) { 1000.0 } else { -1000.0 }, 0.0)
+    wait(1s)
+    (before, order) = (places(tab), letters(tab))
+    in_sight = List.filled_by(6, at => at).filter(at => letters_in_sight(tab).contains(letter(at)))
+    make_an_entry(if rng.chance(0.8) { tab } else { other }, one_of(edit rng, in_sight), edit rng)
+    wait(1s)
+    expect letters(tab).starts_with(order) and places(tab)[..before.size] == before
+
+    // With the switch off, the columns share out the fractions of a pixel.
+    expect places(tab).all(place => (place.1 - usual_width).abs() < 0.1)
+    came_back += letters(tab).size - order.size
+  }
+
+  expect came_back > 0
 }
 
 // Changes a score, a figure or the shares of the original, or of one of the six columns.
