@@ -9,14 +9,6 @@ Chromium.
     stet prove --thorough && stet test --thorough --scripts
     stet release        # writes the site to site/dist
 
-## A question for the owner
-
-- **On a wide window, should a column wait to come back while she's scoring another?** It comes back
-  at once and in its order, as the ticket asks, so the columns after it shift to the right. With the
-  ticket's six columns and "Leaders only" on, at 1024 or 1280 wide, score Morning Star's citrus 3.
-  Wren’s Early's scores are then where Morning Star's were, and a second click there would change one.
-  A phone isn't affected.
-
 ## The owner's decisions
 
 - **A batch counts if the stock has the acid,** even if it's under a gram short of the amount shown.
@@ -32,6 +24,7 @@ Chromium.
   none, even if that pushes a leader off the edge.
 - **The other decisions under "Leaders only" stand,** except that a score, a figure or a change of
   shares no longer puts a column away.
+- **A column that an entry brings back comes at once, and stands last,** so the others don't move.
 - **The page is made for windows at least 360 wide.**
 
 ## Using it
@@ -117,14 +110,19 @@ Where the ticket is silent, these were decided:
 ## Leaders only
 
 While this switch is on, a column is put away if three or more others are ahead of it, so those that
-tie for third place stay. The rest keep their order, letters and colors, and a line above the book
-names those put away. The thumb index, a phone and a printout show the same columns.
+tie for third place stay. The rest keep their letters and colors, and a line above the book names those
+put away. The thumb index, a phone and a printout show the same columns, in the book's order.
 
 - A column that can't cover a batch stays, with its reason. It's ahead of none, whatever its total,
   so it never takes a leader's place.
 - Changing a hop's score or figure, the original's included, or a blend's shares, can bring a column
   back at once, but never puts one away. Columns that no longer lead show as usual until the next
   change of any other kind, such as a weight, Undo, or turning the switch on again.
+- A column that comes back in that way stands after those on show. They keep their places and widths,
+  and the book doesn't scroll sideways. Any that come back together go in the order of their letters.
+  At the next change of any other kind, all that stay return to that order.
+- A column is as wide as with the switch off, so the leaders may not fill the right-hand page. One that
+  doesn't fit is reached by scrolling, or by the thumb index.
 - A slider doesn't move under her hand as the leaders change, and the scores don't move up or down.
 - A column that's put away is still on the bench, for the slip, the notches and **Add a blend**.
 - If the column that faces the original on a phone is put away, the book turns to the first that stays.
@@ -194,11 +192,12 @@ The rules:
   other blend is only tested.
 - **"Leaders only" puts away just the columns that have three or more ahead of them** (leaders.stet),
   counting only those in the running, and less any that are spared. It never puts away a stamped or a
-  short one. Those that stay are unchanged and in order, and with the switch off they all stay. That
-  the switch leaves the entries and the slip alone is only tested.
-- **A score, a figure or a change of shares spares every column that was on show** (leaders.stet). A
-  new weight, or a column that comes or goes, spares none. Keeping note of what was on show, and
-  dropping that note for Undo, Redo and the switch, are only tested.
+  short one. Those that stay are unchanged and show once, and with the switch off they all stay, in
+  order. That the switch leaves the entries and the slip alone is only tested.
+- **A score, a figure or a change of shares spares every column that was on show, and each keeps its
+  place in the order** (leaders.stet). Any others follow in the order of their letters. A new weight,
+  or a column that comes or goes, spares none. Keeping note of what was on show, and dropping that note
+  for Undo, Redo and the switch, are only tested. So are the columns' places and widths in the window.
 - **The columns, the leaders, the slip, the notches and the best blend always get worked out,** with no
   crash or endless loop, unless memory or stack runs out.
 
@@ -222,7 +221,9 @@ makes close benches, on which lots and blends often tie or miss a batch by a gra
   changes of window or tab that end an entry.
 - The "Leaders only" switch, its line, which column a phone turns to, and that a slider stays put under
   a mouse, a finger or the keys, as the scores do under a finger. The columns that stay are compared
-  with the model's, on close benches and after each step of four random sessions in two tabs.
+  with the model's, on close benches, and in order after each step of four random sessions in two tabs.
+- That no entry moves a column sideways or changes its width, for random entries in five widths of
+  window, with the book turned to either end.
 
 ## What's checked at run time
 

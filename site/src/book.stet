@@ -15,8 +15,8 @@ import ./state
 // This many columns fit a window 1280 wide, which then has no need of the index.
 const columns_that_fit = 5
 
-// The left-hand page's width, and whether there's an index, go by the whole bench. So neither
-// changes as the leaders come and go.
+// The widths of the left-hand page and the columns, and whether there's an index, go by the whole
+// bench. So none of them changes as the leaders come and go.
 pub view Book() {
   <LeadersSwitch/>
   if not state.lot_columns.is_empty() { <ThumbIndex/> }
@@ -24,6 +24,7 @@ pub view Book() {
   <tabs.Panel
     id="lots"
     class="book"
+    class.leaders-only={state.is_leaders_only and not state.lot_columns.is_empty()}
     style.--lots={state.lot_columns.size}
     style.--shown={state.showing.shown.size}
   >

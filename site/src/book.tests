@@ -144,7 +144,7 @@ test "a figure that was just typed is kept, though a score or Try it changes the
   tab = open_on_the_leaders()
   tab.type("Price of lot D", "32")
   tab.click("Citrus of lot D: 3")
-  expect letters(tab) == "ADEF"
+  expect letters(tab) == "DEFA"
   tab.click("Undo")
   expect tab.value("Price of lot D") == "32.00"
 

@@ -50,6 +50,14 @@ test "one click removes a lot, though it ends an entry that brings a column back
   expect lot_names(tab)[0] == "Wren’s Early"
 }
 
+test "a clear bench has the whole right-hand page, whatever the switch" {
+  tab = open_on_a_desktop()
+  tab.click("Clear the bench")
+  with_the_switch = tab.bounding_boxes(css(".empty-bench"))
+  tab.click("Leaders only")
+  expect tab.bounding_boxes(css(".empty-bench")) == with_the_switch
+}
+
 fn open_on_a_desktop() -> BrowserTab {
   tab = open_on_the_leaders()
   tab.resize(1280, 900)

@@ -119,8 +119,8 @@ test "when a leader is removed, the next takes its place" with test_tabs {
 test "a leader that falls short stays with its reason, beside three that can win" with test_tabs {
   tab = open_on_the_leaders()
   enter(tab, "Stock of lot D", "1.8")
-  expect letters(tab) == "ADEF"
-  expect standings(tab)[1] == "Can’t cover one batch: its 1.8 kg is 0.36 kg short"
+  expect letters(tab) == "DEFA"
+  expect standings(tab)[0] == "Can’t cover one batch: its 1.8 kg is 0.36 kg short"
 }
 
 test "a phone turns to the first column that stays, and doesn't turn back" with test_tabs {
@@ -145,7 +145,7 @@ test "on a phone, a second score lands on the same lot as the first" with test_t
   wait(1s)
   pine = tab.bounding_box("Pine of lot D: 1")
   tab.tap("Citrus of lot D: 3")
-  expect lot_names(tab) == ["Morning Star"] and totals(tab) == ["194.7"] and thumbs(tab) == "ADEF"
+  expect lot_names(tab) == ["Morning Star"] and totals(tab) == ["194.7"] and thumbs(tab) == "DEFA"
   expect line(tab) == ["Put away: B North Beacon and C Old Friar."]
   tap_at(tab, pine)
   expect lot_names(tab) == ["Morning Star"] and totals(tab) == ["186.7"]
@@ -161,7 +161,7 @@ test "a figure leaves its column and the focus in place, until Undo or Redo" wit
   tab.resize(1280, 900)
   tab.type("Alpha acid of lot D", "6")
   tab.click("Price of lot D")
-  expect letters(tab) == "ADEF" and totals(tab)[1] == "196.4" and tab.is_focused("Price of lot D")
+  expect letters(tab) == "DEFA" and totals(tab)[0] == "196.4" and tab.is_focused("Price of lot D")
   tab.click("Undo")
   expect letters(tab) == "DEF"
   tab.click("Redo")
@@ -172,9 +172,9 @@ test "a change of shares leaves its blend in place, until the switch is turned o
     with test_tabs {
   tab = open_on_the_leaders()
   tab.type("Shares of blend F", "90% and 10%")
-  expect letters(tab) == "ADEF" and totals(tab)[3] == "194.3"
+  expect letters(tab) == "DEFA" and totals(tab)[2] == "194.3"
   tab.set_printing(true)
-  expect letters(tab) == "ADEF" and line(tab) == ["Put away: B North Beacon and C Old Friar."]
+  expect letters(tab) == "DEFA" and line(tab) == ["Put away: B North Beacon and C Old Friar."]
   tab.set_printing(false)
   for _ in 0..2 { tab.click("Leaders only") }
   expect letters(tab) == "ADE"
@@ -275,15 +275,17 @@ test "in any window, no entry moves a column sideways, and each is as wide as wi
     // The book may be turned to either end, and she works on a column that's in sight.
     tab.scroll_by(css(".total"), if rng.chance(0.5) { 1000.0 } else { -1000.0 }, 0.0)
     wait(1s)
-    (before, order) = (places(tab), letters(tab))
-    in_sight = List.filled_by(6, at => at).filter(at => letters_in_sight(tab).contains(letter(at)))
-    make_an_entry(if rng.chance(0.8) { tab } else { other }, one_of(edit rng, in_sight), edit rng)
+    (before, order, in_sight) = (places(tab), letters(tab), letters_in_sight(tab))
+    position =
+      one_of(edit rng, List.filled_by(6, at => at).filter(at => in_sight.contains(letter(at))))
+    make_an_entry(if rng.chance(0.8) { tab } else { other }, position, edit rng)
     wait(1s)
-    expect letters(tab).starts_with(order) and places(tab)[..before.size] == before
+    after = places(tab)
+    expect letters(tab).starts_with(order) and after[..before.size] == before
 
     // With the switch off, the columns share out the fractions of a pixel.
-    expect places(tab).all(place => (place.1 - usual_width).abs() < 0.1)
-    came_back += letters(tab).size - order.size
+    expect after.all(place => (place.1 - usual_width).abs() < 0.1)
+    came_back += after.size - before.size
   }
 
   expect came_back > 0

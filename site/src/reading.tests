@@ -138,17 +138,27 @@ pub fn places(tab: BrowserTab) -> List<(F64, F64)> {
 
 // The letters of the columns that are in full sight.
 pub fn letters_in_sight(tab: BrowserTab) -> Text {
+  (all, page) = (letters(tab), right_hand_page(tab))
   var found = ""
   for at, head in tab.bounding_boxes(css("th.lot")) {
-    if is_beside_the_original(tab, head) { found.add(letters(tab)[at..at + 1]) }
+    if is_between(head, page) { found.add(all[at..at + 1]) }
   }
 
   found
 }
 
-// Whether all of a box is between the left-hand page and the book's edge. The book scrolls by whole
-// pixels, so a fraction of one doesn't count.
+// Whether all of a box is between the left-hand page and the book's edge.
 pub fn is_beside_the_original(tab: BrowserTab, box: BoundingBox) -> Bool {
+  is_between(box, right_hand_page(tab))
+}
+
+// Where it begins and ends, across the window.
+fn right_hand_page(tab: BrowserTab) -> (F64, F64) {
   (left, book) = (tab.bounding_box(css("thead th.verso")), tab.bounding_box(css(".pages")))
-  box.x > left.x + left.width - 1.0 and box.x + box.width < book.x + book.width + 1.0
+  (left.x + left.width, book.x + book.width)
+}
+
+// The book scrolls by whole pixels, so a fraction of one doesn't count.
+fn is_between(box: BoundingBox, edges: (F64, F64)) -> Bool {
+  box.x > edges.0 - 1.0 and box.x + box.width < edges.1 + 1.0
 }

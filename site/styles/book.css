@@ -70,6 +70,16 @@ td.verso:not([colspan]) {
 
 /* The lots share the right-hand page equally, whatever is written in them. */
 .lot { min-width: var(--lot-width); max-width: var(--lot-width); overflow-wrap: anywhere; transition: background-color 0.25s }
+
+/* Those that are put away keep their share, so that one can come back without moving the rest. */
+@media screen and (width >= 44rem) {
+  .book.leaders-only {
+    .pages { container-type: inline-size }
+    table { width: 0 }
+    .lot { --share: max(var(--lot-width), (100cqw - var(--verso-width)) / var(--lots)); min-width: var(--share); max-width: var(--share) }
+  }
+}
+
 .lot.winning { background-color: color-mix(in srgb, var(--ink) 11%, transparent) }
 .lot.short { color: var(--faded) }
 
