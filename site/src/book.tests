@@ -3,7 +3,7 @@ import ./hops { letter }
 import ./marks { Criterion }
 import ./reading {
   describe_tinker, enter, letters, letters_in_sight, put_on_the_page, six_columns, lot_names,
-  open_on_the_leaders, open_with_blend, open_with_touch, scores, standings, totals,
+  open_on_the_leaders, open_with_blend, open_with_touch, scores, standings, thumbs, totals,
 }
 
 with test_tabs
@@ -189,6 +189,7 @@ test "a scroll that begins on a slider doesn't put away a column that she's scor
   tab.tap("Citrus of lot D: 3")
   swipe(tab, "Supply weight", (5.0, 14.0), (5.0, -100.0))
   expect tab.value("Supply weight") == "3" and letters(tab) == "D" and totals(tab) == ["194.7"]
+  expect thumbs(tab) == "DEFA"
 }
 
 test "the focus stays in its row when its column is put away" {

@@ -1,8 +1,8 @@
 // Where a column stands when an entry brings it back under "Leaders only".
-import test_tabs { BrowserTab, css, wait }
+import test_tabs { BrowserTab, css, open_tab, wait }
 import ./reading {
-  click_at, enter, letters, letters_in_sight, lot_names, open_on_the_leaders, open_with_touch,
-  places, scores, tap_at, thumbs, totals,
+  click_at, enter, letters, letters_in_sight, line, lot_names, open_on_the_leaders, open_with_touch,
+  places, scores, standings, tap_at, thumbs, totals,
 }
 
 with test_tabs
@@ -48,6 +48,60 @@ test "one click removes a lot, though it ends an entry that brings a column back
   click_at(tab, tab.bounding_box("Remove lot D"))
   expect letters(tab) == "ADE" and totals(tab) == ["196.6", "213.2", "207.0"]
   expect lot_names(tab)[0] == "Wren’s Early"
+}
+
+test "each column that comes back stands last, until the switch puts them in order" {
+  tab = open_on_a_desktop()
+  before = places(tab)
+  tab.click("Citrus of the original: 2")
+  expect letters(tab) == "DEFC" and totals(tab) == ["180.7", "185.2", "193.0", "212.4"]
+  expect standings(tab)[3] == "Best stand-in"
+  between = places(tab)
+  tab.click("Citrus of the original: 5")
+  expect letters(tab) == "DEFCB" and totals(tab) == ["194.7", "213.2", "193.0", "170.4", "203.3"]
+  expect between[..3] == before and places(tab)[..4] == between
+  expect line(tab) == ["Put away: A Wren’s Early."]
+
+  tab.click("Leaders only")
+  expect letters(tab) == "ABCDEF"
+  tab.click("Leaders only")
+  expect letters(tab) == "BDE"
+}
+
+test "columns that come back together go by their letters, on a printout too" {
+  tab = open_on_a_desktop()
+  enter(tab, "Amount of the original in one batch", "11")
+  expect letters(tab) == "DEFAB" and totals(tab) == ["201.2", "190.7", "180.6", "181.6", "170.4"]
+  expect standings(tab)[3] == "Can’t cover one batch: its 12 kg is 0.375 kg short"
+  expect line(tab) == ["Put away: C Old Friar."]
+
+  tab.resize(718, 1047)
+  tab.set_printing(true)
+  expect letters(tab) == "DEFAB" and not tab.overflows_horizontally(css(".pages, html"))
+}
+
+test "the leaders leave room for the rest of a bench that fits the window" {
+  tab = open_on_a_desktop()
+  if each(false, true) { tab.resize(1920, 1080) }
+  for control in ["Remove blend F", "Remove blend E"] { tab.click(control) }
+  expect letters(tab) == "ABD"
+  before = places(tab)
+  tab.click("Citrus of lot D: 2")
+  expect letters_in_sight(tab) == "ABDC" and totals(tab) == ["196.6", "189.3", "180.7", "184.4"]
+  expect places(tab)[..3] == before and not tab.overflows_horizontally(css(".pages"))
+}
+
+test "a change of shares leaves its blend where it was" {
+  tab = open_on_a_desktop()
+  before = places(tab)
+  tab.type("Shares of blend F", "90% and 10%")
+  expect letters(tab) == "DEFA" and totals(tab)[2] == "194.3" and places(tab)[..3] == before
+}
+
+test "a column that another tab's score brings back stands last too" {
+  tab = open_on_a_desktop()
+  open_tab("/").click("Citrus of lot D: 3")
+  expect letters(tab) == "DEFA"
 }
 
 test "a clear bench has the whole right-hand page, whatever the switch" {
