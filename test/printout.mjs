@@ -2,19 +2,8 @@
 // Prints the built site to PDF, and reads the aroma drawings back from each sheet. A page test
 // can't, since its print styles don't split the book into sheets.
 import assert from "node:assert/strict"
-import { spawn } from "node:child_process"
-import { once } from "node:events"
-import fs from "node:fs"
-import http from "node:http"
-import os from "node:os"
-import path from "node:path"
 import zlib from "node:zlib"
-
-// The citrus, pine, fruit and earthiness of the original, and of each column.
-const scores = {
-  original: [4, 2, 3, 2], A: [4, 2, 4, 1], B: [5, 4, 2, 2], C: [2, 2, 3, 4], D: [4, 2, 3, 2],
-  E: [4.5, 3, 3, 1.5], F: [3.5, 3, 2.5, 3], G: [3.5, 3, 2.5, 3],
-}
+import { scores, withTheSite } from "./helpers/site.mjs"
 
 const letter = { paperWidth: 8.5, paperHeight: 11 }
 const a4 = { paperWidth: 8.27, paperHeight: 11.69 }
@@ -104,90 +93,21 @@ function extentOf(points) {
   return { x: middle(xs), y: middle(ys), width: span(xs), height: span(ys) }
 }
 
-// The example with 5 kg of Morning Star, and the first few of the blends E, F and G.
-function benchWith(blends) {
-  const aroma = ([citrus, pine, fruit, earth]) => ({ citrus, pine, fruit, earth })
-  const lot = (name, alpha, price, stock, hop) => ({ name, alpha, price, stock, aroma: aroma(scores[hop]) })
-  return {
-    original: {
-      name: "Larkhill Gold", alpha: 9, price: 30, dose: 2.4, batches_wanted: 8, aroma: aroma(scores.original),
-    },
-    lots: [
-      lot("Wren’s Early", 8, 34, 12, "A"), lot("North Beacon", 14.4, 36, 10, "B"),
-      lot("Old Friar", 4.5, 21, 50, "C"), lot("Morning Star", 10, 31, 5, "D"),
-    ].map((each, at) => [at + 1, each]),
-    weights: { citrus: 7, pine: 4, fruit: 4, earth: 3, cost: 4, supply: 3 },
-    blends: [1, 2, 2].slice(0, blends).map((first, at) => [at + 5, { first, second: first + 1, share: 5 }]),
-  }
-}
-
-async function print(send, url, { blends, isLeadersOnly, shown, paper }) {
-  const { targetId } = await send("Target.createTarget", { url: "about:blank" })
-  const { sessionId } = await send("Target.attachToTarget", { targetId, flatten: true })
-  const run = async expression => (await send("Runtime.evaluate", { expression }, sessionId)).result.value
-  const waitFor = async condition => {
-    while (!(await run(condition))) await new Promise(done => setTimeout(done, 50))
-  }
-
-  const source = `localStorage["stand-in-hop"] = JSON.stringify(${JSON.stringify(benchWith(blends))})`
-  await send("Page.enable", {}, sessionId)
-  await send("Page.addScriptToEvaluateOnNewDocument", { source }, sessionId)
-  await send("Page.navigate", { url }, sessionId)
-  await waitFor(`document.querySelectorAll("th.lot").length === ${4 + blends}`)
-  if (isLeadersOnly) await run(`document.querySelector(".leaders input").click()`)
-  await waitFor(`document.querySelectorAll("th.lot").length === ${shown.length}`)
-  const { data } = await send("Page.printToPDF", paper, sessionId)
-  await send("Target.closeTarget", { targetId })
+async function print(open, { blends, isLeadersOnly, shown, paper }) {
+  const tab = await open(blends)
+  if (isLeadersOnly) await tab.run(`document.querySelector(".leaders input").click()`)
+  await tab.waitFor(`document.querySelectorAll("th.lot").length === ${shown.length}`)
+  const { data } = await tab.send("Page.printToPDF", paper)
+  await tab.close()
   return Buffer.from(data, "base64")
 }
 
-function serveTheSite() {
-  const types = { ".html": "text/html", ".css": "text/css", ".js": "text/javascript" }
-  return http.createServer((request, response) => {
-    const file = path.join(process.env.SITE, request.url === "/" ? "index.html" : request.url)
-    if (!fs.existsSync(file)) return response.writeHead(404).end()
-    response.writeHead(200, { "content-type": types[path.extname(file)] ?? "text/plain" })
-    response.end(fs.readFileSync(file))
-  }).listen(0, "127.0.0.1")
-}
-
-// Returns a function that sends Chromium a DevTools command, and waits for its result.
-function talkTo(chromium) {
-  const waiting = []
-  let unread = ""
-  chromium.stdio[4].setEncoding("utf8").on("data", more => {
-    const messages = (unread + more).split("\0")
-    unread = messages.pop()
-    for (const message of messages.map(each => JSON.parse(each))) waiting[message.id]?.(message)
-  })
-
-  return (method, params, sessionId) => new Promise((resolve, reject) => {
-    const id = waiting.push(({ error, result }) => error ? reject(new Error(error.message)) : resolve(result)) - 1
-    chromium.stdio[3].write(JSON.stringify({ id, method, params, sessionId }) + "\0")
-  })
-}
-
-const server = serveTheSite()
-await once(server, "listening")
-const profile = fs.mkdtempSync(path.join(os.tmpdir(), "printout-"))
-const chromium = spawn(
-  process.env.CHROME ?? process.env.CHROME_PATH ?? "chromium",
-  ["--headless", "--no-sandbox", "--remote-debugging-pipe", `--user-data-dir=${profile}`],
-  { stdio: ["ignore", "ignore", "ignore", "pipe", "pipe"], timeout: 120_000 },
-)
-const send = talkTo(chromium), closed = once(chromium, "close")
-server.unref()
-try {
+await withTheSite(async open => {
   let repeats = 0
   for (const printout of printouts) {
     console.log(JSON.stringify(printout))
-    const pdf = await print(send, `http://127.0.0.1:${server.address().port}/`, printout)
-    repeats += check(readSheets(pdf), printout.shown)
+    repeats += check(readSheets(await print(open, printout)), printout.shown)
   }
 
   assert(repeats > 0, "some of these should run on to a second sheet")
-} finally {
-  send("Browser.close")
-  await closed
-  fs.rmSync(profile, { recursive: true, maxRetries: 5 })
-}
+})
