@@ -3,7 +3,7 @@ import ./hops { letter }
 import ./marks { Criterion }
 import ./reading {
   describe_tinker, enter, letters, letters_in_sight, put_on_the_page, six_columns, lot_names,
-  open_on_the_leaders, open_with_blend, open_with_touch, scores, standings, thumbs, totals,
+  open_on_the_leaders, open_with_blend, open_with_touch, places, scores, standings, thumbs, totals,
 }
 
 with test_tabs
@@ -241,6 +241,14 @@ test "a long name leaves its drawing and figures in line with its neighbors'" {
     tops = tab.bounding_boxes(css(part)).map(box => box.y)
     expect tops.size >= 5 and tops.all(top => top == tops[0])
   }
+}
+
+test "a long name for the original moves no column sideways" {
+  tab = open_on_the_leaders()
+  tab.resize(1280, 900)
+  before = places(tab)
+  enter(tab, "Name of the original", "Hallertauermittelfrüh".repeat(3))
+  expect places(tab) == before
 }
 
 test "a phone's first screen shows a slider, clear of the slip" {
