@@ -251,6 +251,31 @@ test "a long name for the original moves no column sideways" {
   expect places(tab) == before
 }
 
+test "nothing that she can write in any field, however wide, moves a column sideways" {
+  set_time_limit(120s)
+  tab = open_on_the_leaders()
+  tab.resize(1920, 1080)
+  if each(false, true) { tab.click("Leaders only") }
+  for (field, widest) in [
+    ("Name of lot D", "W".repeat(40)),
+    ("Alpha acid of lot D", "0.11"),
+    ("Price of lot D", "9999.99"),
+    ("Stock of lot D", "99999.999"),
+    ("Name of the original", "Long name ".repeat(6)),
+    ("Name of the original", "W".repeat(40)),
+    ("Alpha acid of the original", "99.99"),
+    ("Price of the original", "9999.99"),
+    ("Price of the original", "W".repeat(40)),  // The warning repeats it.
+    ("Amount of the original in one batch", "499.999"),
+    ("Batches wanted", "24"),  // No more casks than this are drawn.
+    ("Batches wanted", "999"),
+  ] {
+    before = places(tab)
+    enter(tab, field, widest)
+    expect places(tab)[..before.size] == before
+  }
+}
+
 test "a phone's first screen shows a slider, clear of the slip" {
   tab = if each(true, false) { open_on_a_phone() } else { open_tab("/") }
   tab.resize(390, 800)
