@@ -223,7 +223,7 @@ makes close benches, on which lots and blends often tie or miss a batch by a gra
   a mouse, a finger or the keys, as the scores do under a finger. The columns that stay are compared
   with the model's, on close benches, and in order after each step of four random sessions in two tabs.
 - That no entry moves a column sideways or changes its width, for random entries in five widths of
-  window, with the book turned to either end.
+  window, with the book turned to either end, and for the widest entry in each field.
 
 ## What's checked at run time
 

@@ -3,7 +3,7 @@
 .portraits .lot { padding-inline: 0.25rem }
 
 .kicker { color: var(--ink); font-size: 0.92rem; font-variant-caps: small-caps; letter-spacing: 0.14em }
-.hop-name { font-size: 1.4rem }
+.hop-name { font-size: 1.4rem; overflow-wrap: anywhere }
 .blend .hop-name { margin-inline: -0.5rem; font-size: 0.98rem; text-wrap: balance }
 .per-batch { color: var(--faded); font-size: 0.88rem }
 
