@@ -2,7 +2,7 @@ import test_tabs { css, open_tab, wait }
 import ./bench { Bench }
 import ./reading {
   headline, letters, open_on_the_leaders, open_with_touch, point_at_notch, put_on_the_page,
-  six_columns, tap_at, totals,
+  saved_bench, six_columns, tap_at, thumbs, totals,
 }
 import ./weights { Weights }
 
@@ -80,6 +80,16 @@ test "on a phone, the scores stay under her finger as a score brings columns bac
       expect tab.bounding_box("Pine of lot D: 1") == pine
     }
   }
+}
+
+test "on a phone, one tap removes a lot, though it ends an entry that brings a column back" {
+  tab = open_with_touch(390, 800)
+  tab.tap("Leaders only")
+  tab.type("Alpha acid of lot D", "6")
+  tab.scroll_by(css(".slip"), 0.0, -3000.0)
+  wait(1s)
+  tap_at(tab, tab.bounding_box("Remove lot D"))
+  expect thumbs(tab) == "ADE" and saved_bench(tab).lots.keys() == [1, 2, 3]
 }
 
 test "turning the switch off leaves no gap above the book" {
