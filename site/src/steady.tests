@@ -92,6 +92,34 @@ test "on a phone, one tap removes a lot, though it ends an entry that brings a c
   expect thumbs(tab) == "ADE" and saved_bench(tab).lots.keys() == [1, 2, 3]
 }
 
+test "no control moves from under a press that ends an entry, as the line and the index change" {
+  set_time_limit(120s)
+  tab = open_tab("/")
+  (width, height) = each((820, 1180), (390, 800))
+  tab.resize(width, height)
+  thumb = css("[role=tab]:nth-of-type(2)")
+  for control in ["Leaders only", thumb, "Remove lot D", "Pine weight"] {
+    for amount in ["11", "500"] {  // The first brings two columns back, and the second all three.
+      put_on_the_page(tab, six_columns())
+      tab.reload()
+      tab.click("Leaders only")
+      tab.type("Amount of the original in one batch", amount)
+      tab.scroll_by(css(".slip"), 0.0, -3000.0)
+      wait(1s)
+      if control == "Pine weight" { point_at_notch(tab, control, 4) } else { tab.hover(control) }
+      place = tab.bounding_box(control)
+      tab.pointer_down()
+
+      // A button shrinks by a fraction of a pixel as it's pressed.
+      held = tab.bounding_box(control)
+      expect thumbs(tab).size > 3
+        and (held.x - place.x).abs() < 0.5
+        and (held.y - place.y).abs() < 0.5
+      tab.pointer_up()
+    }
+  }
+}
+
 test "turning the switch off leaves no gap above the book" {
   tab = open_tab("/")
   tab.resize(1280, 1000)
