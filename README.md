@@ -136,8 +136,8 @@ Where the ticket is silent, these were decided:
 - The line gives each column's letter and color, since the notches still use them.
 - A phone doesn't turn back when the column that it turned from returns.
 - The line, the thumb index and the columns' heads change height above a held slider or score. The page
-  scrolls to make up for that, or at its very top leaves a gap above the book until another kind of
-  change.
+  scrolls to make up for that, or at its very top leaves a gap under the line until another kind of
+  change. It does the same for a press on a tab or a remove button, which may end an entry.
 - A figure that's still being typed is kept before a slider or **Try it** can put its column away.
 - A hop's name and the batches wanted count as figures. So does a score, a figure or a change of shares
   that comes from another tab, even by that tab's Undo.
@@ -220,8 +220,9 @@ makes close benches, on which lots and blends often tie or miss a batch by a gra
 - That a figure which isn't kept is reported in sight, for each field, and for the keys, clicks and
   changes of window or tab that end an entry.
 - The "Leaders only" switch, its line, which column a phone turns to, and that a slider stays put under
-  a mouse, a finger or the keys, as the scores do under a finger. The columns that stay are compared
-  with the model's, on close benches, and in order after each step of four random sessions in two tabs.
+  a mouse, a finger or the keys, as the scores, a tab and a remove button do when they're pressed. The
+  columns that stay are compared with the model's, on close benches, and in order after each step of
+  four random sessions in two tabs.
 - That no entry moves a column sideways or changes its width, for random entries in five widths of
   window, with the book turned to either end, and for the widest entry in each field.
 

@@ -19,8 +19,8 @@ const columns_that_fit = 5
 // bench. So none of them changes as the leaders come and go.
 pub view Book() {
   <LeadersSwitch/>
-  if not state.lot_columns.is_empty() { <ThumbIndex/> }
   <div class="steady-gap"></div>
+  if not state.lot_columns.is_empty() { <ThumbIndex/> }
   <tabs.Panel
     id="lots"
     class="book"

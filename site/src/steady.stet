@@ -1,11 +1,10 @@
-// Keeps a slider or a score under her hand as the leaders come and go. The line, the thumb index
-// and the heads of the columns are all above it, and each changes height with the columns that
-// show.
+// Keeps a control under her hand as the leaders come and go. The line, the thumb index and the
+// heads of the columns may all be above it, and each changes height with the columns that show.
 import browser
 import page
 import ./state
 
-// Where the page can't scroll up far enough, this many pixels are left blank above the book.
+// Where the page can't scroll up far enough, this many pixels are left blank under the line.
 pub var gap = 0.0
 
 // The page is kept long enough to scroll down this many pixels, even in a very tall window.
@@ -32,5 +31,7 @@ task hold_the_control_still {
 
 fn held_control() -> page.Rect? {
   if not state.is_leaders_only { return none }
-  page.rect(":is(.weight, .sniffed) input:is(:focus, :active)")
+
+  // A press on a tab or a remove button can end an entry, and only counts if she lets go over it.
+  page.rect(":is(.weight, .sniffed) input:is(:focus, :active), :is([role=tab], .remove):active")
 }
