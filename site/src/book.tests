@@ -192,6 +192,17 @@ test "a scroll that begins on a slider doesn't put away a column that she's scor
   expect thumbs(tab) == "DEFA"
 }
 
+test "a scroll that begins on a slider doesn't turn a tablet from a column that came back" {
+  tab = open_with_touch(820, 1180)
+  for control in ["Leaders only", "Citrus of lot D: 3", css("[role=tab]:nth-of-type(4)")] {
+    tab.tap(control)
+  }
+
+  expect letters_in_sight(tab) == "FA"
+  swipe(tab, "Citrus weight", (5.0, 14.0), (5.0, -100.0))
+  expect tab.value("Citrus weight") == "7" and letters_in_sight(tab) == "FA"
+}
+
 test "the focus stays in its row when its column is put away" {
   tab = open_the_leaders_on_a_phone()
   enter(tab, "Price of lot D", "300")
