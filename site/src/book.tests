@@ -203,6 +203,23 @@ test "a scroll that begins on a slider doesn't turn a tablet from a column that 
   expect tab.value("Citrus weight") == "7" and letters_in_sight(tab) == "FA"
 }
 
+test "a scroll that begins on any slider leaves every column in its place" {
+  set_time_limit(120s)
+  tab = open_with_touch(820, 1180)
+  for control in ["Leaders only", "Citrus of the original: 2", "Citrus of the original: 5"] {
+    tab.tap(control)
+  }
+
+  for at, criterion in Criterion.all {
+    // Each time, the book is turned a little further.
+    tab.scroll_by(css(".total"), 70.0, 0.0)
+    wait(1s)
+    (before, x) = (places(tab), if at % 2 == 0 { 5.0 } else { 145.0 })
+    swipe(tab, "{criterion.label} weight", (x, 14.0), (x, -100.0))
+    expect letters(tab) == "DEFCB" and places(tab) == before
+  }
+}
+
 test "the focus stays in its row when its column is put away" {
   tab = open_the_leaders_on_a_phone()
   enter(tab, "Price of lot D", "300")
