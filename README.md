@@ -141,7 +141,8 @@ Where the ticket is silent, these were decided:
 - A figure that's still being typed is kept before a slider or **Try it** can put its column away.
 - A hop's name and the batches wanted count as figures. So does a score, a figure or a change of shares
   that comes from another tab, even by that tab's Undo.
-- A scroll that begins on a slider isn't a change, and nor is a tap on the notch that it's already at.
+- A scroll that begins on a slider isn't a change, and leaves the book where it was turned. Nor is a
+  tap on the notch that it's already at.
 
 ## What's proved
 

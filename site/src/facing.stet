@@ -1,8 +1,10 @@
 // Which lot faces the original, when there isn't room to show them all.
+import browser
 import ./state
 
 var chosen_id: Int? = none
 var marked_id: Int? = none
+var marked_scroll = 0.0
 
 // It's the first lot until one is chosen, and again if that one is removed.
 live chosen = state.lot_columns.find_where(column => column.id == @chosen_id) else 0
@@ -18,9 +20,17 @@ task keep_the_turn {
 }
 
 // A scroll that begins on a slider moves it for a moment, which mustn't leave the book turned.
-pub fn mark_the_place() { @marked_id = @chosen_id }
+pub fn mark_the_place() { (@marked_id, @marked_scroll) = (@chosen_id, pages().scroll_left) }
 
-pub fn turn_back() { @chosen_id = @marked_id }
+pub action turn_back() {
+  restart if running
+
+  @chosen_id = @marked_id
+  await next_draw()
+  pages().scroll_to(left: @marked_scroll, behavior: :instant)
+}
+
+fn pages() -> Element { document.query_selector(".pages") else panic("the book is always drawn") }
 
 pub action turn_to(id: Int) {
   restart if running
