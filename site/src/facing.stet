@@ -20,7 +20,9 @@ task keep_the_turn {
 }
 
 // A scroll that begins on a slider moves it for a moment, which mustn't leave the book turned.
-pub fn mark_the_place() { (@marked_id, @marked_scroll) = (@chosen_id, pages().scroll_left) }
+pub fn mark_the_place() {
+  (@marked_id, @marked_scroll) = (@chosen_id, pages().scroll_left)
+}
 
 pub action turn_back() {
   restart if running
@@ -30,7 +32,9 @@ pub action turn_back() {
   pages().scroll_to(left: @marked_scroll, behavior: :instant)
 }
 
-fn pages() -> Element { document.query_selector(".pages") else panic("the book is always drawn") }
+fn pages() -> Element {
+  document.query_selector(".pages") else panic("the book is always drawn")
+}
 
 pub action turn_to(id: Int) {
   restart if running
