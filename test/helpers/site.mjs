@@ -40,7 +40,8 @@ async function openTab(send, url, blends) {
     send: (method, params) => send(method, params, sessionId),
     close: () => send("Target.closeTarget", { targetId }),
     async run(expression) {
-      return (await tab.send("Runtime.evaluate", { expression, returnByValue: true })).result.value
+      const answer = await tab.send("Runtime.evaluate", { expression, returnByValue: true, awaitPromise: true })
+      return answer.result.value
     },
     async waitFor(condition) {
       while (!(await tab.run(condition))) await new Promise(done => setTimeout(done, 50))
