@@ -6,7 +6,7 @@ import zlib from "node:zlib"
 import { withTheSite } from "./helpers/site.mjs"
 
 const inks = { frame: [0x2b, 0x21, 0x16], ring: [0x8c, 0x2f, 0x1b] }
-const keyCodes = { Tab: 9, End: 35, Home: 36 }
+const keyCodes = { Tab: 9, End: 35, Home: 36, ArrowRight: 39 }
 
 // A picture has this many dots to a pixel, along each side.
 const sharpness = 2
@@ -20,6 +20,26 @@ async function checkTheEnds(tab) {
   for (const [key, notch] of [["End", 10], ["Home", 0]]) {
     await press(tab, key)
     assert((await lookAt(tab, "Supply", notch)).ring.isClosed, `the ring at ${notch} should go all the way round`)
+  }
+}
+
+// Each notch is tried on the next slider. Tab reaches that in the middle of the window, with its
+// frame just clear of the slip, or just inside the window's top.
+async function checkEveryNotch(tab) {
+  const names = ["Citrus", "Pine", "Fruit", "Earthiness", "Cost", "Supply"]
+  let usual
+  for (const [turn, notch] of [5, 0, 1, 2, 3, 4, 6, 7, 8, 9, 10].entries()) {
+    const [previous, name] = names.slice(turn % 5)
+    await tab.run(`${slider(name)}.focus()`)
+    await press(tab, "Home", ...Array(notch).fill("ArrowRight"))
+    const [box, slip] = [slider(name), `document.querySelector(".slip")`].map(it => `${it}.getBoundingClientRect()`)
+    const distances = [`${box}.top - innerHeight / 2`, `${box}.bottom + 1 - ${slip}.top`, `${box}.top - 1`]
+    await tab.run(`scrollBy({ top: ${distances[turn % 3]}, behavior: "instant" })`)
+    await tab.run(`${slider(previous)}.focus({ preventScroll: true })`)
+    await press(tab, "Tab")
+    const shapes = await lookAt(tab, name, notch)
+    usual ??= shapes
+    for (const part of ["frame", "ring"]) checkAlike(shapes[part], usual[part], `the ${part} at ${notch}`)
   }
 }
 
@@ -116,6 +136,13 @@ await withTheSite(async open => {
     console.log(`the ends, at ${width} by ${height}`)
     const tab = await openOnTheLeaders(open, width, height)
     await checkTheEnds(tab)
+    await tab.close()
+  }
+
+  for (const [width, height] of [[1920, 800], [820, 700], [360, 640]]) {
+    console.log(`every notch, at ${width} by ${height}`)
+    const tab = await openOnTheLeaders(open, width, height)
+    await checkEveryNotch(tab)
     await tab.close()
   }
 })
