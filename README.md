@@ -9,6 +9,13 @@ Chromium.
     stet prove --thorough && stet test --thorough --scripts
     stet release        # writes the site to site/dist
 
+## A question for the owner
+
+- **Should the page scroll when the slip grows over a slider that she's moving by the keys?** It
+  doesn't, since a slider mustn't move under her hand. Tab leaves room for that if it has to scroll at
+  all, but a click doesn't. With six columns at 1280 by 900 and the page at its top, the supply slider
+  is just above the slip. Click it and press Home, and a longer sentence can cover half of its frame.
+
 ## The owner's decisions
 
 - **A batch counts if the stock has the acid,** even if it's under a gram short of the amount shown.
@@ -42,6 +49,8 @@ On a phone, one lot faces the original at a time. A window 1280 wide fits five c
 original, and at 390 by 800 the example's first screen shows a slider. Any tab of the thumb index
 turns to its column, even the one that's selected. Using a control on the left-hand page that's in
 full sight scrolls nothing, and any control that's reached by the keys, or typed in, comes into sight.
+A slider's frame and its focus ring are whole, and the same shape at every notch. When Tab reaches a
+slider, it's only in full sight if its ring is too.
 A printout shrinks to fit every column that shows. Heads that are repeated on a later sheet have the
 first sheet's drawings.
 
@@ -218,6 +227,7 @@ makes close benches, on which lots and blends often tie or miss a batch by a gra
 - That no control on the left-hand page scrolls the book, that the Tab key brings each control into
   sight, and that the thumb index brings each column.
 - The aroma drawings on each sheet of a printout, which test/printout.mjs reads back from PDFs.
+- The shape of a slider's frame and ring at every notch, which test/sliders.mjs measures in pictures.
 - That a figure which isn't kept is reported in sight, for each field, and for the keys, clicks and
   changes of window or tab that end an entry.
 - The "Leaders only" switch, its line, which column a phone turns to, and that a slider stays put under

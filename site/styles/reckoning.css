@@ -51,6 +51,10 @@
   appearance: none;
   cursor: ew-resize;
 
+  /* Stet's look clips a slider to its rounded ends, which would cut the frame and its focus ring. */
+  overflow: visible;
+  scroll-margin-top: 4px;
+
   &::-webkit-slider-runnable-track { height: 100%; background: none }
   &::-moz-range-track, &::-moz-range-progress { background: none }
 
