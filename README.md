@@ -14,7 +14,8 @@ Chromium.
 - **Should the page scroll when the slip grows over a slider that she's moving by the keys?** It
   doesn't, since a slider mustn't move under her hand. Tab leaves room for that if it has to scroll at
   all, but a click doesn't. With six columns at 1280 by 900 and the page at its top, the supply slider
-  is just above the slip. Click it and press Home, and a longer sentence can cover half of its frame.
+  is just above the slip. With fruit at 0 and earthiness at 10, click it and press Home, and a longer
+  sentence covers half of its frame.
 
 ## The owner's decisions
 
@@ -49,8 +50,9 @@ On a phone, one lot faces the original at a time. A window 1280 wide fits five c
 original, and at 390 by 800 the example's first screen shows a slider. Any tab of the thumb index
 turns to its column, even the one that's selected. Using a control on the left-hand page that's in
 full sight scrolls nothing, and any control that's reached by the keys, or typed in, comes into sight.
-A slider's frame and its focus ring are whole, and the same shape at every notch. When Tab reaches a
-slider, it's only in full sight if its ring is too.
+A slider's frame and its focus ring are whole, and the same shape at every notch. Tab brings the ring
+into sight too.
+
 A printout shrinks to fit every column that shows. Heads that are repeated on a later sheet have the
 first sheet's drawings.
 
@@ -130,7 +132,7 @@ put away. The thumb index, a phone and a printout show the same columns, in the 
 - A column that comes back in that way stands after those on show. They keep their places and widths,
   and the book doesn't scroll sideways. Any that come back together go in the order of their letters.
   At the next change of any other kind, all that stay return to that order.
-- A column is as wide as with the switch off, so the leaders may not fill the right-hand page. One that
+- A column is as wide as with the switch off, so the leaders needn't fill the right-hand page. One that
   doesn't fit is reached by scrolling, or by the thumb index.
 - A slider doesn't move under her hand as the leaders change, and the scores don't move up or down.
 - A column that's put away is still on the bench, for the slip, the notches and **Add a blend**.
@@ -150,8 +152,11 @@ Where the ticket is silent, these were decided:
 - A figure that's still being typed is kept before a slider or **Try it** can put its column away.
 - A hop's name and the batches wanted count as figures. So does a score, a figure or a change of shares
   that comes from another tab, even by that tab's Undo.
-- A scroll that begins on a slider isn't a change, and leaves the book where it was turned. Nor is a
-  tap on the notch that it's already at.
+- A scroll that begins on a slider isn't a change, and nor is a tap on the notch that it's already at.
+  The book stays where it was turned.
+- On a printout, the columns that show still share the whole right-hand page.
+- A word in the original's name that's too long for the left-hand page is broken, even with the switch
+  off, since it would move the columns.
 
 ## What's proved
 

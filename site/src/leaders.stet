@@ -166,6 +166,7 @@ pub proof fn no_column_shows_twice(bench: Bench, is_leaders_only: Bool, spared_i
   spec shown = sift(all, is_leaders_only, spared_ids).shown
   claim shown.all_distinct(column => column.id)
 
+  // No blend has a lot's id, and putting columns away or in order repeats none.
   spec ids = bench.lots.keys() + bench.blends.keys()
   prove every id in bench.blends.keys() { not bench.lots.keys().has(id) }
   prove ids.all_distinct(id => id)
@@ -178,6 +179,7 @@ pub proof fn no_column_shows_twice(bench: Bench, is_leaders_only: Bool, spared_i
   )
 }
 
+// By induction, the first `count` of them fill the first `count` places.
 proof fn spared_columns_come_first(shown: [Column], ids: [Int], count: Size) {
   require is_in_order(shown, ids) and count <= ids.size
   require shown.all_distinct(column => column.id) and ids.all_distinct(id => id)

@@ -75,7 +75,7 @@ td.verso:not([colspan]) {
 @media screen and (width >= 44rem) {
   .book.leaders-only {
     .pages { container-type: inline-size }
-    table { width: 0 }
+    table { width: 0 }  /* It grows to fit its columns, and has nothing over to share out. */
     .lot { --share: max(var(--lot-width), (100cqw - var(--verso-width)) / var(--lots)); min-width: var(--share); max-width: var(--share) }
   }
 }

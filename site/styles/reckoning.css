@@ -53,7 +53,7 @@
 
   /* Stet's look clips a slider to its rounded ends, which would cut the frame and its focus ring. */
   overflow: visible;
-  scroll-margin-top: 4px;
+  scroll-margin-top: 4px;  /* The ring reaches this far. */
 
   &::-webkit-slider-runnable-track { height: 100%; background: none }
   &::-moz-range-track, &::-moz-range-progress { background: none }
