@@ -9,13 +9,9 @@ Chromium.
     stet prove --thorough && stet test --thorough --scripts
     stet release        # writes the site to site/dist
 
-## A question for the owner
+## A limit
 
-- **Should the page scroll when the slip grows over a slider that she's moving by the keys?** It
-  doesn't, since a slider mustn't move under her hand. Tab leaves room for that if it has to scroll at
-  all, but a click doesn't. With six columns at 1280 by 900 and the page at its top, the supply slider
-  is just above the slip. With fruit at 0 and earthiness at 10, click it and press Home, and a longer
-  sentence covers half of its frame.
+A slider stays under her hand, even if the slip grows over it. The page doesn't scroll to uncover it.
 
 ## The owner's decisions
 

@@ -11,6 +11,10 @@ const keyCodes = { Tab: 9, End: 35, Home: 36, ArrowRight: 39 }
 // A picture has this many dots to a pixel, along each side.
 const sharpness = 2
 
+// At 1280 by 900, the last check hangs on a fraction of a pixel. The slip covers 0.14 px of the supply
+// slider's ring, and only for that does Tab scroll the page, which leaves room for the line that the
+// slip gains at 0. With other fonts or a small change of layout, Tab may not scroll. The slip then
+// grows over the ring, as README.md's limits allow, and this fails though the ring is drawn whole.
 async function checkTheEnds(tab) {
   await tab.run(`${slider("Fruit")}.focus()`)
   await press(tab, "Home", "Tab", "End", "Tab", "Tab")
