@@ -1,15 +1,14 @@
 import json
 import test_tabs { BrowserTab, css, open_tab, wait }
+import ./acting { enter }
 import ./bench { Bench, Pairing }
 import ./by_hand { Ingredient, blended_bench, close_bench, slid, sliders }
 import ./example { example_bench, larkhill_gold, old_friar }
 import ./figures { dollars, kilos }
 import ./hops { Dollars, Kilos, Lot, Original }
 import ./marks { Criterion }
-import ./reading {
-  beneath_total, enter, headline, open_on_the_leaders, open_with_blend, put_on_the_page, standings,
-  totals,
-}
+import ./opening { open_on_the_leaders, open_with_blend, put_on_the_page }
+import ./reading { beneath_total, headline, standings, totals }
 
 with test_tabs
 

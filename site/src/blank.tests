@@ -1,9 +1,8 @@
 // A figure that she types is either kept, or she's told in sight that it wasn't.
 import test_tabs { BrowserTab, css, open_tab, role, wait }
-import ./reading {
-  enter, headline, letters, open_on_the_leaders, open_with_touch, point_at_notch, put_on_the_page,
-  saved_bench, six_columns, totals,
-}
+import ./acting { enter, point_at_notch }
+import ./opening { open_on_the_leaders, open_with_touch, put_on_the_page, six_columns }
+import ./reading { headline, letters, saved_bench, totals }
 
 with test_tabs
 

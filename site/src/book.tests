@@ -1,10 +1,11 @@
 import test_tabs { BrowserTab, css, open_blank_tab, open_tab, wait }
+import ./acting { describe_tinker, enter }
 import ./hops { letter }
 import ./marks { Criterion }
-import ./reading {
-  describe_tinker, enter, letters, letters_in_sight, put_on_the_page, six_columns, lot_names,
-  open_on_the_leaders, open_with_blend, open_with_touch, places, scores, standings, thumbs, totals,
+import ./opening {
+  open_on_the_leaders, open_with_blend, open_with_touch, put_on_the_page, six_columns,
 }
+import ./reading { letters, letters_in_sight, lot_names, places, scores, standings, thumbs, totals }
 
 with test_tabs
 

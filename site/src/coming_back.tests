@@ -1,8 +1,9 @@
 // Where a column stands when an entry brings it back under "Leaders only".
 import test_tabs { BrowserTab, css, open_tab, wait }
+import ./acting { click_at, enter, tap_at }
+import ./opening { open_on_the_leaders, open_with_touch }
 import ./reading {
-  click_at, enter, letters, letters_in_sight, line, lot_names, open_on_the_leaders, open_with_touch,
-  places, scores, standings, tap_at, thumbs, totals,
+  letters, letters_in_sight, line, lot_names, places, scores, standings, thumbs, totals,
 }
 
 with test_tabs

@@ -1,7 +1,7 @@
 import test_tabs { css, open_tab }
-import ./reading {
-  describe_tinker, enter, headline, lot_names, open_with_blend, scores, standings, totals,
-}
+import ./acting { describe_tinker, enter }
+import ./opening { open_with_blend }
+import ./reading { headline, lot_names, scores, standings, totals }
 
 with test_tabs
 

@@ -1,14 +1,15 @@
 import json
 import random { Rng }
 import test_tabs { BrowserTab, css, open_tab, role, wait }
+import ./acting { describe_tinker, enter, tap_at }
 import ./bench { Pairing }
 import ./by_hand { blended_bench, one_of }
 import ./example { example_bench, morning_star, old_friar }
 import ./hops { Lot, Note, letter }
 import ./marks { Criterion }
+import ./opening { open_on_the_leaders, open_with_touch, put_on_the_page, six_columns }
 import ./reading {
-  describe_tinker, enter, letters, letters_in_sight, line, places, lot_names, open_on_the_leaders,
-  open_with_touch, put_on_the_page, saved_bench, scores, six_columns, standings, tap_at, thumbs,
+  letters, letters_in_sight, line, lot_names, places, saved_bench, scores, standings, thumbs,
   totals,
 }
 

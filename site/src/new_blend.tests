@@ -1,11 +1,11 @@
 import json
 import test_tabs { BrowserTab, css, open_tab }
+import ./acting { describe_tinker, enter }
 import ./bench { Bench }
 import ./example { example_bench, morning_star }
 import ./hops { Kilos, Lot }
-import ./reading {
-  describe_tinker, enter, headline, lot_names, open_with_blend, put_on_the_page, totals,
-}
+import ./opening { open_with_blend, put_on_the_page }
+import ./reading { headline, lot_names, totals }
 
 with test_tabs
 

@@ -1,5 +1,6 @@
 import test_tabs { css, open_tab }
-import ./reading { describe_tinker, headline, lot_names, scores, totals }
+import ./acting { describe_tinker }
+import ./reading { headline, lot_names, scores, totals }
 
 with test_tabs
 

@@ -1,5 +1,6 @@
 import test_tabs { css, open_tab }
-import ./reading { enter, headline, standings, totals }
+import ./acting { enter }
+import ./reading { headline, standings, totals }
 
 with test_tabs
 

@@ -1,4 +1,4 @@
-import test_tabs { BrowserTab, css, open_tab }
+import test_tabs { BrowserTab, open_tab }
 import ./reading { bract_length }
 
 fn sizes(tab: BrowserTab, shape: Str) -> List<Text> {

@@ -1,5 +1,6 @@
 import test_tabs { css, open_tab }
-import ./reading { beneath_total, enter, headline }
+import ./acting { enter }
+import ./reading { beneath_total, headline }
 
 with test_tabs
 

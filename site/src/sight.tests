@@ -1,12 +1,11 @@
 // A control on the left-hand page scrolls nothing if it's in full sight, and the keys bring any
 // control into sight.
 import test_tabs { BrowserTab, css, open_tab, wait }
+import ./acting { enter, tap_at }
 import ./hops { Note }
 import ./marks { Criterion }
-import ./reading {
-  enter, is_beside_the_original, open_with_blend, letters_in_sight, open_with_touch,
-  put_on_the_page, six_columns, tap_at, totals,
-}
+import ./opening { open_with_blend, open_with_touch, put_on_the_page, six_columns }
+import ./reading { is_beside_the_original, letters_in_sight, totals }
 
 with test_tabs
 

@@ -1,12 +1,11 @@
 // What a blend's column shows, from its head to its foot.
 import test_tabs { css, open_tab }
+import ./acting { enter }
 import ./bench { Bench, Pairing }
 import ./example { example_bench }
 import ./hops { Aroma, Lot }
-import ./reading {
-  beneath_total, bract_length, enter, headline, lot_names, open_with_blend, put_on_the_page,
-  standings, totals,
-}
+import ./opening { open_with_blend, put_on_the_page }
+import ./reading { beneath_total, bract_length, headline, lot_names, standings, totals }
 
 with test_tabs
 

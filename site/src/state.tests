@@ -1,8 +1,9 @@
 import json
 import test_tabs { BrowserTab, css, open_tab, role, wait }
-import ./bench { Pairing }
+import ./acting { describe_tinker, enter }
 import ./example { old_friar }
-import ./reading { describe_tinker, enter, lot_names, open_with_blend, saved_bench, scores, totals }
+import ./opening { open_with_blend }
+import ./reading { lot_names, saved_bench, scores, totals }
 
 with test_tabs
 

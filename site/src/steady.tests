@@ -1,9 +1,8 @@
 import test_tabs { css, open_tab, wait }
+import ./acting { point_at_notch, tap_at }
 import ./bench { Bench }
-import ./reading {
-  headline, letters, open_on_the_leaders, open_with_touch, point_at_notch, put_on_the_page,
-  saved_bench, six_columns, tap_at, thumbs, totals,
-}
+import ./opening { open_on_the_leaders, open_with_touch, put_on_the_page, six_columns }
+import ./reading { headline, letters, saved_bench, thumbs, totals }
 import ./weights { Weights }
 
 with test_tabs
