@@ -7,7 +7,7 @@ import ./example { example_bench, larkhill_gold, old_friar }
 import ./figures { dollars, kilos }
 import ./hops { Dollars, Kilos, Lot, Original }
 import ./marks { Criterion }
-import ./opening { open_on_the_leaders, open_with_blend, put_on_the_page }
+import ./opening { laptop, open_the_leaders_on, open_with_blend, put_on_the_page }
 import ./reading { beneath_total, headline, standings, totals }
 
 with test_tabs
@@ -35,7 +35,7 @@ test "random clicking and typing never breaks a page that has a blend" {
 
 test "random clicking and typing never breaks a page that shows the leaders only" {
   set_time_limit(120s)
-  open_on_the_leaders().run_random_steps(60)
+  open_the_leaders_on(laptop).run_random_steps(60)
 }
 
 test "on close benches, the page shows what the plain model works out" {

@@ -1,7 +1,9 @@
 // A figure that she types is either kept, or she's told in sight that it wasn't.
 import test_tabs { BrowserTab, css, open_tab, role, wait }
 import ./acting { enter, point_at_notch }
-import ./opening { open_on_the_leaders, open_with_touch, put_on_the_page, six_columns }
+import ./opening {
+  desktop, laptop, open_on, open_the_leaders_on, phone, put_on_the_page, six_columns,
+}
 import ./reading { headline, letters, saved_bench, totals }
 
 with test_tabs
@@ -9,8 +11,7 @@ with test_tabs
 const stock_advice = "Write an amount from 0 to 100000, with up to 3 digits after a point."
 
 test "a refused figure is reported, though a slider puts its column away" {
-  tab = open_on_the_leaders()
-  tab.resize(1280, 900)
+  tab = open_the_leaders_on(desktop)
   tab.type("Stock of lot D", "25 Kg")
   point_at_notch(tab, "Supply weight", 10)
   tab.pointer_down()
@@ -25,7 +26,7 @@ test "a refused figure is reported, though a slider puts its column away" {
 }
 
 test "a refused figure is reported, though the thumb index turns a phone away from it" {
-  tab = open_with_touch(390, 800)
+  tab = open_on(phone, six_columns())
   tab.tap(css("[role=tab]:nth-of-type(4)"))
   tab.type("Stock of lot D", "1,500")
   tab.tap(css("[role=tab]:nth-of-type(5)"))
@@ -36,9 +37,7 @@ test "a refused figure is reported, though the thumb index turns a phone away fr
 }
 
 test "a refused figure is reported, though the switch puts its column away" {
-  tab = open_tab("/")
-  tab.resize(1280, 900)
-  put_on_the_page(tab, six_columns())
+  tab = open_on(desktop, six_columns())
   tab.type("Stock of lot A", "1,500")
   tab.click("Leaders only")
   expect letters(tab) == "DEF"
@@ -89,8 +88,7 @@ test "the warning stays in sight from the top of the page to its foot" {
 
 test "every field's warning names its hop and its figure, and outlasts the next one" {
   set_time_limit(120s)
-  tab = open_tab("/")
-  tab.resize(1280, 900)
+  tab = open_on(desktop)
   var said = List<Text>()
   for (field, figure) in [
     ("Name of the original", "Larkhill Gold’s name"),
@@ -112,7 +110,7 @@ test "every field's warning names its hop and its figure, and outlasts the next 
 }
 
 test "an entry that another tab cuts short is reported too" {
-  tab = open_on_the_leaders()
+  tab = open_the_leaders_on(laptop)
   tab.type("Stock of lot D", "2")
   var theirs = six_columns()
   theirs.set_weight(:supply, 10)

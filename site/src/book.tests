@@ -1,9 +1,10 @@
-import test_tabs { BrowserTab, css, open_blank_tab, open_tab, wait }
+import test_tabs { BrowserTab, css, open_tab, wait }
 import ./acting { describe_tinker, enter }
 import ./hops { letter }
 import ./marks { Criterion }
 import ./opening {
-  open_on_the_leaders, open_with_blend, open_with_touch, put_on_the_page, six_columns,
+  desktop, laptop, open_on, open_the_leaders_on, open_with_blend, phone, put_on_the_page,
+  six_columns, touch_screen,
 }
 import ./reading { letters, letters_in_sight, lot_names, places, scores, standings, thumbs, totals }
 
@@ -42,7 +43,7 @@ test "the index turns to its selected tab, once the book has been scrolled away"
 
 test "choosing a tab in any way brings its column into sight, wherever the book was" {
   set_time_limit(120s)
-  tab = open_with_touch(820, 1180)
+  tab = open_on(touch_screen(820, 1180), six_columns())
   (way, distance) = (each("click", "tap", "key"), each(-1000.0, 1000.0))
   for at, key in ["home", "enter", "space", "enter", "space", "end"] {
     thumb = css("[role=tab]:nth-of-type({at + 1})")
@@ -91,14 +92,14 @@ test "a fifth lot isn't cut off a printout" {
 }
 
 test "scrolling a phone from a slider leaves its weight alone" {
-  tab = open_on_a_phone()
+  tab = open_on(phone)
   swipe(tab, "Pine weight", (150.0, 14.0), (150.0, -100.0))
   expect tab.value("Pine weight") == "4"
 }
 
 test "a scroll changes nothing, whichever control it begins on" {
   set_time_limit(120s)
-  tab = open_on_a_phone()
+  tab = open_on(phone)
   before = totals(tab)
   sliders = Criterion.all.map(criterion => "{criterion.label} weight")
   for control in sliders + ["Remove lot A", "Pine of lot A: 0", "Stock of lot A", "Try it"] {
@@ -108,7 +109,7 @@ test "a scroll changes nothing, whichever control it begins on" {
 }
 
 test "a finger sets a weight by a tap, or by a drag along its slider" {
-  tab = open_on_a_phone()
+  tab = open_on(phone)
   swipe(tab, "Pine weight", (65.0, 14.0), (5.0, 20.0))
   expect tab.value("Pine weight") == "0"
   tab.tap("Pine weight")
@@ -118,7 +119,7 @@ test "a finger sets a weight by a tap, or by a drag along its slider" {
 }
 
 test "a figure that was just typed counts once a finger drags a slider" {
-  tab = open_on_a_phone()
+  tab = open_on(phone)
   tab.type("Stock of lot A", "1")
   tab.finger_down("Pine weight", 65.0, 14.0)
   tab.finger_move("Pine weight", 5.0, 14.0)
@@ -128,7 +129,7 @@ test "a figure that was just typed counts once a finger drags a slider" {
 }
 
 test "a figure that was just typed is kept, though a finger's drag puts its column away" {
-  tab = open_the_leaders_on_a_phone()
+  tab = open_the_leaders_on(phone)
   tab.type("Price of lot D", "32")
   tab.scroll_by(css(".slip"), 0.0, -300.0)
   wait(1s)
@@ -142,7 +143,7 @@ test "a figure that was just typed is kept, though a finger's drag puts its colu
 }
 
 test "a figure that was just typed is kept, though a score or Try it changes the leaders" {
-  tab = open_on_the_leaders()
+  tab = open_the_leaders_on(laptop)
   tab.type("Price of lot D", "32")
   tab.click("Citrus of lot D: 3")
   expect letters(tab) == "DEFA"
@@ -158,7 +159,7 @@ test "a figure that was just typed is kept, though a score or Try it changes the
 }
 
 test "a slider stays under a finger as the book turns from a blend to a lot" {
-  tab = open_the_leaders_on_a_phone()
+  tab = open_the_leaders_on(phone)
   tab.resize(390, 1400)
   tab.tap(css("[role=tab]:nth-of-type(3)"))
   track = tab.bounding_box("Supply weight")
@@ -169,7 +170,7 @@ test "a slider stays under a finger as the book turns from a blend to a lot" {
 
 test "a score that follows typing is kept, though the entry drops its column from the leaders" {
   set_time_limit(120s)
-  tab = open_the_leaders_on_a_phone()
+  tab = open_the_leaders_on(phone)
   tab.type("Price of lot D", "300")
   if each(true, false) { tab.tap("Pine of lot D: 1") } else { tab.click("Pine of lot D: 1") }
   expect letters(tab) == "D"
@@ -179,14 +180,14 @@ test "a score that follows typing is kept, though the entry drops its column fro
 }
 
 test "a scroll that begins on a slider doesn't turn the book from a leader" {
-  tab = open_the_leaders_on_a_phone()
+  tab = open_the_leaders_on(phone)
   tab.click(css("[role=tab]:nth-of-type(3)"))
   swipe(tab, "Supply weight", (5.0, 14.0), (5.0, -100.0))
   expect tab.value("Supply weight") == "3" and letters(tab) == "F"
 }
 
 test "a scroll that begins on a slider doesn't put away a column that she's scoring" {
-  tab = open_the_leaders_on_a_phone()
+  tab = open_the_leaders_on(phone)
   tab.tap("Citrus of lot D: 3")
   swipe(tab, "Supply weight", (5.0, 14.0), (5.0, -100.0))
   expect tab.value("Supply weight") == "3" and letters(tab) == "D" and totals(tab) == ["194.7"]
@@ -194,10 +195,8 @@ test "a scroll that begins on a slider doesn't put away a column that she's scor
 }
 
 test "a scroll that begins on a slider doesn't turn a tablet from a column that came back" {
-  tab = open_with_touch(820, 1180)
-  for control in ["Leaders only", "Citrus of lot D: 3", css("[role=tab]:nth-of-type(4)")] {
-    tab.tap(control)
-  }
+  tab = open_the_leaders_on(touch_screen(820, 1180))
+  for control in ["Citrus of lot D: 3", css("[role=tab]:nth-of-type(4)")] { tab.tap(control) }
 
   expect letters_in_sight(tab) == "FA"
   swipe(tab, "Citrus weight", (5.0, 14.0), (5.0, -100.0))
@@ -206,10 +205,8 @@ test "a scroll that begins on a slider doesn't turn a tablet from a column that 
 
 test "a scroll that begins on any slider leaves every column in its place" {
   set_time_limit(120s)
-  tab = open_with_touch(820, 1180)
-  for control in ["Leaders only", "Citrus of the original: 2", "Citrus of the original: 5"] {
-    tab.tap(control)
-  }
+  tab = open_the_leaders_on(touch_screen(820, 1180))
+  for control in ["Citrus of the original: 2", "Citrus of the original: 5"] { tab.tap(control) }
 
   for at, criterion in Criterion.all {
     // Each time, the book is turned a little further.
@@ -222,7 +219,7 @@ test "a scroll that begins on any slider leaves every column in its place" {
 }
 
 test "the focus stays in its row when its column is put away" {
-  tab = open_the_leaders_on_a_phone()
+  tab = open_the_leaders_on(phone)
   enter(tab, "Price of lot D", "300")
   expect tab.is_focused("Price of lot D")
   open_tab("/").type("Supply weight", "4")
@@ -273,8 +270,7 @@ test "a long name leaves its drawing and figures in line with its neighbors'" {
 }
 
 test "a long name for the original moves no column sideways" {
-  tab = open_on_the_leaders()
-  tab.resize(1280, 900)
+  tab = open_the_leaders_on(desktop)
   before = places(tab)
   enter(tab, "Name of the original", "Hallertauermittelfrüh".repeat(3))
   expect places(tab) == before
@@ -282,7 +278,7 @@ test "a long name for the original moves no column sideways" {
 
 test "nothing that she can write in any field, however wide, moves a column sideways" {
   set_time_limit(120s)
-  tab = open_on_the_leaders()
+  tab = open_the_leaders_on(laptop)
   tab.resize(1920, 1080)
   if each(false, true) { tab.click("Leaders only") }
   for (field, widest) in [
@@ -306,7 +302,7 @@ test "nothing that she can write in any field, however wide, moves a column side
 }
 
 test "a phone's first screen shows a slider, clear of the slip" {
-  tab = if each(true, false) { open_on_a_phone() } else { open_tab("/") }
+  tab = if each(true, false) { open_on(phone) } else { open_tab("/") }
   tab.resize(390, 800)
   slider = tab.bounding_box("Citrus weight")
   expect slider.y + slider.height < tab.bounding_box(css(".slip")).y < 800.0
@@ -318,20 +314,6 @@ test "a printout has the blends, with both amounts" {
   tab.set_printing(true)
   expect not tab.overflows_horizontally(css(".pages, html"))
   expect tab.texts(css(".amounts .part")) == ["Wren’s Early 0.52 kg", "North Beacon 1.212 kg"]
-}
-
-fn open_on_a_phone() -> BrowserTab {
-  tab = open_blank_tab()
-  tab.add_touch_screen()
-  tab.visit("/")
-  tab.resize(390, 800)
-  tab
-}
-
-fn open_the_leaders_on_a_phone() -> BrowserTab {
-  tab = open_with_touch(390, 800)
-  tab.tap("Leaders only")
-  tab
 }
 
 fn swipe(tab: BrowserTab, control: Str, from: (F64, F64), to: (F64, F64)) {

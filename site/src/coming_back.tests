@@ -1,7 +1,7 @@
 // Where a column stands when an entry brings it back under "Leaders only".
 import test_tabs { BrowserTab, css, open_tab, wait }
 import ./acting { click_at, enter, tap_at }
-import ./opening { open_on_the_leaders, open_with_touch }
+import ./opening { desktop, open_the_leaders_on, touch_screen }
 import ./reading {
   letters, letters_in_sight, line, lot_names, places, scores, standings, thumbs, totals,
 }
@@ -11,8 +11,7 @@ with test_tabs
 test "on a tablet, a second score lands on the same lot as the first" {
   set_time_limit(120s)
   (width, height) = each((1024, 768), (820, 1180))
-  tab = open_with_touch(width, height)
-  tab.tap("Leaders only")
+  tab = open_the_leaders_on(touch_screen(width, height))
   scroll_down(tab, 600.0)
   (before, pine) = (places(tab), tab.bounding_box("Pine of lot D: 1"))
   tab.tap("Citrus of lot D: 3")
@@ -28,7 +27,7 @@ test "on a tablet, a second score lands on the same lot as the first" {
 }
 
 test "on a desktop, a second figure lands on the same lot as the first" {
-  tab = open_on_a_desktop()
+  tab = open_the_leaders_on(desktop)
   scroll_down(tab, 900.0)
   price = tab.bounding_box("Price of lot D")
   enter(tab, "Alpha acid of lot D", "6")
@@ -43,7 +42,7 @@ test "on a desktop, a second figure lands on the same lot as the first" {
 }
 
 test "one click removes a lot, though it ends an entry that brings a column back" {
-  tab = open_on_a_desktop()
+  tab = open_the_leaders_on(desktop)
   tab.type("Alpha acid of lot D", "6")
   scroll_down(tab, -3000.0)
   click_at(tab, tab.bounding_box("Remove lot D"))
@@ -52,7 +51,7 @@ test "one click removes a lot, though it ends an entry that brings a column back
 }
 
 test "each column that comes back stands last, until the switch puts them in order" {
-  tab = open_on_a_desktop()
+  tab = open_the_leaders_on(desktop)
   before = places(tab)
   tab.click("Citrus of the original: 2")
   expect letters(tab) == "DEFC" and totals(tab) == ["180.7", "185.2", "193.0", "212.4"]
@@ -70,7 +69,7 @@ test "each column that comes back stands last, until the switch puts them in ord
 }
 
 test "columns that come back together go by their letters, on a printout too" {
-  tab = open_on_a_desktop()
+  tab = open_the_leaders_on(desktop)
   enter(tab, "Amount of the original in one batch", "11")
   expect letters(tab) == "DEFAB" and totals(tab) == ["201.2", "190.7", "180.6", "181.6", "170.4"]
   expect standings(tab)[3] == "Can’t cover one batch: its 12 kg is 0.375 kg short"
@@ -82,7 +81,7 @@ test "columns that come back together go by their letters, on a printout too" {
 }
 
 test "the leaders leave room for the rest of a bench that fits the window" {
-  tab = open_on_a_desktop()
+  tab = open_the_leaders_on(desktop)
   if each(false, true) { tab.resize(1920, 1080) }
   for control in ["Remove blend F", "Remove blend E"] { tab.click(control) }
   expect letters(tab) == "ABD"
@@ -93,30 +92,24 @@ test "the leaders leave room for the rest of a bench that fits the window" {
 }
 
 test "a change of shares leaves its blend where it was" {
-  tab = open_on_a_desktop()
+  tab = open_the_leaders_on(desktop)
   before = places(tab)
   tab.type("Shares of blend F", "90% and 10%")
   expect letters(tab) == "DEFA" and totals(tab)[2] == "194.3" and places(tab)[..3] == before
 }
 
 test "a column that another tab's score brings back stands last too" {
-  tab = open_on_a_desktop()
+  tab = open_the_leaders_on(desktop)
   open_tab("/").click("Citrus of lot D: 3")
   expect letters(tab) == "DEFA"
 }
 
 test "a clear bench has the whole right-hand page, whatever the switch" {
-  tab = open_on_a_desktop()
+  tab = open_the_leaders_on(desktop)
   tab.click("Clear the bench")
   with_the_switch = tab.bounding_boxes(css(".empty-bench"))
   tab.click("Leaders only")
   expect tab.bounding_boxes(css(".empty-bench")) == with_the_switch
-}
-
-fn open_on_a_desktop() -> BrowserTab {
-  tab = open_on_the_leaders()
-  tab.resize(1280, 900)
-  tab
 }
 
 fn scroll_down(tab: BrowserTab, distance: F64) {

@@ -7,7 +7,7 @@ import ./by_hand { blended_bench, one_of }
 import ./example { example_bench, morning_star, old_friar }
 import ./hops { Lot, Note, letter }
 import ./marks { Criterion }
-import ./opening { open_on_the_leaders, open_with_touch, put_on_the_page, six_columns }
+import ./opening { desktop, laptop, open_the_leaders_on, phone, put_on_the_page, six_columns }
 import ./reading {
   letters, letters_in_sight, line, lot_names, places, saved_bench, scores, standings, thumbs,
   totals,
@@ -51,7 +51,7 @@ test "on close benches, the same columns stay as in the plain model" {
 }
 
 test "the leaders keep their letters and colors, under a line that names the rest" with test_tabs {
-  tab = open_on_the_leaders()
+  tab = open_the_leaders_on(laptop)
   expect letters(tab) == "DEF"
   expect tab.texts(css(".total :is(.ink-4, .ink-5, .ink-6)")) == ["208.7", "213.2", "207.0"]
   expect standings(tab) == ["4.5 points behind", "Best stand-in", "6.2 points behind"]
@@ -70,7 +70,7 @@ test "the leaders keep their letters and colors, under a line that names the res
 }
 
 test "the slip may offer a column that's put away, and Try it brings it back" with test_tabs {
-  tab = open_on_the_leaders()
+  tab = open_the_leaders_on(laptop)
   tab.type("Citrus weight", "5")
   tab.type("Pine weight", "0")
   expect letters(tab) == "BEF" and totals(tab) == ["149.3", "163.2", "157.0"]
@@ -85,7 +85,7 @@ test "the slip may offer a column that's put away, and Try it brings it back" wi
 }
 
 test "adding a blend turns the switch off, and with no weights nothing is put away" with test_tabs {
-  tab = open_on_the_leaders()
+  tab = open_the_leaders_on(laptop)
   tab.click("Add a blend")
   tab.type("First lot", "C. Old Friar")
   tab.click("Add to the bench")
@@ -101,7 +101,7 @@ test "adding a blend turns the switch off, and with no weights nothing is put aw
 }
 
 test "adding a lot turns the switch off, but a form that's refused doesn't" with test_tabs {
-  tab = open_on_the_leaders()
+  tab = open_the_leaders_on(laptop)
   for control in ["Add a lot", "Add to the bench"] { tab.click(control) }
   expect tab.count(css(".leaders :checked")) == 1
   describe_tinker(tab)
@@ -110,7 +110,7 @@ test "adding a lot turns the switch off, but a form that's refused doesn't" with
 }
 
 test "when a leader is removed, the next takes its place" with test_tabs {
-  tab = open_on_the_leaders()
+  tab = open_the_leaders_on(laptop)
   tab.click("Remove lot D")
   expect letters(tab) == "ADE" and totals(tab) == ["196.6", "213.2", "207.0"]
   for control in ["Remove blend E", "Remove blend D"] { tab.click(control) }
@@ -118,7 +118,7 @@ test "when a leader is removed, the next takes its place" with test_tabs {
 }
 
 test "a leader that falls short stays with its reason, beside three that can win" with test_tabs {
-  tab = open_on_the_leaders()
+  tab = open_the_leaders_on(laptop)
   enter(tab, "Stock of lot D", "1.8")
   expect letters(tab) == "DEFA"
   expect standings(tab)[0] == "Can’t cover one batch: its 1.8 kg is 0.36 kg short"
@@ -140,8 +140,7 @@ test "a phone turns to the first column that stays, and doesn't turn back" with 
 }
 
 test "on a phone, a second score lands on the same lot as the first" with test_tabs {
-  tab = open_with_touch(390, 800)
-  tab.tap("Leaders only")
+  tab = open_the_leaders_on(phone)
   tab.scroll_by(css(".slip"), 0.0, 600.0)
   wait(1s)
   pine = tab.bounding_box("Pine of lot D: 1")
@@ -158,8 +157,7 @@ test "on a phone, a second score lands on the same lot as the first" with test_t
 }
 
 test "a figure leaves its column and the focus in place, until Undo or Redo" with test_tabs {
-  tab = open_on_the_leaders()
-  tab.resize(1280, 900)
+  tab = open_the_leaders_on(desktop)
   tab.type("Alpha acid of lot D", "6")
   tab.click("Price of lot D")
   expect letters(tab) == "DEFA" and totals(tab)[0] == "196.4" and tab.is_focused("Price of lot D")
@@ -171,7 +169,7 @@ test "a figure leaves its column and the focus in place, until Undo or Redo" wit
 
 test "a change of shares leaves its blend in place, until the switch is turned on again"
     with test_tabs {
-  tab = open_on_the_leaders()
+  tab = open_the_leaders_on(laptop)
   tab.type("Shares of blend F", "90% and 10%")
   expect letters(tab) == "DEFA" and totals(tab)[2] == "194.3"
   tab.set_printing(true)
@@ -182,7 +180,7 @@ test "a change of shares leaves its blend in place, until the switch is turned o
 }
 
 test "a phone keeps to a column that stays, though another comes before it" with test_tabs {
-  tab = open_on_the_leaders()
+  tab = open_the_leaders_on(laptop)
   tab.resize(390, 800)
   tab.type("Supply weight", "0")
   expect letters(tab) == "D" and thumbs(tab) == "ADE"
@@ -205,7 +203,7 @@ test "a printout has the leaders and the line, and doesn't shrink for the rest" 
 }
 
 test "the switch isn't saved, shared between tabs or undone" with test_tabs {
-  (tab, other) = (open_on_the_leaders(), open_tab("/"))
+  (tab, other) = (open_the_leaders_on(laptop), open_tab("/"))
   expect letters(tab) == "DEF" and tab.is_disabled("Undo")
   expect letters(other) == "ABCDEF" and not other.is_checked("Leaders only")
   other.type("Supply weight", "7")
@@ -238,7 +236,7 @@ test "in any session, entries only add columns at the end, and other changes lea
     with test_tabs {
   set_time_limit(120s)
   var rng = random.new(u64(each(0..4))), shown: List<Int> = [3, 4, 5], spared = 0
-  (tab, other) = (open_on_the_leaders(), open_tab("/"))
+  (tab, other) = (open_the_leaders_on(laptop), open_tab("/"))
   for _ in 0..30 {
     if rng.chance(0.7) {
       make_an_entry(if rng.chance(0.8) { tab } else { other }, one_of(edit rng, shown), edit rng)

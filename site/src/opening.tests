@@ -1,10 +1,37 @@
 // Helpers that open the page on a bench, for the page tests.
 import json
-import test_tabs { BrowserTab, open_blank_tab, open_tab }
+import test_tabs { BrowserTab, open_blank_tab }
 import ./bench { Bench, Pairing }
 import ./blending { Share }
 import ./example { example_bench }
 
+pub data Screen { width: Int, height: Int, has_touch: Bool = false }
+
+// `open_tab` opens a window of this size too.
+pub const laptop = Screen { width: 1280, height: 800 }
+pub const desktop = Screen { width: 1280, height: 900 }
+pub const phone = touch_screen(390, 800)
+
+pub fn touch_screen(width: Int, height: Int) -> Screen { Screen { width, height, has_touch: true } }
+
+// With no bench given, nothing is saved, and the page shows the example.
+pub fn open_on(screen: Screen, given: Bench? = none) -> BrowserTab {
+  tab = open_blank_tab()
+  if screen.has_touch { tab.add_touch_screen() }
+  tab.visit("/")
+  tab.resize(screen.width, screen.height)
+  if given is some(saved) { put_on_the_page(tab, saved) }
+  tab
+}
+
+// Opens the six columns, and turns on "Leaders only", so that D, E and F show.
+pub fn open_the_leaders_on(screen: Screen) -> BrowserTab {
+  tab = open_on(screen, six_columns())
+  if screen.has_touch { tab.tap("Leaders only") } else { tab.click("Leaders only") }
+  tab
+}
+
+// The page takes it for another tab's save.
 pub fn put_on_the_page(tab: BrowserTab, given: Bench) {
   tab.store(:local, "stand-in-hop", json.encode(given))
 }
@@ -23,25 +50,5 @@ pub fn six_columns() -> Bench {
 pub fn open_with_blend(first: Int, second: Int, share: Share) -> BrowserTab {
   var given = example_bench()
   given.add_blend(Pairing { first, second, share })
-  tab = open_tab("/")
-  put_on_the_page(tab, given)
-  tab
-}
-
-// Opens those six columns, and turns on "Leaders only".
-pub fn open_on_the_leaders() -> BrowserTab {
-  tab = open_tab("/")
-  put_on_the_page(tab, six_columns())
-  tab.click("Leaders only")
-  tab
-}
-
-// Opens those six columns on a touch screen of this size.
-pub fn open_with_touch(width: Int, height: Int) -> BrowserTab {
-  tab = open_blank_tab()
-  tab.add_touch_screen()
-  tab.visit("/")
-  tab.resize(width, height)
-  put_on_the_page(tab, six_columns())
-  tab
+  open_on(laptop, given)
 }

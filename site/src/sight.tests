@@ -4,13 +4,13 @@ import test_tabs { BrowserTab, css, open_tab, wait }
 import ./acting { enter, tap_at }
 import ./hops { Note }
 import ./marks { Criterion }
-import ./opening { open_with_blend, open_with_touch, put_on_the_page, six_columns }
+import ./opening { open_on, open_with_blend, phone, put_on_the_page, six_columns, touch_screen }
 import ./reading { is_beside_the_original, letters_in_sight, totals }
 
 with test_tabs
 
 test "a finger that drags a weight leaves the book where it was turned" {
-  tab = open_with_touch(1024, 768)
+  tab = open_on(touch_screen(1024, 768), six_columns())
   tab.tap(css("[role=tab]:nth-of-type(6)"))
   if each(false, true) { tab.type("Name of the original", "Unfinished") }
   bring_above_the_slip(tab, "Cost weight", 100.0)
@@ -36,7 +36,7 @@ test "typing over the original's price leaves the book where it was turned" {
 }
 
 test "on a phone, a tap on a slider just above the slip doesn't scroll the page" {
-  tab = open_with_touch(390, 800)
+  tab = open_on(phone, six_columns())
   bring_above_the_slip(tab, "Cost weight", 5.0)
   before = scrolling(tab)
   tap_at(tab, tab.bounding_box("Cost weight"))
@@ -46,7 +46,7 @@ test "on a phone, a tap on a slider just above the slip doesn't scroll the page"
 
 test "no control on the left-hand page scrolls anything, by finger, mouse or keys" {
   set_time_limit(120s)
-  tab = open_with_touch(1024, 768)
+  tab = open_on(touch_screen(1024, 768), six_columns())
   tab.tap(css("[role=tab]:nth-of-type(6)"))
   is_by_finger = each(true, false)
   sliders = Criterion.all.map(criterion => "{criterion.label} weight")
@@ -110,7 +110,7 @@ test "every control that Tab reaches comes into full sight, even past a tall sli
 }
 
 test "a field that she types in comes out from under the slip and the left-hand page" {
-  tab = open_with_touch(1024, 768)
+  tab = open_on(touch_screen(1024, 768), six_columns())
   tab.click("Price of lot A")
   tab.scroll_by(css(".particulars"), 1000.0, 0.0)
   bring_above_the_slip(tab, "Price of lot A", -50.0)

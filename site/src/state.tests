@@ -2,7 +2,7 @@ import json
 import test_tabs { BrowserTab, css, open_tab, role, wait }
 import ./acting { describe_tinker, enter }
 import ./example { old_friar }
-import ./opening { open_with_blend }
+import ./opening { desktop, open_on, open_with_blend }
 import ./reading { lot_names, saved_bench, scores, totals }
 
 with test_tabs
@@ -85,8 +85,7 @@ test "Undo and Redo go through the changes one at a time" {
 }
 
 test "the totals follow a slider as it's dragged, and each drag is one step to undo" {
-  tab = open_tab("/")
-  tab.resize(1280, 900)
+  tab = open_on(desktop)
   tab.type("Cost weight", "1")
   notch = tab.bounding_box("Cost weight").width / 11.0
   tab.point_at("Cost weight", 1.5 * notch, 14.0)
@@ -101,8 +100,7 @@ test "the totals follow a slider as it's dragged, and each drag is one step to u
 }
 
 test "a drag that ends where it began leaves nothing to undo" {
-  tab = open_tab("/")
-  tab.resize(1280, 900)
+  tab = open_on(desktop)
   tab.click("Remove lot A")
   drag_cost_weight(tab, [4, 8, 4])
   tab.click("Undo")
@@ -111,8 +109,7 @@ test "a drag that ends where it began leaves nothing to undo" {
 
 test "by any path, a drag is one step to undo if it moved the weight, and otherwise none" {
   set_time_limit(120s)
-  tab = open_tab("/")
-  tab.resize(1280, 900)
+  tab = open_on(desktop)
   for path in 0..27 {
     last = 3 + path % 3
     drag_cost_weight(tab, [3 + path / 9, 3 + path / 3 % 3, last])

@@ -1,7 +1,7 @@
 import test_tabs { css, open_tab, wait }
 import ./acting { point_at_notch, tap_at }
 import ./bench { Bench }
-import ./opening { open_on_the_leaders, open_with_touch, put_on_the_page, six_columns }
+import ./opening { laptop, open_on, open_the_leaders_on, phone, put_on_the_page, six_columns }
 import ./reading { headline, letters, saved_bench, thumbs, totals }
 import ./weights { Weights }
 
@@ -9,7 +9,7 @@ with test_tabs
 
 test "the leaders follow a drag, its track stays put, and one Undo brings them back" {
   set_time_limit(120s)
-  tab = open_on_the_leaders()
+  tab = open_the_leaders_on(laptop)
   tab.resize(1280, 1000)
   track = tab.bounding_box("Supply weight")
   point_at_notch(tab, "Supply weight", 3)
@@ -29,7 +29,7 @@ test "the leaders follow a drag, its track stays put, and one Undo brings them b
 
 test "in any window, a slider stays put as the line, the blends and rows of the index come and go" {
   set_time_limit(120s)
-  tab = open_on_the_leaders()
+  tab = open_the_leaders_on(laptop)
   for (width, height) in [(1280, 1000), (800, 700), (390, 800), (1920, 3000)] {
     tab.resize(width, height)
     for start in [0, 1] {
@@ -59,7 +59,7 @@ test "in any window, a slider stays put as the line, the blends and rows of the 
 
 test "on a phone, the scores stay under her finger as a score brings columns back" {
   set_time_limit(120s)
-  tab = open_with_touch(390, 800)
+  tab = open_on(phone, six_columns())
   for (height, scrolled) in [(800, 600.0), (1600, 0.0), (1600, 40.0)] {
     tab.resize(390, height)
     for (price, score) in [
@@ -82,8 +82,7 @@ test "on a phone, the scores stay under her finger as a score brings columns bac
 }
 
 test "on a phone, one tap removes a lot, though it ends an entry that brings a column back" {
-  tab = open_with_touch(390, 800)
-  tab.tap("Leaders only")
+  tab = open_the_leaders_on(phone)
   tab.type("Alpha acid of lot D", "6")
   tab.scroll_by(css(".slip"), 0.0, -3000.0)
   wait(1s)
