@@ -1,9 +1,7 @@
 // A figure that she types is either kept, or she's told in sight that it wasn't.
 import test_tabs { BrowserTab, css, open_tab, role, wait }
-import ./acting { enter, point_at_notch }
-import ./opening {
-  desktop, laptop, open_on, open_the_leaders_on, phone, put_on_the_page, six_columns,
-}
+import ./acting { drag_slider, enter, point_at_notch }
+import ./opening { desktop, laptop, open_on, open_the_leaders_on, phone, put_on_the_page, six_columns }
 import ./reading { headline, letters, saved_bench, totals }
 
 with test_tabs
@@ -13,9 +11,7 @@ const stock_advice = "Write an amount from 0 to 100000, with up to 3 digits afte
 test "a refused figure is reported, though a slider puts its column away" {
   tab = open_the_leaders_on(desktop)
   tab.type("Stock of lot D", "25 Kg")
-  point_at_notch(tab, "Supply weight", 10)
-  tab.pointer_down()
-  tab.pointer_up()
+  drag_slider(tab, "Supply weight", [10])
   expect letters(tab) == "CEF" and totals(tab) == ["254.4", "283.2", "277.0"]
   expect warning_in_sight(tab) == "“25 Kg” wasn’t kept as Morning Star’s stock. {stock_advice}"
 

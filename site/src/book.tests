@@ -1,11 +1,8 @@
-import test_tabs { BrowserTab, css, open_tab, wait }
-import ./acting { describe_tinker, enter }
+import test_tabs { css, open_tab, wait }
+import ./acting { describe_tinker, enter, scroll_across, scroll_down, swipe }
 import ./hops { letter }
 import ./marks { Criterion }
-import ./opening {
-  desktop, laptop, open_on, open_the_leaders_on, open_with_blend, phone, put_on_the_page,
-  six_columns, touch_screen,
-}
+import ./opening { desktop, laptop, open_on, open_the_leaders_on, open_with_blend, phone, put_on_the_page, six_columns, touch_screen }
 import ./reading { letters, letters_in_sight, lot_names, places, scores, standings, thumbs, totals }
 
 with test_tabs
@@ -27,15 +24,13 @@ test "the index turns to its selected tab, once the book has been scrolled away"
   tab = open_tab("/")
   tab.resize(1024, 768)
   put_on_the_page(tab, six_columns())
-  tab.scroll_by(css(".total"), 1000.0, 0.0)
-  wait(1s)
+  scroll_across(tab, 1000.0)
   expect letters_in_sight(tab) == "DEF"
   tab.click(css("[role=tab]:nth-of-type(1)"))
   expect letters_in_sight(tab) == "ABC"
 
   tab.click(css("[role=tab]:nth-of-type(6)"))
-  tab.scroll_by(css(".total"), -1000.0, 0.0)
-  wait(1s)
+  scroll_across(tab, -1000.0)
   expect letters_in_sight(tab) == "ABC"
   tab.click(css("[role=tab]:nth-of-type(6)"))
   expect letters_in_sight(tab) == "DEF"
@@ -48,8 +43,7 @@ test "choosing a tab in any way brings its column into sight, wherever the book 
   for at, key in ["home", "enter", "space", "enter", "space", "end"] {
     thumb = css("[role=tab]:nth-of-type({at + 1})")
     for _ in 0..2 {  // The second time, it's selected already.
-      tab.scroll_by(css(".total"), distance, 0.0)
-      wait(1s)
+      scroll_across(tab, distance)
       match way {
         "click" => tab.click(thumb)
         "tap" => tab.tap(thumb)
@@ -131,8 +125,7 @@ test "a figure that was just typed counts once a finger drags a slider" {
 test "a figure that was just typed is kept, though a finger's drag puts its column away" {
   tab = open_the_leaders_on(phone)
   tab.type("Price of lot D", "32")
-  tab.scroll_by(css(".slip"), 0.0, -300.0)
-  wait(1s)
+  scroll_down(tab, -300.0)
   tab.finger_down("Supply weight", 110.0, 14.0)
   track = tab.bounding_box("Supply weight")
   expect letters(tab) == "C"
@@ -210,8 +203,7 @@ test "a scroll that begins on any slider leaves every column in its place" {
 
   for at, criterion in Criterion.all {
     // Each time, the book is turned a little further.
-    tab.scroll_by(css(".total"), 70.0, 0.0)
-    wait(1s)
+    scroll_across(tab, 70.0)
     (before, x) = (places(tab), if at % 2 == 0 { 5.0 } else { 145.0 })
     swipe(tab, "{criterion.label} weight", (x, 14.0), (x, -100.0))
     expect letters(tab) == "DEFCB" and places(tab) == before
@@ -314,12 +306,4 @@ test "a printout has the blends, with both amounts" {
   tab.set_printing(true)
   expect not tab.overflows_horizontally(css(".pages, html"))
   expect tab.texts(css(".amounts .part")) == ["Wren’s Early 0.52 kg", "North Beacon 1.212 kg"]
-}
-
-fn swipe(tab: BrowserTab, control: Str, from: (F64, F64), to: (F64, F64)) {
-  tab.focus(control)
-  wait(1s)
-  tab.finger_down(control, from.0, from.1)
-  tab.finger_move(control, to.0, to.1)
-  tab.finger_up()
 }

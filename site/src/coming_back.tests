@@ -1,10 +1,8 @@
 // Where a column stands when an entry brings it back under "Leaders only".
-import test_tabs { BrowserTab, css, open_tab, wait }
-import ./acting { click_at, enter, tap_at }
+import test_tabs { css, open_tab }
+import ./acting { click_at, enter, scroll_down, tap_at }
 import ./opening { desktop, open_the_leaders_on, touch_screen }
-import ./reading {
-  letters, letters_in_sight, line, lot_names, places, scores, standings, thumbs, totals,
-}
+import ./reading { letters, letters_in_sight, line, lot_names, places, scores, standings, thumbs, totals }
 
 with test_tabs
 
@@ -110,9 +108,4 @@ test "a clear bench has the whole right-hand page, whatever the switch" {
   with_the_switch = tab.bounding_boxes(css(".empty-bench"))
   tab.click("Leaders only")
   expect tab.bounding_boxes(css(".empty-bench")) == with_the_switch
-}
-
-fn scroll_down(tab: BrowserTab, distance: F64) {
-  tab.scroll_by(css(".slip"), 0.0, distance)
-  wait(1s)
 }

@@ -1,17 +1,14 @@
 import json
 import random { Rng }
 import test_tabs { BrowserTab, css, open_tab, role, wait }
-import ./acting { describe_tinker, enter, tap_at }
+import ./acting { describe_tinker, enter, scroll_across, scroll_down, tap_at }
 import ./bench { Pairing }
 import ./by_hand { blended_bench, one_of }
 import ./example { example_bench, morning_star, old_friar }
 import ./hops { Lot, Note, letter }
 import ./marks { Criterion }
 import ./opening { desktop, laptop, open_the_leaders_on, phone, put_on_the_page, six_columns }
-import ./reading {
-  letters, letters_in_sight, line, lot_names, places, saved_bench, scores, standings, thumbs,
-  totals,
-}
+import ./reading { letters, letters_in_sight, line, lot_names, places, saved_bench, scores, standings, thumbs, totals }
 
 test "the three highest totals stay, in their order, and only while the switch is on" {
   expect leading_letters(six_columns()) == "DEF"
@@ -141,8 +138,7 @@ test "a phone turns to the first column that stays, and doesn't turn back" with 
 
 test "on a phone, a second score lands on the same lot as the first" with test_tabs {
   tab = open_the_leaders_on(phone)
-  tab.scroll_by(css(".slip"), 0.0, 600.0)
-  wait(1s)
+  scroll_down(tab, 600.0)
   pine = tab.bounding_box("Pine of lot D: 1")
   tab.tap("Citrus of lot D: 3")
   expect lot_names(tab) == ["Morning Star"] and totals(tab) == ["194.7"] and thumbs(tab) == "DEFA"
@@ -272,8 +268,7 @@ test "in any window, no entry moves a column sideways, and each is as wide as wi
     }
 
     // The book may be turned to either end, and she works on a column that's in sight.
-    tab.scroll_by(css(".total"), if rng.chance(0.5) { 1000.0 } else { -1000.0 }, 0.0)
-    wait(1s)
+    scroll_across(tab, if rng.chance(0.5) { 1000.0 } else { -1000.0 })
     (before, order, in_sight) = (places(tab), letters(tab), letters_in_sight(tab))
     position =
       one_of(edit rng, List.filled_by(6, at => at).filter(at => in_sight.contains(letter(at))))

@@ -1,7 +1,7 @@
 // A control on the left-hand page scrolls nothing if it's in full sight, and the keys bring any
 // control into sight.
 import test_tabs { BrowserTab, css, open_tab, wait }
-import ./acting { enter, tap_at }
+import ./acting { enter, scroll_down, tap_at }
 import ./hops { Note }
 import ./marks { Criterion }
 import ./opening { open_on, open_with_blend, phone, put_on_the_page, six_columns, touch_screen }
@@ -127,6 +127,5 @@ fn scrolling(tab: BrowserTab) -> (F64, F64) {
 
 fn bring_above_the_slip(tab: BrowserTab, control: Str, room: F64) {
   (box, slip) = (tab.bounding_box(control), tab.bounding_box(css(".slip")))
-  tab.scroll_by(css(".slip"), 0.0, (box.y + box.height + room - slip.y).round())
-  wait(1s)
+  scroll_down(tab, (box.y + box.height + room - slip.y).round())
 }

@@ -1,6 +1,6 @@
 import json
 import test_tabs { BrowserTab, css, open_tab, role, wait }
-import ./acting { describe_tinker, enter }
+import ./acting { describe_tinker, drag_slider, enter, point_at_notch }
 import ./example { old_friar }
 import ./opening { desktop, open_on, open_with_blend }
 import ./reading { lot_names, saved_bench, scores, totals }
@@ -87,11 +87,9 @@ test "Undo and Redo go through the changes one at a time" {
 test "the totals follow a slider as it's dragged, and each drag is one step to undo" {
   tab = open_on(desktop)
   tab.type("Cost weight", "1")
-  notch = tab.bounding_box("Cost weight").width / 11.0
-  tab.point_at("Cost weight", 1.5 * notch, 14.0)
+  point_at_notch(tab, "Cost weight", 1)
   tab.pointer_down()
-  tab.point_at("Cost weight", 6.5 * notch, 14.0)
-  tab.point_at("Cost weight", 9.5 * notch, 14.0)
+  for notch in [6, 9] { point_at_notch(tab, "Cost weight", notch) }
   expect totals(tab) == ["216.1", "220.3", "202.4", "227.7"]
 
   tab.pointer_up()
@@ -102,7 +100,7 @@ test "the totals follow a slider as it's dragged, and each drag is one step to u
 test "a drag that ends where it began leaves nothing to undo" {
   tab = open_on(desktop)
   tab.click("Remove lot A")
-  drag_cost_weight(tab, [4, 8, 4])
+  drag_slider(tab, "Cost weight", [4, 8, 4])
   tab.click("Undo")
   expect lot_names(tab).size == 4
 }
@@ -112,7 +110,7 @@ test "by any path, a drag is one step to undo if it moved the weight, and otherw
   tab = open_on(desktop)
   for path in 0..27 {
     last = 3 + path % 3
-    drag_cost_weight(tab, [3 + path / 9, 3 + path / 3 % 3, last])
+    drag_slider(tab, "Cost weight", [3 + path / 9, 3 + path / 3 % 3, last])
     expect tab.value("Cost weight") == "{last}"
     if last != 4 { tab.click("Undo") }
     expect tab.value("Cost weight") == "4" and tab.is_disabled(role(:button, "Undo"))
@@ -208,16 +206,6 @@ test "Undo and Redo still work when nothing can be saved" {
   for control in ["Undo", "Undo", "Redo"] { tab.press_in(role(:button, control), "enter") }
 
   expect scores(tab, "lot B") == [5, 1, 2, 2] and tab.value("Cost weight") == "4"
-}
-
-fn drag_cost_weight(tab: BrowserTab, notches: [Int]) {
-  width = tab.bounding_box("Cost weight").width / 11.0
-  for at, notch in notches {
-    tab.point_at("Cost weight", (F64(notch) + 0.5) * width, 14.0)
-    if at == 0 { tab.pointer_down() }
-  }
-
-  tab.pointer_up()
 }
 
 // A tab that the browser has frozen isn't told what another saves.

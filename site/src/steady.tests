@@ -1,5 +1,5 @@
 import test_tabs { css, open_tab, wait }
-import ./acting { point_at_notch, tap_at }
+import ./acting { point_at_notch, scroll_down, tap_at }
 import ./bench { Bench }
 import ./opening { laptop, open_on, open_the_leaders_on, phone, put_on_the_page, six_columns }
 import ./reading { headline, letters, saved_bench, thumbs, totals }
@@ -34,7 +34,7 @@ test "in any window, a slider stays put as the line, the blends and rows of the 
     tab.resize(width, height)
     for start in [0, 1] {
       put_on_the_page(tab, only_pine(start))
-      tab.scroll_by(css(".slip"), 0.0, -3000.0)
+      scroll_down(tab, -3000.0)
       tab.press_in("Citrus weight", "tab")
       wait(1s)
       track = tab.bounding_box("Pine weight")
@@ -71,8 +71,7 @@ test "on a phone, the scores stay under her finger as a score brings columns bac
       tab.reload()
       tab.tap("Leaders only")
       if price != "" { tab.type("Price of lot D", price) }
-      for distance in [-3000.0, scrolled] { tab.scroll_by(css(".slip"), 0.0, distance) }
-      wait(1s)
+      for distance in [-3000.0, scrolled] { scroll_down(tab, distance) }
       pine = tab.bounding_box("Pine of lot D: 1")
       tap_at(tab, tab.bounding_box(score))
       expect tab.count(css("[role=tab]")) > 3 and letters(tab) == "D"
@@ -84,8 +83,7 @@ test "on a phone, the scores stay under her finger as a score brings columns bac
 test "on a phone, one tap removes a lot, though it ends an entry that brings a column back" {
   tab = open_the_leaders_on(phone)
   tab.type("Alpha acid of lot D", "6")
-  tab.scroll_by(css(".slip"), 0.0, -3000.0)
-  wait(1s)
+  scroll_down(tab, -3000.0)
   tap_at(tab, tab.bounding_box("Remove lot D"))
   expect thumbs(tab) == "ADE" and saved_bench(tab).lots.keys() == [1, 2, 3]
 }
@@ -102,8 +100,7 @@ test "no control moves from under a press that ends an entry, as the line and th
       tab.reload()
       tab.click("Leaders only")
       tab.type("Amount of the original in one batch", amount)
-      tab.scroll_by(css(".slip"), 0.0, -3000.0)
-      wait(1s)
+      scroll_down(tab, -3000.0)
       if control == "Pine weight" { point_at_notch(tab, control, 4) } else { tab.hover(control) }
       place = tab.bounding_box(control)
       tab.pointer_down()
