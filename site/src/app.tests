@@ -38,38 +38,23 @@ test "random clicking and typing never breaks a page that shows the leaders only
   open_the_leaders_on(laptop).run_random_steps(60)
 }
 
-test "on close benches, the page shows what the plain model works out" {
+test "on close benches, with and without blends, the page shows what the plain model works out" {
   set_time_limit(120s)
+  has_blends = each(false, true)
   tab = open_tab("/")
   tab.resize(1024, 800)  // At this width, both the thumb index and every column show.
   var seen = ""
   for seed in 0..24 {
-    given = close_bench(u64(seed))
+    given = if has_blends { blended_bench(u64(seed)) } else { close_bench(u64(seed)) }
     put_on_the_page(tab, given)
     check_columns(tab, given)
     check_tracks(tab, given)
-    seen.add(standings(tab).join(" "))
+    seen.add(standings(tab)[if has_blends { given.lots.size } else { 0 }..].join(" "))
   }
 
-  for words in ["Best stand-in", "Tied for first", "points behind", "is 0.001 kg short"] {
-    expect seen.contains(words)
-  }
-}
-
-test "with blends too, the page shows what the plain model works out" {
-  set_time_limit(120s)
-  tab = open_tab("/")
-  tab.resize(1024, 800)
-  var seen = ""
-  for seed in 0..24 {
-    given = blended_bench(u64(seed))
-    put_on_the_page(tab, given)
-    check_columns(tab, given)
-    check_tracks(tab, given)
-    seen.add(standings(tab)[given.lots.size..].join(" "))
-  }
-
-  for words in ["Best stand-in", "Tied for first", "points behind", "kg short"] {
+  // The benches bring out every standing. Where there are blends, it's theirs that count.
+  shortage = if has_blends { "kg short" } else { "is 0.001 kg short" }
+  for words in ["Best stand-in", "Tied for first", "points behind", shortage] {
     expect seen.contains(words)
   }
 }
