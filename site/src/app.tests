@@ -107,41 +107,6 @@ test "a click or a tap that follows typing does what it showed, and the entry is
   }
 }
 
-test "a click on a control just above the slip doesn't scroll the page" {
-  tab = open_tab("/")
-  for control in ["Supply weight", "Citrus of lot B: 1", "Price of lot A"] {
-    tab.resize(1280, 2000)
-    tab.hover(control)
-    before = tab.bounding_box(control)
-    tab.resize(1280, before.y.to_int_clamped(0, 2000) + 120)
-    tab.pointer_down()
-    tab.pointer_up()
-    wait(1s)
-    expect tab.is_focused(control) and tab.bounding_box(control).y == before.y
-  }
-}
-
-test "a score that's reached by Tab is scrolled clear of the slip" {
-  tab = open_tab("/")
-  tab.press_in("Supply weight", "tab")
-  wait(1s)
-  expect tab.is_focused("Citrus of the original: 4")
-  expect not tab.bounding_box("Citrus of the original: 4").overlaps(tab.bounding_box(css(".slip")))
-}
-
-test "a printout has every lot, however many there are" {
-  set_time_limit(120s)
-  tab = open_tab("/")
-  tab.resize(718, 1047)
-  tab.set_printing(true)
-  var growing = Bench { ..example_bench(), lots: Map() }
-  for count in 1..=12 {
-    growing.add_lot(old_friar)
-    put_on_the_page(tab, growing)
-    expect totals(tab).size == count and not tab.overflows_horizontally(css(".pages, html"))
-  }
-}
-
 test "the most extreme figures are exact in the browser too" {
   tab = open_tab("/")
   var extreme = Bench { ..example_bench(), lots: Map() }

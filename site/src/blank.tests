@@ -1,7 +1,9 @@
 // A figure that she types is either kept, or she's told in sight that it wasn't.
 import test_tabs { BrowserTab, css, open_tab, role, wait }
 import ./acting { drag_slider, enter, point_at_notch }
-import ./opening { desktop, laptop, open_on, open_the_leaders_on, phone, put_on_the_page, six_columns }
+import ./opening {
+  desktop, laptop, open_on, open_the_leaders_on, phone, put_on_the_page, six_columns,
+}
 import ./reading { headline, letters, saved_bench, totals }
 
 with test_tabs

@@ -2,7 +2,9 @@
 import test_tabs { css, open_tab }
 import ./acting { click_at, enter, scroll_down, tap_at }
 import ./opening { desktop, open_the_leaders_on, touch_screen }
-import ./reading { letters, letters_in_sight, line, lot_names, places, scores, standings, thumbs, totals }
+import ./reading {
+  letters, letters_in_sight, line, lot_names, places, scores, standings, thumbs, totals,
+}
 
 with test_tabs
 

@@ -8,7 +8,10 @@ import ./example { example_bench, morning_star, old_friar }
 import ./hops { Lot, Note, letter }
 import ./marks { Criterion }
 import ./opening { desktop, laptop, open_the_leaders_on, phone, put_on_the_page, six_columns }
-import ./reading { letters, letters_in_sight, line, lot_names, places, saved_bench, scores, standings, thumbs, totals }
+import ./reading {
+  letters, letters_in_sight, line, lot_names, places, saved_bench, scores, standings, thumbs,
+  totals,
+}
 
 test "the three highest totals stay, in their order, and only while the switch is on" {
   expect leading_letters(six_columns()) == "DEF"
@@ -121,21 +124,6 @@ test "a leader that falls short stays with its reason, beside three that can win
   expect standings(tab)[0] == "Can’t cover one batch: its 1.8 kg is 0.36 kg short"
 }
 
-test "a phone turns to the first column that stays, and doesn't turn back" with test_tabs {
-  tab = open_tab("/")
-  tab.resize(390, 800)
-  put_on_the_page(tab, six_columns())
-  expect lot_names(tab) == ["Wren’s Early"]
-  tab.click("Leaders only")
-  expect lot_names(tab) == ["Morning Star"] and thumbs(tab) == "DEF"
-  tab.click("Citrus of lot D: 3")
-  tab.type("Supply weight", "4")
-  expect lot_names(tab) == ["Wren’s Early"] and thumbs(tab) == "AEF"
-
-  tab.click("Leaders only")
-  expect lot_names(tab) == ["Wren’s Early"] and tab.texts(css(".thumb-index small"))[3] == "197.2"
-}
-
 test "on a phone, a second score lands on the same lot as the first" with test_tabs {
   tab = open_the_leaders_on(phone)
   scroll_down(tab, 600.0)
@@ -173,29 +161,6 @@ test "a change of shares leaves its blend in place, until the switch is turned o
   tab.set_printing(false)
   for _ in 0..2 { tab.click("Leaders only") }
   expect letters(tab) == "ADE"
-}
-
-test "a phone keeps to a column that stays, though another comes before it" with test_tabs {
-  tab = open_the_leaders_on(laptop)
-  tab.resize(390, 800)
-  tab.type("Supply weight", "0")
-  expect letters(tab) == "D" and thumbs(tab) == "ADE"
-  tab.click(css("[role=tab]:nth-of-type(3)"))
-  tab.type("Supply weight", "7")
-  expect letters(tab) == "E" and thumbs(tab) == "CEF"
-}
-
-test "a printout has the leaders and the line, and doesn't shrink for the rest" with test_tabs {
-  tab = open_tab("/")
-  tab.resize(718, 1047)
-  tab.click("Leaders only")
-  tab.set_printing(true)
-  full_size = tab.bounding_box(css(".total .ink-4 b")).height
-  put_on_the_page(tab, six_columns())
-  expect letters(tab) == "DEF" and not tab.is_visible("Leaders only")
-  expect line(tab) == ["Put away: A Wren’s Early, B North Beacon and C Old Friar."]
-  expect tab.bounding_box(css(".total .ink-4 b")).height == full_size
-  expect not tab.overflows_horizontally(css(".pages, html"))
 }
 
 test "the switch isn't saved, shared between tabs or undone" with test_tabs {

@@ -120,6 +120,28 @@ test "a field that she types in comes out from under the slip and the left-hand 
   expect is_beside_the_original(tab, field) and not field.overlaps(tab.bounding_box(css(".slip")))
 }
 
+test "a click on a control just above the slip doesn't scroll the page" {
+  tab = open_tab("/")
+  for control in ["Supply weight", "Citrus of lot B: 1", "Price of lot A"] {
+    tab.resize(1280, 2000)
+    tab.hover(control)
+    before = tab.bounding_box(control)
+    tab.resize(1280, before.y.to_int_clamped(0, 2000) + 120)
+    tab.pointer_down()
+    tab.pointer_up()
+    wait(1s)
+    expect tab.is_focused(control) and tab.bounding_box(control).y == before.y
+  }
+}
+
+test "a score that's reached by Tab is scrolled clear of the slip" {
+  tab = open_tab("/")
+  tab.press_in("Supply weight", "tab")
+  wait(1s)
+  expect tab.is_focused("Citrus of the original: 4")
+  expect not tab.bounding_box("Citrus of the original: 4").overlaps(tab.bounding_box(css(".slip")))
+}
+
 // How far the book has scrolled sideways, and the page down.
 fn scrolling(tab: BrowserTab) -> (F64, F64) {
   (tab.bounding_box(css("table")).x, tab.bounding_box(css("main")).y)
