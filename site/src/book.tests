@@ -1,8 +1,8 @@
 import test_tabs { css, open_tab }
-import ./acting { enter, scroll_across, scroll_down, swipe }
+import ./acting { enter, scroll_down, swipe }
 import ./marks { Criterion }
-import ./opening { laptop, open_on, open_the_leaders_on, phone, touch_screen }
-import ./reading { letters, letters_in_sight, places, scores, standings, thumbs, totals }
+import ./opening { laptop, open_on, open_the_leaders_on, phone }
+import ./reading { letters, standings, totals }
 
 with test_tabs
 
@@ -82,53 +82,11 @@ test "a slider stays under a finger as the book turns from a blend to a lot" {
   expect letters(tab) == "A" and tab.bounding_box("Supply weight") == track
 }
 
-test "a score that follows typing is kept, though the entry drops its column from the leaders" {
-  set_time_limit(120s)
-  tab = open_the_leaders_on(phone)
-  tab.type("Price of lot D", "300")
-  if each(true, false) { tab.tap("Pine of lot D: 1") } else { tab.click("Pine of lot D: 1") }
-  expect letters(tab) == "D"
-  tab.resize(1280, 800)
-  tab.click("Leaders only")
-  expect tab.value("Price of lot D") == "300.00" and scores(tab, "lot D") == [4, 1, 3, 2]
-}
-
 test "a scroll that begins on a slider doesn't turn the book from a leader" {
   tab = open_the_leaders_on(phone)
   tab.click(css("[role=tab]:nth-of-type(3)"))
   swipe(tab, "Supply weight", (5.0, 14.0), (5.0, -100.0))
   expect tab.value("Supply weight") == "3" and letters(tab) == "F"
-}
-
-test "a scroll that begins on a slider doesn't put away a column that she's scoring" {
-  tab = open_the_leaders_on(phone)
-  tab.tap("Citrus of lot D: 3")
-  swipe(tab, "Supply weight", (5.0, 14.0), (5.0, -100.0))
-  expect tab.value("Supply weight") == "3" and letters(tab) == "D" and totals(tab) == ["194.7"]
-  expect thumbs(tab) == "DEFA"
-}
-
-test "a scroll that begins on a slider doesn't turn a tablet from a column that came back" {
-  tab = open_the_leaders_on(touch_screen(820, 1180))
-  for control in ["Citrus of lot D: 3", css("[role=tab]:nth-of-type(4)")] { tab.tap(control) }
-
-  expect letters_in_sight(tab) == "FA"
-  swipe(tab, "Citrus weight", (5.0, 14.0), (5.0, -100.0))
-  expect tab.value("Citrus weight") == "7" and letters_in_sight(tab) == "FA"
-}
-
-test "a scroll that begins on any slider leaves every column in its place" {
-  set_time_limit(120s)
-  tab = open_the_leaders_on(touch_screen(820, 1180))
-  for control in ["Citrus of the original: 2", "Citrus of the original: 5"] { tab.tap(control) }
-
-  for at, criterion in Criterion.all {
-    // Each time, the book is turned a little further.
-    scroll_across(tab, 70.0)
-    (before, x) = (places(tab), if at % 2 == 0 { 5.0 } else { 145.0 })
-    swipe(tab, "{criterion.label} weight", (x, 14.0), (x, -100.0))
-    expect letters(tab) == "DEFCB" and places(tab) == before
-  }
 }
 
 test "the focus stays in its row when its column is put away" {

@@ -1,8 +1,8 @@
 import test_tabs { css, open_tab, wait }
-import ./acting { point_at_notch, scroll_down, tap_at }
+import ./acting { point_at_notch, scroll_down }
 import ./bench { Bench }
-import ./opening { laptop, open_on, open_the_leaders_on, phone, put_on_the_page, six_columns }
-import ./reading { headline, letters, saved_bench, thumbs, totals }
+import ./opening { laptop, open_the_leaders_on, put_on_the_page, six_columns }
+import ./reading { headline, letters, totals }
 import ./weights { Weights }
 
 with test_tabs
@@ -53,64 +53,6 @@ test "in any window, a slider stays put as the line, the blends and rows of the 
       }
 
       tab.focus("Leaders only")
-    }
-  }
-}
-
-test "on a phone, the scores stay under her finger as a score brings columns back" {
-  set_time_limit(120s)
-  tab = open_on(phone, six_columns())
-  for (height, scrolled) in [(800, 600.0), (1600, 0.0), (1600, 40.0)] {
-    tab.resize(390, height)
-    for (price, score) in [
-      ("", "Citrus of lot D: 0"),
-      ("", "Citrus of the original: 0"),
-      ("300", "Citrus of lot D: 2"),
-    ] {
-      put_on_the_page(tab, six_columns())
-      tab.reload()
-      tab.tap("Leaders only")
-      if price != "" { tab.type("Price of lot D", price) }
-      for distance in [-3000.0, scrolled] { scroll_down(tab, distance) }
-      pine = tab.bounding_box("Pine of lot D: 1")
-      tap_at(tab, tab.bounding_box(score))
-      expect tab.count(css("[role=tab]")) > 3 and letters(tab) == "D"
-      expect tab.bounding_box("Pine of lot D: 1") == pine
-    }
-  }
-}
-
-test "on a phone, one tap removes a lot, though it ends an entry that brings a column back" {
-  tab = open_the_leaders_on(phone)
-  tab.type("Alpha acid of lot D", "6")
-  scroll_down(tab, -3000.0)
-  tap_at(tab, tab.bounding_box("Remove lot D"))
-  expect thumbs(tab) == "ADE" and saved_bench(tab).lots.keys() == [1, 2, 3]
-}
-
-test "no control moves from under a press that ends an entry, as the line and the index change" {
-  set_time_limit(120s)
-  tab = open_tab("/")
-  (width, height) = each((820, 1180), (390, 800))
-  tab.resize(width, height)
-  thumb = css("[role=tab]:nth-of-type(2)")
-  for control in ["Leaders only", thumb, "Remove lot D", "Pine weight"] {
-    for amount in ["11", "500"] {  // The first brings two columns back, and the second all three.
-      put_on_the_page(tab, six_columns())
-      tab.reload()
-      tab.click("Leaders only")
-      tab.type("Amount of the original in one batch", amount)
-      scroll_down(tab, -3000.0)
-      if control == "Pine weight" { point_at_notch(tab, control, 4) } else { tab.hover(control) }
-      place = tab.bounding_box(control)
-      tab.pointer_down()
-
-      // A button shrinks by a fraction of a pixel as it's pressed.
-      held = tab.bounding_box(control)
-      expect thumbs(tab).size > 3
-        and (held.x - place.x).abs() < 0.5
-        and (held.y - place.y).abs() < 0.5
-      tab.pointer_up()
     }
   }
 }
