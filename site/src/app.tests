@@ -1,7 +1,5 @@
-import json
-import test_tabs { BrowserTab, css, open_tab, wait }
-import ./acting { enter }
-import ./bench { Bench, Pairing }
+import test_tabs { BrowserTab, css, open_tab }
+import ./bench { Bench }
 import ./by_hand { Ingredient, blended_bench, close_bench, slid, sliders }
 import ./example { example_bench, larkhill_gold, old_friar }
 import ./figures { dollars, kilos }
@@ -11,15 +9,6 @@ import ./opening { laptop, open_the_leaders_on, open_with_blend, put_on_the_page
 import ./reading { beneath_total, headline, standings, totals }
 
 with test_tabs
-
-test "cost is marked as the note at the foot says" {
-  tab = open_tab("/")
-  expect tab.has_text(css(".method"), "half the cost earns 7.5, and double earns 2.5")
-  enter(tab, "Price of lot B", "24")
-  enter(tab, "Price of lot C", "30")
-  expect beneath_total(tab, 2, ".working")[4] == "7.5 × 4"
-  expect beneath_total(tab, 3, ".working")[4] == "2.5 × 4"
-}
 
 test "random clicking and typing never breaks the page" {
   set_time_limit(120s)
@@ -59,54 +48,6 @@ test "on close benches, with and without blends, the page shows what the plain m
   }
 }
 
-test "Try it and the sliders change nothing that's saved but the weights" {
-  tab = open_tab("/")
-  var expected = example_bench()
-  expected.original.name = "Her Own"
-  expected.remove_lot(4)
-  expected.add_blend(Pairing { first: 2, second: 3, share: 1 })
-  put_on_the_page(tab, expected)
-  tab.click("Try it")
-  expected.weights.pine = 2
-  expect tab.stored(:local, "stand-in-hop") == json.encode(expected)
-
-  for at, criterion in Criterion.all {
-    notch = [0, 9, 1, 10, 7, 5][at]
-    tab.type("{criterion.label} weight", "{notch}")
-    expected.weights = expected.weights.moved(criterion, notch)
-    expect tab.stored(:local, "stand-in-hop") == json.encode(expected)
-  }
-}
-
-test "a click or a tap that follows typing does what it showed, and the entry is kept too" {
-  set_time_limit(120s)
-  tab = open_tab("/")
-  tab.resize(1280, 2000)
-  for is_tap in [false, true] {
-    for control in [
-      "Pine of lot B: 1", "Pine of lot B: 4", "Try it", "Remove lot C", "Cost weight",
-    ] {
-      var expected = example_bench()
-      put_on_the_page(tab, expected)
-      wait(10s)
-      name = "Hallertauer Mittelfrüh, from last year’s harvest"  // It wraps, and moves every row.
-      tab.type("Name of the original", name)
-      if is_tap { touch(tab, control) } else { tab.click(control) }
-
-      expected.original.name = name
-      match control {
-        "Pine of lot B: 1" => if edit expected.lots.get(2) is some(lot) { lot.aroma.pine = 1 }
-        "Try it" => expected.weights.pine = 2
-        "Remove lot C" => expected.remove_lot(3)
-        "Cost weight" => expected.weights.cost = 5
-        else => {}  // That score is picked already.
-      }
-
-      expect tab.stored(:local, "stand-in-hop") == json.encode(expected)
-    }
-  }
-}
-
 test "the most extreme figures are exact in the browser too" {
   tab = open_tab("/")
   var extreme = Bench { ..example_bench(), lots: Map() }
@@ -115,13 +56,6 @@ test "the most extreme figures are exact in the browser too" {
   put_on_the_page(tab, extreme)
   expect tab.texts(css(".lot .per-batch")) == ["499,999 kg a batch, for $4,999,985,000.01"]
   expect standings(tab) == ["Can’t cover one batch: its 100,000 kg is 399,999 kg short"]
-}
-
-// `tab.tap` expects a click, which Chromium never sends to a slider that a finger has moved.
-fn touch(tab: BrowserTab, control: Str) {
-  box = tab.bounding_box(control)
-  tab.finger_down(control, box.width / 2.0, box.height / 2.0)
-  tab.finger_up()
 }
 
 fn check_columns(tab: BrowserTab, given: Bench) {

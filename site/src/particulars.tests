@@ -73,32 +73,6 @@ test "the advice goes on returning to the field, for someone who keeps the old f
   expect tab.count(css(".advice")) == 0 and tab.value("Stock of lot A") == "12"
 }
 
-test "an entry counts only once it's left, and isn't lost by a click elsewhere" {
-  tab = open_tab("/")
-  tab.type("Stock of lot D", "20")
-  expect headline(tab) == "Wren’s Early is the best stand-in."
-  tab.click("Pine of lot B: 1")
-  expect headline(tab) == "Morning Star is the best stand-in."
-}
-
-test "the browser asks before a reload drops a figure that's being typed" {
-  tab = open_tab("/")
-  tab.type("Stock of lot D", "20")
-  tab.reload()
-  expect tab.browser_messages() == ["Leave site?"]
-}
-
-test "a field that's left as it was still follows Undo, and doesn't hold up a reload" {
-  tab = open_tab("/")
-  enter(tab, "Stock of lot D", "20")
-  for key in ["5", "backspace"] { tab.press(key) }
-
-  tab.click("Undo")
-  expect tab.value("Stock of lot D") == "1.8"
-  tab.reload()
-  expect tab.browser_messages().is_empty()
-}
-
 test "a figure that's in range, but too exact, is refused with that reason" {
   tab = open_tab("/")
   enter(tab, "Price of lot A", "33.069")

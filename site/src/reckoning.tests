@@ -1,4 +1,5 @@
 import test_tabs { css, open_tab }
+import ./acting { enter }
 import ./marks { Points }
 import ./reading { beneath_total, standings, totals }
 
@@ -69,4 +70,13 @@ test "a notch at which lots would tie is marked as level" {
   for criterion in Criterion.all { tab.type("{criterion.label} weight", "0") }
   expect tab.texts(css(".track[data-criterion=cost] span"))[..3] == ["=", "B", ""]
   expect standings(tab)[..3] == ["Tied for first", "Tied for first", "Tied for first"]
+}
+
+test "cost is marked as the note at the foot says" {
+  tab = open_tab("/")
+  expect tab.has_text(css(".method"), "half the cost earns 7.5, and double earns 2.5")
+  enter(tab, "Price of lot B", "24")
+  enter(tab, "Price of lot C", "30")
+  expect beneath_total(tab, 2, ".working")[4] == "7.5 × 4"
+  expect beneath_total(tab, 3, ".working")[4] == "2.5 × 4"
 }

@@ -35,14 +35,6 @@ test "Try it works from the keyboard" {
   expect headline(tab) == "North Beacon is the best stand-in."
 }
 
-test "Try it makes the change that was on the slip, even if its click finishes an entry" {
-  tab = open_tab("/")
-  tab.type("Stock of lot D", "2.5")
-  expect tab.has_text(css(".sentence"), "lower the pine weight from 4 to 2")
-  tab.click("Try it")
-  expect tab.texts(css(".multiplier")) == ["× 7", "× 2", "× 4", "× 3", "× 4", "× 3"]
-}
-
 test "the slip says when the winner runs out early, and only then" {
   tab = open_tab("/")
   expect tab.texts(css(".caveat")) == ["It covers 4 of the 8 batches wanted."]

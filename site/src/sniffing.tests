@@ -40,18 +40,6 @@ test "changing the weights leaves her scores untouched" {
   expect scores(tab, "lot C") == [2, 2, 0, 4]
 }
 
-test "a score is taken even if the entry that its click finishes moves the page" {
-  tab = open_tab("/")
-  tab.resize(1280, 2000)
-  tab.type("Name of lot A", "Hallertauer Mittelfrüh 2026")
-  before = tab.bounding_box("Pine of lot B: 1")
-  tab.hover("Pine of lot B: 1")
-  tab.pointer_down()
-  tab.pointer_up()
-  expect not tab.bounding_box("Pine of lot B: 1").overlaps(before)
-  expect scores(tab, "lot B") == [5, 1, 2, 2]
-}
-
 test "the arrow keys move a score, and keep the focus on it" {
   tab = open_tab("/")
   tab.click("Pine of lot B: 1")

@@ -2,7 +2,7 @@ import json
 import test_tabs { BrowserTab, css, open_tab, role, wait }
 import ./acting { describe_tinker, drag_slider, enter, point_at_notch }
 import ./example { old_friar }
-import ./opening { desktop, open_on, open_with_blend }
+import ./opening { desktop, open_on, open_with_blend, put_on_the_page }
 import ./reading { lot_names, saved_bench, scores, totals }
 
 with test_tabs
@@ -206,6 +206,25 @@ test "Undo and Redo still work when nothing can be saved" {
   for control in ["Undo", "Undo", "Redo"] { tab.press_in(role(:button, control), "enter") }
 
   expect scores(tab, "lot B") == [5, 1, 2, 2] and tab.value("Cost weight") == "4"
+}
+
+test "Try it and the sliders change nothing that's saved but the weights" {
+  tab = open_tab("/")
+  var expected = example_bench()
+  expected.original.name = "Her Own"
+  expected.remove_lot(4)
+  expected.add_blend(Pairing { first: 2, second: 3, share: 1 })
+  put_on_the_page(tab, expected)
+  tab.click("Try it")
+  expected.weights.pine = 2
+  expect tab.stored(:local, "stand-in-hop") == json.encode(expected)
+
+  for at, criterion in Criterion.all {
+    notch = [0, 9, 1, 10, 7, 5][at]
+    tab.type("{criterion.label} weight", "{notch}")
+    expected.weights = expected.weights.moved(criterion, notch)
+    expect tab.stored(:local, "stand-in-hop") == json.encode(expected)
+  }
 }
 
 // A tab that the browser has frozen isn't told what another saves.
