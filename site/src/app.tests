@@ -1,3 +1,4 @@
+// The page as a whole, under random use and against the plain model.
 import test_tabs { BrowserTab, css, open_tab }
 import ./bench { Bench }
 import ./by_hand { Ingredient, blended_bench, close_bench, slid, sliders }

@@ -1,3 +1,4 @@
+// Removing a column, changing a blend's shares, and clearing the bench.
 import test_tabs { css, open_tab }
 import ./acting { describe_tinker, enter }
 import ./opening { open_with_blend }

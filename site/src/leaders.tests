@@ -1,3 +1,4 @@
+// Which columns "Leaders only" shows. coming_back.tests has those that an entry brings back.
 import json
 import test_tabs { css, open_tab }
 import ./acting { describe_tinker }

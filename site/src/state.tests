@@ -1,3 +1,4 @@
+// Saving, Undo and Redo, and two tabs on one bench.
 import json
 import test_tabs { BrowserTab, css, open_tab, role, wait }
 import ./acting { describe_tinker, drag_slider, enter, point_at_notch }

@@ -1,3 +1,4 @@
+// A slider stays under her hand as the leaders come and go.
 import test_tabs { css, open_tab, wait }
 import ./acting { point_at_notch, scroll_down }
 import ./bench { Bench }

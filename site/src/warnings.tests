@@ -159,6 +159,50 @@ test "a warning that comes as she takes hold of a slider doesn't move it" {
   }
 }
 
+test "an entry that makes no sense is refused with the reason, and changes nothing" {
+  tab = open_tab("/")
+  for (field, text, reason) in [
+    ("Alpha acid of lot A", "0", "“0” wasn’t kept. Write a percentage from 0.1 to 100"),
+    ("Stock of lot A", "-3", "“-3” wasn’t kept. Write an amount from 0 to 100000"),
+    ("Price of the original", "0", "Write a price from 0.01"),
+    ("Batches wanted", "0", "Write a whole number from 1 to 999"),
+    ("Price of lot A", "cheap", "“cheap” wasn’t kept. Write a price"),
+    ("Price of lot B", "", "Write a price from 0 to"),
+    ("Name of lot A", " ", "Give the hop a name"),
+  ] {
+    tab.reload()
+    before = tab.value(field)
+    tab.type(field, text)
+    tab.press("tab")
+    expect tab.has_text(css("body"), reason)
+    expect tab.value(field) == before
+    expect totals(tab) == ["196.6", "189.3", "184.4", "201.2"]
+  }
+}
+
+test "a figure that's in range, but too exact, is refused with that reason" {
+  tab = open_tab("/")
+  enter(tab, "Price of lot A", "33.069")
+  expect tab.has_text(css(".advice"), "up to 2 digits after a point")
+}
+
+test "the advice goes once the entry is put right" {
+  tab = open_tab("/")
+  enter(tab, "Stock of lot A", "lots")
+  expect tab.count(css(".advice")) == 1
+  enter(tab, "Stock of lot A", "30 kg")
+  expect tab.count(css(".advice")) == 0 and tab.value("Stock of lot A") == "30"
+}
+
+test "the advice goes on returning to the field, for someone who keeps the old figure" {
+  tab = open_tab("/")
+  enter(tab, "Stock of lot A", "lots")
+  tab.press("tab")
+  expect tab.count(css(".advice")) == 1
+  tab.focus("Stock of lot A")
+  expect tab.count(css(".advice")) == 0 and tab.value("Stock of lot A") == "12"
+}
+
 fn end_the_entry(tab: BrowserTab, ending: Ending) {
   match ending {
     :enter_key => tab.press("enter")
