@@ -1,10 +1,10 @@
 // What finishes an entry, and that neither the entry nor the press that finishes it is lost.
 import json
-import test_tabs { BrowserTab, css, open_tab, wait }
-import ./acting { enter, scroll_down }
+import test_tabs { BrowserTab, css, open_tab, role, wait }
+import ./acting { drag_slider, enter, scroll_down }
 import ./example { example_bench }
-import ./opening { laptop, open_on, open_the_leaders_on, phone, put_on_the_page }
-import ./reading { headline, letters, scores, standings }
+import ./opening { desktop, laptop, open_on, open_the_leaders_on, phone, put_on_the_page }
+import ./reading { headline, letters, scores, standings, totals }
 
 with test_tabs
 
@@ -129,6 +129,21 @@ test "the focus stays in its row when its column is put away" {
   open_tab("/").type("Supply weight", "4")
   tab.press("tab")
   expect tab.is_focused("Price of the original")
+}
+
+test "an entry and the drag that finishes it are two steps to undo, in that order" {
+  tab = open_on(desktop)
+  if each(false, true) { tab.click("Leaders only") }
+  tab.type("Price of lot B", "30")
+  drag_slider(tab, "Cost weight", [4, 8])
+  expect totals(tab) == ["212.2", "219.7", "198.8", "222.4"]
+  expect headline(tab) == "North Beacon is the best stand-in."
+
+  tab.click("Undo")
+  expect tab.value("Cost weight") == "4" and tab.value("Price of lot B") == "30.00"
+  expect totals(tab)[1] == "192.1"
+  tab.click("Undo")
+  expect tab.value("Price of lot B") == "36.00" and tab.is_disabled(role(:button, "Undo"))
 }
 
 // `tab.tap` expects a click, which Chromium never sends to a slider that a finger has moved.

@@ -7,8 +7,8 @@ import ./by_hand { blended_bench }
 import ./example { example_bench, morning_star, old_friar }
 import ./hops { Lot, letter }
 import ./marks { Criterion }
-import ./opening { laptop, open_the_leaders_on, put_on_the_page, six_columns }
-import ./reading { letters, line, standings, totals }
+import ./opening { desktop, laptop, open_on, open_the_leaders_on, put_on_the_page, six_columns }
+import ./reading { headline, letters, line, standings, totals }
 
 test "the three highest totals stay, in their order, and only while the switch is on" {
   expect leading_letters(six_columns()) == "DEF"
@@ -142,6 +142,26 @@ test "on close benches, the switch changes nothing but which columns show" with 
     tab.click("Leaders only")
     expect tab.texts(css("main")) == whole
   }
+}
+
+test "the ninth column has the first's ink, and four that tie all stay" with test_tabs {
+  set_time_limit(120s)
+  tab = open_on(desktop, six_columns())
+  for _ in 0..3 {
+    for control in ["Add a blend", "Add to the bench"] { tab.click(control) }
+  }
+
+  inked = List.filled_by(8, at => tab.texts(css(".thumb-index .ink-{at + 1}")).join(""))
+  expect inked == ["AI", "B", "C", "D", "E", "F", "G", "H"]
+
+  tab.click("Leaders only")
+  expect letters(tab) == "EGHI" and totals(tab) == ["213.2", "213.2", "213.2", "213.2"]
+  expect standings(tab).all(standing => standing == "Tied for first")
+  expect tab.has_text(css(".sentence"), "lower the supply weight from 3 to 2")
+
+  tab.click("Try it")
+  expect letters(tab) == "DEGHI" and totals(tab) == ["206.2", "203.2", "203.2", "203.2", "203.2"]
+  expect headline(tab) == "Morning Star is the best stand-in."
 }
 
 fn leading_letters(given: Bench) -> Text {

@@ -4,8 +4,8 @@ import ./acting { describe_tinker, enter }
 import ./bench { Bench }
 import ./example { example_bench, morning_star }
 import ./hops { Kilos, Lot }
-import ./opening { open_with_blend, put_on_the_page }
-import ./reading { headline, lot_names, totals }
+import ./opening { desktop, open_the_leaders_on, open_with_blend, put_on_the_page }
+import ./reading { headline, letters, lot_names, totals }
 
 with test_tabs
 
@@ -123,6 +123,22 @@ test "a phone turns to what was added, though a new lot stands before the blends
   tab.click("Add to the bench")
   expect lot_names(tab) == ["Tinker"]
   expect tab.texts(css(".thumb-index .lot-name"))[4..] == ["E Tinker", "F 50% A, 50% B"]
+}
+
+test "the form opens afresh, and closing either form leaves the switch and the columns alone" {
+  tab = open_the_leaders_on(desktop)
+  for control in ["Citrus of lot D: 3", "Add a blend"] { tab.click(control) }
+  at_first = forecast(tab)
+  expect at_first[..2] == ["213.2", "50% Wren’s Early with 50% North Beacon"]
+  expect at_first[3..] == ["196.6", "Wren’s Early"]
+  tab.type("Shares", "90% and 10%")
+  expect forecast(tab)[0] == "200.6" and forecast(tab)[2] == "Covers 5 batches"
+
+  tab.press("escape")
+  tab.click("Add a blend")
+  expect forecast(tab) == at_first
+  for control in ["Cancel", "Add a lot", "Cancel"] { tab.click(control) }
+  expect tab.is_checked("Leaders only") and letters(tab) == "DEFA"
 }
 
 fn forecast(tab: BrowserTab) -> List<Text> {

@@ -1,6 +1,7 @@
 import test_tabs { css, open_tab }
 import ./acting { enter }
-import ./reading { beneath_total, headline }
+import ./opening { desktop, open_on }
+import ./reading { beneath_total, headline, totals }
 
 with test_tabs
 
@@ -33,4 +34,17 @@ test "a larger recipe can leave every lot short" {
   expect tab.texts(css(".amounts .figure")) == ["33.75 kg", "18.75 kg", "60 kg", "27 kg"]
   expect headline(tab) == "No lot can cover one batch."
   expect tab.count(css("th.short")) == 4 and not tab.is_visible("Try it")
+}
+
+test "casks are drawn for 24 batches, but not for 25" {
+  tab = open_on(desktop)
+  enter(tab, "Batches wanted", "24")
+  expect totals(tab) == ["186.4", "174.3", "166.7", "201.2"]
+  expect [1, 2, 3, 4].map(ink => tab.count(css(".ink-{ink} .casks svg"))) == [24, 24, 24, 24]
+  expect [1, 2, 3, 4].map(ink => tab.count(css(".ink-{ink} .casks .full"))) == [4, 6, 10, 0]
+
+  enter(tab, "Batches wanted", "25")
+  expect totals(tab) == ["186.4", "174.0", "166.4", "201.2"] and tab.count(css(".casks")) == 0
+  expect tab.texts(css(".batches .lot small"))
+    == ["21 too few", "19 too few", "15 too few", "25 too few"]
 }

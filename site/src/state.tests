@@ -228,6 +228,19 @@ test "Try it and the sliders change nothing that's saved but the weights" {
   }
 }
 
+test "an entry that changes nothing, or is refused, is no step to undo and leaves Redo on offer" {
+  tab = open_on(desktop)
+  for control in ["Try it", "Undo"] { tab.click(control) }
+  for typed in ["$34", "dear"] {
+    enter(tab, "Price of lot A", typed)
+    expect tab.is_disabled(role(:button, "Undo")) and tab.is_enabled(role(:button, "Redo"))
+  }
+
+  tab.click("Redo")
+  expect totals(tab) == ["176.6", "177.3", "164.4", "181.2"]
+  expect tab.has_text(role(:alert), "“dear” wasn’t kept as Wren’s Early’s price.")
+}
+
 // A tab that the browser has frozen isn't told what another saves.
 fn add_a_lot_unheard(tab: BrowserTab) -> Bench {
   var theirs = saved_bench(tab)

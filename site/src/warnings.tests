@@ -4,7 +4,7 @@ import ./acting { drag_slider, enter, point_at_notch }
 import ./opening {
   desktop, laptop, open_on, open_the_leaders_on, phone, put_on_the_page, six_columns,
 }
-import ./reading { headline, letters, saved_bench, totals }
+import ./reading { headline, letters, lot_names, saved_bench, totals }
 
 with test_tabs
 
@@ -201,6 +201,21 @@ test "the advice goes on returning to the field, for someone who keeps the old f
   expect tab.count(css(".advice")) == 1
   tab.focus("Stock of lot A")
   expect tab.count(css(".advice")) == 0 and tab.value("Stock of lot A") == "12"
+}
+
+test "a warning follows its lot's name and letter, and doesn't come back with the lot" {
+  tab = open_on(desktop)
+  enter(tab, "Stock of lot B", "lots")
+  enter(tab, "Name of lot B", "Old Friar")
+  expect warning_in_sight(tab) == "“lots” wasn’t kept as Old Friar (lot B)’s stock. {stock_advice}"
+  tab.click("Remove lot A")
+  expect warning_in_sight(tab) == "“lots” wasn’t kept as Old Friar (lot A)’s stock. {stock_advice}"
+
+  tab.click("Remove lot A")
+  expect tab.count(css(".warnings, .advice")) == 0
+  tab.click("Undo")
+  expect lot_names(tab) == ["Old Friar", "Old Friar", "Morning Star"]
+  expect tab.count(css(".warnings, .advice")) == 0
 }
 
 fn end_the_entry(tab: BrowserTab, ending: Ending) {
