@@ -5,8 +5,8 @@ import ./entries { Entry }
 import ./sight
 import ./warnings { Advice, Field, warn, withdraw }
 
-// An entry counts once it's finished, so that the verdict never follows a half-typed number. If it
-// can't be read, the field goes back to the figure that's in use, and a warning says why.
+// An entry counts once it's finished, as finishing.stet describes. If it can't be read, the field
+// goes back to the figure that's in use, and a warning says why.
 pub view Blank<T: Copy + Owned>(
   label: Str,
   lot_id: Int? = none,
@@ -56,12 +56,6 @@ pub view Blank<T: Copy + Owned>(
     }
   />
   <Advice field={@field}/>
-}
-
-// An unfinished entry goes with its column, so a control that may put one away takes the focus
-// first. That finishes the entry by the next draw, which `Window.focus` would wait for.
-pub fn focus_at_once(id: Str) {
-  if document.get_element_by_id(id) is some(control) { control.focus(prevent_scroll: true) }
 }
 
 // The field itself, with its unit printed after it. A press on that doesn't take the focus away.

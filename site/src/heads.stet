@@ -5,6 +5,7 @@ import ./blending { Blend, Share }
 import ./columns { Column }
 import ./facing
 import ./figures { dollars, kilos }
+import ./finishing { FocusRow }
 import ./hops { Kilos, Note, Steps, letter }
 import ./new_lot
 import ./rose { Rose }
@@ -15,7 +16,7 @@ import ./state
 // The names have a row of their own, so that a long one moves every drawing down alike.
 pub view Heads() {
   <thead>
-    <tr tabindex="-1">
+    <FocusRow>
       <th class="verso" scope="col" colspan="2">
         <p class="kicker">"The original"</p>
         <p class="hop-name">{state.original.name}</p>
@@ -24,8 +25,8 @@ pub view Heads() {
       if state.lot_columns.is_empty() {
         <td class="empty-bench"><p class="hop-name">"The bench is clear."</p></td>
       }
-    </tr>
-    <tr class="portraits" tabindex="-1">
+    </FocusRow>
+    <FocusRow class="portraits">
       <td class="verso" colspan="2">
         <Rose scores={Note.all.map(note => Steps(state.original.aroma.score(note)))}/>
         <p class="per-batch">
@@ -40,7 +41,7 @@ pub view Heads() {
           view cell(column) { <Portrait column={column}/> }
         </LotCells>
       }
-    </tr>
+    </FocusRow>
   </thead>
 }
 

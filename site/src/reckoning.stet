@@ -1,7 +1,7 @@
 // Each lot's total, with its contributions beneath it. A weight faces the row that it multiplies.
-import ./blank { focus_at_once }
 import ./contest { winners_along }
 import ./facing
+import ./finishing
 import ./hops { letter }
 import ./marks { Criterion }
 import ./spread { Chapter, Row, ink_of }
@@ -32,10 +32,8 @@ pub view Reckoning() {
 view WeightSlider(criterion: Criterion) {
   live weight = state.priorities.of(criterion)
 
-  // A slide may put columns away, so an entry can't wait for the release. steady.stet also finds
-  // the slider by its focus.
   fn take_hold() {
-    if state.is_leaders_only { focus_at_once("weight-{criterion.name}") }
+    finishing.press_slider("weight-{criterion.name}")
     facing.mark_the_place()
   }
 
@@ -46,7 +44,6 @@ view WeightSlider(criterion: Criterion) {
 
   <div class="weight">
     <Track criterion={criterion}/>
-    // A finger doesn't give a slider the focus, which would leave an entry out of the verdict.
     <input
       type="range"
       id="weight-{criterion.name}"
@@ -57,7 +54,7 @@ view WeightSlider(criterion: Criterion) {
       on.input={state.slide(criterion, value)}
       on.change={state.release_slider()}
       on.pointerdown={take_hold()}
-      on.pointerup={focus_at_once("weight-{criterion.name}")}
+      on.pointerup={finishing.lift_from_slider("weight-{criterion.name}")}
       on.pointercancel={give_way_to_a_scroll()}
     />
     <span class="multiplier" aria-hidden="true">"× {@weight}"</span>

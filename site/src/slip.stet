@@ -1,5 +1,5 @@
 // The verdict, on a slip of paper that stays in sight as the book scrolls.
-import ./blank { focus_at_once }
+import ./finishing { finish_the_entry }
 import ./state
 
 pub view Slip() {
@@ -10,16 +10,15 @@ pub view Slip() {
       <p class="sentence">{state.outcome.sentence}</p>
     </div>
     if state.outcome.suggestion is some(changed) {
-      // It only follows a suggestion that was there to be read. So it ignores the second half of a
-      // double click, and doesn't finish an entry by taking the focus until it has been clicked.
+      // It only follows a suggestion that was there to be read, so it ignores the second half of a
+      // double click.
       <button
         id="try-it"
         class="primary"
         on.mousedown.prevent={}
         on.click={
           as_read = copy changed
-          focus_at_once("try-it")
-          await next_draw()
+          await finish_the_entry("try-it")
           if event.click_count <= 1 { state.set_weights(as_read) }
         }
       >

@@ -1,7 +1,7 @@
 // The brewer's own scores for each hop's aroma.
 import page
-import ./blank { focus_at_once }
 import ./figures { steps }
+import ./finishing { finish_the_entry }
 import ./hops { Note, Score, Steps, max_score }
 import ./spread { Chapter, Row }
 import ./state
@@ -48,8 +48,6 @@ pub view ScorePicker(label: Str, score: Score?, usual: Score? = none, on.pick: S
   <div class="scores" role="radiogroup" aria-label={label}>
     for choice in 0..=max_score {
       <label class.usual={choice == usual}>
-        // Taking the focus finishes an entry, which can move the page or bring a column back. So
-        // it waits until the score is picked.
         <input
           type="radio"
           id="score-{@group}-{choice}"
@@ -57,10 +55,9 @@ pub view ScorePicker(label: Str, score: Score?, usual: Score? = none, on.pick: S
           aria-label="{label}: {choice}"
           checked={choice == score}
           on.mousedown.prevent={}
-          on.mouseup={if choice == score { focus_at_once("score-{@group}-{choice}") }}
+          on.mouseup={if choice == score { await finish_the_entry("score-{@group}-{choice}") }}
           on.change={
-            focus_at_once("score-{@group}-{choice}")
-            await next_draw()  // The entry comes first, so Undo takes the two back in order.
+            await finish_the_entry("score-{@group}-{choice}")
             await on.pick(choice)
           }
         />

@@ -3,6 +3,7 @@
 import ./blending { Part }
 import ./columns { Column }
 import ./facing
+import ./finishing { FocusRow }
 import ./hops { letter }
 import ./names
 import ./state
@@ -26,14 +27,14 @@ pub view Chapter(numeral: Str, title: Str, note: Str, children: view(), ...tbody
   </tbody>
 }
 
-pub view Row(label: Str, original: view(), lot: view(Column), ...tr) {
-  <tr tabindex="-1" ...>
+pub view Row(label: Str, original: view(), lot: view(Column), ...FocusRow) {
+  <FocusRow ...>
     <th class="verso" scope="row">{label}</th>
     <td class="verso">original()</td>
     <LotCells>
       view cell(column) { lot(column) }
     </LotCells>
-  </tr>
+  </FocusRow>
 }
 
 pub view LotCells(cell: view(Column)) {

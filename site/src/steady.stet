@@ -2,6 +2,7 @@
 // heads of the columns may all be above it, and each changes height with the columns that show.
 import browser
 import page
+import ./finishing
 import ./state
 
 // Where the page can't scroll up far enough, this many pixels are left blank under the line.
@@ -13,13 +14,13 @@ pub var scrolled = 0.0
 task hold_the_control_still {
   restart on state.showing, state.is_leaders_only
 
-  before = held_control() else {
+  before = control_to_hold() else {
     (@gap, @scrolled) = (0.0, 0.0)
     return
   }
 
   await next_draw()
-  after = held_control() else return
+  after = control_to_hold() else return
   if after.y == before.y { return }
 
   needed = window.scroll_y + after.y - before.y - @gap
@@ -29,9 +30,7 @@ task hold_the_control_still {
   window.scroll_to(top: @scrolled, behavior: :instant)
 }
 
-fn held_control() -> page.Rect? {
-  if not state.is_leaders_only { return none }
-
-  // A press on a tab or a remove button can end an entry, and only counts if she lets go over it.
-  page.rect(":is(.weight, .sniffed) input:is(:focus, :active), :is([role=tab], .remove):active")
+// With the switch off, no column is put away or comes back.
+fn control_to_hold() -> page.Rect? {
+  if state.is_leaders_only { finishing.held_control() } else { none }
 }
