@@ -8,7 +8,7 @@ import ./columns { lay_out }
 import ./contest { find_contenders }
 import ./example { example_bench }
 import ./hops { Lot, Original }
-import ./leaders { Seen, sift, spared }
+import ./leaders { Seen, Showing, sift, spared }
 import ./marks { Criterion }
 import ./names
 import ./verdict { judge }
@@ -23,7 +23,8 @@ var before_drag: Seen? = none
 // It's no part of the bench, so it isn't saved, shared between tabs or undone.
 pub var is_leaders_only = false
 
-// What was on show after the last change. Setting it to none leaves just the leaders.
+// The columns that were chosen after the last change. They can't be worked out from the bench
+// alone, since an entry spares whatever was on show before it. Only `choose_columns` writes this.
 var seen: Seen? = none
 
 live saved = storage.slot("stand-in-hop", example_bench(), on.outside_change: follow_another_tab())
@@ -33,7 +34,7 @@ pub live is_save_unreadable = @saved.is_unreadable
 pub live original = @current.original
 pub live priorities = @current.weights
 pub live lot_columns = lay_out(@current)
-pub live showing = sift(@lot_columns, @is_leaders_only, spared(@seen, @current))
+pub live showing = showing_after(@seen)
 pub live part_names = names.part_names(@current.lots.values())
 pub live contenders = find_contenders(@original, @current.field())
 pub live outcome = judge(@current)
@@ -47,13 +48,14 @@ task guard_the_bench {
 }
 
 pub fn set_leaders_only(is_on: Bool) {
-  (@is_leaders_only, @seen) = (is_on, none)
-  note_what_shows()
+  @is_leaders_only = is_on
+  choose_columns(none)
 }
 
 pub fn slide(criterion: Criterion, weight: Weight) {
-  ids = shown_ids()
+  ids = shown_ids(@showing)
   before = save(it => it.set_weight(criterion, weight))
+  choose_columns(@seen)
   if @before_drag is none { @before_drag = Seen { bench: before, ids } }
 }
 
@@ -86,9 +88,7 @@ pub fn add_lot(lot: Lot) {
 
 // Returns how many blends went with it, which includes any that this tab hadn't heard of.
 pub fn remove_lot(id: Int) -> Size {
-  release_slider()
-  before = save(it => it.remove_lot(id))
-  record_step(before)
+  before = change(it => it.remove_lot(id))
   before.blends.count((_, pairing) => pairing.uses(id))
 }
 
@@ -117,15 +117,20 @@ pub fn go_forward() {
   if @history.redo(edit restored) { restore(restored, none) }
 }
 
+// If this tab has missed another's save, that save stays, since restoring would erase it.
 fn restore(restored: Bench, as_seen: Seen?) {
   shown = copy @current
-  @seen = as_seen
   _ = save(it => if it == shown { it = restored })
+  choose_columns(as_seen)
 }
 
-fn change(make_change: pure fn(edit Bench)) {
+// Makes a change as one step to undo, and returns the bench that it was made to.
+fn change(make_change: pure fn(edit Bench)) -> ignorable Bench {
   release_slider()
-  record_step(save(make_change))
+  before = save(make_change)
+  choose_columns(@seen)
+  record_step(before)
+  before
 }
 
 fn record_step(take before: Bench) {
@@ -143,18 +148,26 @@ fn save(make_change: pure fn(edit Bench)) -> Bench {
   })
 
   if before != shown { forget_history() }
-  note_what_shows()
   before
 }
 
 fn follow_another_tab() {
   forget_history()
-  note_what_shows()
+  choose_columns(@seen)
 }
 
-fn note_what_shows() { @seen = Seen { bench: @current, ids: shown_ids() } }
+// Every change to the bench or the switch is followed by this, which reads them as they now stand.
+// If only entries have changed since `last`, its columns keep their places. Undo, Redo and the
+// switch pass none, which leaves just the leaders.
+fn choose_columns(last: Seen?) {
+  @seen = Seen { bench: @current, ids: shown_ids(showing_after(last)) }
+}
 
-fn shown_ids() -> List<Int> { @showing.shown.map(column => column.id) }
+fn showing_after(last: Seen?) -> Showing {
+  sift(@lot_columns, @is_leaders_only, spared(last, @current))
+}
+
+fn shown_ids(showing: Showing) -> List<Int> { showing.shown.map(column => column.id) }
 
 // Once another tab has changed the bench, undoing here would erase that tab's work.
 fn forget_history() {
