@@ -2,9 +2,10 @@
 import browser
 import ./state
 
+// Where the book was turned: the column that was chosen, and how far it was scrolled sideways.
+pub data Bookmark { chosen_id: Int? = none, scroll: F64 = 0.0 }
+
 var chosen_id: Int? = none
-var marked_id: Int? = none
-var marked_scroll = 0.0
 
 // It's the first lot until one is chosen, and again if that one is removed.
 live chosen = state.lot_columns.find_where(column => column.id == @chosen_id) else 0
@@ -19,17 +20,14 @@ task keep_the_turn {
   @chosen_id = state.lot_columns[@position].id
 }
 
-// A scroll that begins on a slider moves it for a moment, which mustn't leave the book turned.
-pub fn mark_the_place() {
-  (@marked_id, @marked_scroll) = (@chosen_id, pages().scroll_left)
-}
+pub fn bookmark() -> Bookmark { Bookmark { chosen_id: @chosen_id, scroll: pages().scroll_left } }
 
-pub action turn_back() {
+pub action turn_back(mark: Bookmark) {
   restart if running
 
-  @chosen_id = @marked_id
+  @chosen_id = mark.chosen_id
   await next_draw()
-  pages().scroll_to(left: @marked_scroll, behavior: :instant)
+  pages().scroll_to(left: mark.scroll, behavior: :instant)
 }
 
 fn pages() -> Element {

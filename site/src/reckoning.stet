@@ -1,6 +1,5 @@
 // Each lot's total, with its contributions beneath it. A weight faces the row that it multiplies.
 import ./contest { winners_along }
-import ./facing
 import ./finishing
 import ./hops { letter }
 import ./marks { Criterion }
@@ -34,12 +33,7 @@ view WeightSlider(criterion: Criterion) {
 
   fn take_hold() {
     finishing.press_slider("weight-{criterion.name}")
-    facing.mark_the_place()
-  }
-
-  fn give_way_to_a_scroll() {
-    state.cancel_drag()
-    facing.turn_back()
+    state.begin_drag()
   }
 
   <div class="weight">
@@ -52,10 +46,10 @@ view WeightSlider(criterion: Criterion) {
       max={max_weight}
       value={@weight}
       on.input={state.slide(criterion, value)}
-      on.change={state.release_slider()}
+      on.change={state.end_drag()}
       on.pointerdown={take_hold()}
       on.pointerup={finishing.lift_from_slider("weight-{criterion.name}")}
-      on.pointercancel={give_way_to_a_scroll()}
+      on.pointercancel={state.cancel_drag()}
     />
     <span class="multiplier" aria-hidden="true">"× {@weight}"</span>
   </div>

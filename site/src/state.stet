@@ -7,6 +7,7 @@ import ./blending { Share }
 import ./columns { lay_out }
 import ./contest { find_contenders }
 import ./example { example_bench }
+import ./facing { Bookmark }
 import ./hops { Lot, Original }
 import ./leaders { Seen, Showing, sift, spared }
 import ./marks { Criterion }
@@ -16,9 +17,19 @@ import ./weights { Weight, Weights }
 
 var history = History<Bench>.new()
 
-// How things stood before the slider that's held was moved. All of one drag is a single step to
-// undo.
-var before_drag: Seen? = none
+// What's remembered of a slider's drag. All of it is one step to undo, or is taken back if it turns
+// out to be a scroll.
+data Drag {
+  // Where the book was turned as the slider was pressed.
+  bookmark: Bookmark = Bookmark {},
+
+  // The bench, and the columns on show, before the slider first moved. The bench is none until it
+  // has, and again once the drag is over.
+  bench: Bench? = none,
+  shown_ids: List<Int> = [],
+}
+
+var drag = Drag {}
 
 // It's no part of the bench, so it isn't saved, shared between tabs or undone.
 pub var is_leaders_only = false
@@ -52,20 +63,29 @@ pub fn set_leaders_only(is_on: Bool) {
   choose_columns(none)
 }
 
+pub fn begin_drag() { @drag.bookmark = facing.bookmark() }
+
+// The keys slide a weight too, with no press to begin it.
 pub fn slide(criterion: Criterion, weight: Weight) {
   ids = shown_ids(@showing)
   before = save(it => it.set_weight(criterion, weight))
   choose_columns(@seen)
-  if @before_drag is none { @before_drag = Seen { bench: before, ids } }
+  if @drag.bench is none { (@drag.bench, @drag.shown_ids) = (before, ids) }
 }
 
-pub fn release_slider() {
-  if @before_drag.take() is some(before) { record_step(before.bench) }
+// A slider that's let go where it began reports no change, so any other change calls this first.
+pub fn end_drag() {
+  if @drag.bench.take() is some(before) { record_step(before) }
 }
 
 // A slider jumps to a finger as it lands, before the browser knows whether it's there to scroll.
+// That may have put columns away and turned the book, so those go back with the weight.
 pub fn cancel_drag() {
-  if @before_drag.take() is some(before) { restore(before.bench, before) }
+  if @drag.bench.take() is some(before) {
+    restore(before, Seen { bench: before, ids: @drag.shown_ids })
+  }
+
+  facing.turn_back(@drag.bookmark)
 }
 
 pub fn set_weights(changed: Weights) { change(it => it.set_weights(changed)) }
@@ -106,13 +126,13 @@ pub fn remove_all_lots() { change(it => it.clear()) }
 pub fn restore_example() { change(it => it = example_bench()) }
 
 pub fn go_back() {
-  release_slider()
+  end_drag()
   var restored = copy @current
   if @history.undo(edit restored) { restore(restored, none) }
 }
 
 pub fn go_forward() {
-  release_slider()
+  end_drag()
   var restored = copy @current
   if @history.redo(edit restored) { restore(restored, none) }
 }
@@ -126,7 +146,7 @@ fn restore(restored: Bench, as_seen: Seen?) {
 
 // Makes a change as one step to undo, and returns the bench that it was made to.
 fn change(make_change: pure fn(edit Bench)) -> ignorable Bench {
-  release_slider()
+  end_drag()
   before = save(make_change)
   choose_columns(@seen)
   record_step(before)
@@ -172,5 +192,5 @@ fn shown_ids(showing: Showing) -> List<Int> { showing.shown.map(column => column
 // Once another tab has changed the bench, undoing here would erase that tab's work.
 fn forget_history() {
   @history.clear()
-  @before_drag = none
+  @drag.bench = none
 }
