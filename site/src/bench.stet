@@ -70,7 +70,7 @@ pub proof fn a_saved_blend_mixes_as_it_did(bench: Bench, pairing: Pairing) {
 }
 
 // What the columns judge: the lots as they were entered, and then the blends.
-pub fn Bench.field(self) -> List<Candidate> {
+pub fn Bench.candidates(self) -> List<Candidate> {
   claim result.size == @lots.size + @blends.size
   claim every position, lot in @lots.values() { result[position] == :lot(lot) }
   claim every at, pairing in @blends.values() {

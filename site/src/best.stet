@@ -141,7 +141,7 @@ pub fn best_lot(original: Original, lots: [Lot], weights: Weights) -> (Size, Poi
     }
   }
 
-  field = unblended(lots)
-  position = try contest.winners(original, field, weights).first()
-  (position, weights.total(marks_for(original, field[position])))
+  singles = unblended(lots)
+  position = try contest.winners(original, singles, weights).first()
+  (position, weights.total(marks_for(original, singles[position])))
 }

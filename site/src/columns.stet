@@ -31,7 +31,7 @@ pub fn Column.is_winning(self) -> Bool {
 
 pub fn lay_out(bench: Bench) -> List<Column> {
   // Every lot and blend has a column, which shows it as it was entered. Below, "lot" means either.
-  claim result.map(column => column.candidate) == bench.field()
+  claim result.map(column => column.candidate) == bench.candidates()
 
   // An entry is sent to a lot by its column's id, and a lot is lettered by its column's position.
   claim result.map(column => column.id) == bench.lots.keys() + bench.blends.keys()
@@ -67,7 +67,7 @@ pub fn lay_out(bench: Bench) -> List<Column> {
   }
 
   // Every winner is stamped, and it's called tied exactly when there's another.
-  spec entered = bench.field()
+  spec entered = bench.candidates()
   claim every position, column in result {
     column.is_winning() == is_winner(bench.original, entered, bench.weights, position)
       and (column.standing == :wins)
@@ -107,13 +107,13 @@ pub fn lay_out(bench: Bench) -> List<Column> {
   claim never panics
   claim terminates
 
-  (original, field) = (bench.original, bench.field())
+  (original, candidates) = (bench.original, bench.candidates())
   ids = bench.lots.keys() + bench.blends.keys()
-  winners = contest.winners(original, field, bench.weights)
-  best = winners.first().map(winner => bench.weights.total(marks_for(original, field[winner])))
+  winners = contest.winners(original, candidates, bench.weights)
+  best = winners.first().map(winner => bench.weights.total(marks_for(original, candidates[winner])))
 
-  List.filled_by(field.size, position => {
-    candidate = field[position]
+  List.filled_by(candidates.size, position => {
+    candidate = candidates[position]
     amount = candidate.amount(original)
     batches = candidate.batches(original)
     card = Scorecard(marks_for(original, candidate), bench.weights)
@@ -137,7 +137,7 @@ pub proof fn a_notch_foretells_the_stamp(
   notch: Weight,
   position: Size,
 ) {
-  spec contenders = contest.find_contenders(bench.original, bench.field())
+  spec contenders = contest.find_contenders(bench.original, bench.candidates())
   spec shown = contest.winners_along(contenders, bench.weights, slider)[notch]
   spec slid = lay_out(Bench { ..bench, weights: bench.weights.moved(slider, notch) })
   claim (shown == position) == (position < slid.size and slid[position].standing == :wins)

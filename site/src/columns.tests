@@ -6,7 +6,7 @@ test "each lot's standing is measured from the winner, and not from a lot that's
   expect standings == [:wins, :behind(7.3), :behind(12.2), :short(0.36)]
 }
 
-test "lots that share the lead are both tied" {
+test "lots that share the win are both tied" {
   var twins = example_bench()
   twins.add_lot(wrens_early)
   expect lay_out(twins).filter(column => column.standing == :tied).map(column => column.id)

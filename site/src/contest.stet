@@ -11,28 +11,28 @@ pub data Contender { position: Size, marks: Marks }
 // candidate covers a batch, and no other that does earns more points.
 pub spec fn is_winner(
   original: Original,
-  field: [Candidate],
+  candidates: [Candidate],
   weights: Weights,
   position: Int,
 ) -> Bool {
-  0 <= position < field.size
-    and covers_a_batch(original, field[position])
-    and every rival in field {
+  0 <= position < candidates.size
+    and covers_a_batch(original, candidates[position])
+    and every rival in candidates {
       if covers_a_batch(original, rival) {
         weights.total(marks_for(original, rival))
-          <= weights.total(marks_for(original, field[position]))
+          <= weights.total(marks_for(original, candidates[position]))
       }
     }
 }
 
 pub spec fn is_only_winner(
   original: Original,
-  field: [Candidate],
+  candidates: [Candidate],
   weights: Weights,
   position: Int,
 ) -> Bool {
-  is_winner(original, field, weights, position) and every other in 0..field.size {
-    other == position or not is_winner(original, field, weights, other)
+  is_winner(original, candidates, weights, position) and every other in 0..candidates.size {
+    other == position or not is_winner(original, candidates, weights, other)
   }
 }
 
@@ -43,23 +43,23 @@ pub spec fn are_in_order(contenders: [Contender]) -> Bool {
   }
 }
 
-pub fn find_contenders(original: Original, field: [Candidate]) -> List<Contender> {
+pub fn find_contenders(original: Original, candidates: [Candidate]) -> List<Contender> {
   claim every contender in result {
-    contender.position < field.size
-      and covers_a_batch(original, field[contender.position])
-      and contender.marks == marks_for(original, field[contender.position])
+    contender.position < candidates.size
+      and covers_a_batch(original, candidates[contender.position])
+      and contender.marks == marks_for(original, candidates[contender.position])
   }
 
-  claim every position in 0..field.size {
-    if covers_a_batch(original, field[position]) {
-      result.has(Contender { position, marks: marks_for(original, field[position]) })
+  claim every position in 0..candidates.size {
+    if covers_a_batch(original, candidates[position]) {
+      result.has(Contender { position, marks: marks_for(original, candidates[position]) })
     }
   }
 
   claim are_in_order(result)
 
   var contenders = List<Contender>()
-  for position, candidate in field {
+  for position, candidate in candidates {
     if candidate.batches(original) >= 1 {
       contenders.push(Contender { position, marks: marks_for(original, candidate) })
     }
@@ -74,14 +74,14 @@ pub fn is_beaten(marks: Marks, contenders: [Contender], weights: Weights) -> Boo
 }
 
 // The contenders with the most points. There are several only in a tie.
-pub fn leaders(contenders: [Contender], weights: Weights) -> List<Contender> {
+pub fn unbeaten(contenders: [Contender], weights: Weights) -> List<Contender> {
   claim result.is_empty() == contenders.is_empty()
-  claim every leader in result { not is_beaten(leader.marks, contenders, weights) }
+  claim every winner in result { not is_beaten(winner.marks, contenders, weights) }
   claim every contender in contenders {
     result.has(contender) or is_beaten(contender.marks, contenders, weights)
   }
 
-  claim every leader in result { contenders.has(leader) }
+  claim every winner in result { contenders.has(winner) }
   claim if are_in_order(contenders) { are_in_order(result) }
 
   best = contenders.max_by(contender => weights.total(contender.marks)) else return []
@@ -89,10 +89,10 @@ pub fn leaders(contenders: [Contender], weights: Weights) -> List<Contender> {
 }
 
 // The positions of the candidates that win.
-pub fn winners(original: Original, field: [Candidate], weights: Weights) -> List<Size> {
+pub fn winners(original: Original, candidates: [Candidate], weights: Weights) -> List<Size> {
   // It lists every winner, once and in order, and no other candidate.
-  claim every position in 0..field.size {
-    result.has(position) == is_winner(original, field, weights, position)
+  claim every position in 0..candidates.size {
+    result.has(position) == is_winner(original, candidates, weights, position)
   }
 
   claim every later in 0..result.size {
@@ -100,32 +100,33 @@ pub fn winners(original: Original, field: [Candidate], weights: Weights) -> List
   }
 
   claim every winner in result {
-    (result.size == 1) == is_only_winner(original, field, weights, winner)
+    (result.size == 1) == is_only_winner(original, candidates, weights, winner)
   }
 
   // The brewer is never sent to a candidate that would leave a batch short of bitterness.
   claim every winner in result {
-    winner < field.size and covers_a_batch(original, field[winner])
+    winner < candidates.size and covers_a_batch(original, candidates[winner])
   }
 
   // If any candidate would do, then one is chosen, and none that would do has more points.
-  claim every candidate in field {
+  claim every candidate in candidates {
     if covers_a_batch(original, candidate) {
       not result.is_empty() and every winner in result {
-        weights.total(marks_for(original, field[winner]))
+        weights.total(marks_for(original, candidates[winner]))
           >= weights.total(marks_for(original, candidate))
       }
     }
   }
 
-  positions = leaders(find_contenders(original, field), weights).map(leader => leader.position)
-  prove every winner in positions { is_winner(original, field, weights, winner) }
+  positions =
+    unbeaten(find_contenders(original, candidates), weights).map(winner => winner.position)
+  prove every winner in positions { is_winner(original, candidates, weights, winner) }
 
   // In a tie, the first two show that no winner is alone.
   prove if positions.size > 1 {
     positions[0] != positions[1]
-      and is_winner(original, field, weights, positions[0])
-      and is_winner(original, field, weights, positions[1])
+      and is_winner(original, candidates, weights, positions[0])
+      and is_winner(original, candidates, weights, positions[1])
   }
 
   positions
@@ -136,7 +137,7 @@ pub fn winners(original: Original, field: [Candidate], weights: Weights) -> List
 pub fn winners_along(contenders: [Contender], weights: Weights, slider: Criterion) -> List<Size?> {
   claim result.size == max_weight + 1
   claim every notch: Weight {
-    spec ahead = leaders(contenders, weights.moved(slider, notch))
+    spec ahead = unbeaten(contenders, weights.moved(slider, notch))
     if ahead.size == 1 { result[notch] == ahead[0].position } else { result[notch] is none }
   }
 
@@ -144,7 +145,7 @@ pub fn winners_along(contenders: [Contender], weights: Weights, slider: Criterio
   claim terminates
 
   List.filled_by(max_weight + 1, weight => {
-    [only] = leaders(contenders, weights.moved(slider, weight)) else return none
+    [only] = unbeaten(contenders, weights.moved(slider, weight)) else return none
     only.position
   })
 }

@@ -20,7 +20,9 @@ task keep_the_turn {
   @chosen_id = state.lot_columns[@position].id
 }
 
-pub fn bookmark() -> Bookmark { Bookmark { chosen_id: @chosen_id, scroll: pages().scroll_left } }
+pub fn bookmark() -> Bookmark {
+  Bookmark { chosen_id: @chosen_id, scroll: pages().scroll_left }
+}
 
 pub action turn_back(mark: Bookmark) {
   restart if running

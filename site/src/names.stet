@@ -39,11 +39,11 @@ pub fn short_name(candidate: Candidate) -> Text {
 // Two lots may well be of one variety, and two blends of the same lots, and then their letters tell
 // them apart. A name that has a lot or a blend in it gets its letter too, or it could point to
 // another column.
-pub fn told_apart(field: [Candidate], names: [Text]) -> List<Text> {
-  require names.size == field.size
+pub fn told_apart(candidates: [Candidate], names: [Text]) -> List<Text> {
+  require names.size == candidates.size
   claim result.size == names.size
   claim every position, own in names {
-    result[position] == own or result[position] == "{own} ({label(field[position], position)})"
+    result[position] == own or result[position] == "{own} ({label(candidates[position], position)})"
   }
 
   keys = names.map(name => as_read(name))
@@ -51,7 +51,7 @@ pub fn told_apart(field: [Candidate], names: [Text]) -> List<Text> {
     (name, key) = (names[position], keys[position])
     is_unclear =
       key.contains("(lot ") or key.contains("(blend ") or keys.count(other => other == key) > 1
-    if is_unclear { "{name} ({label(field[position], position)})" } else { name }
+    if is_unclear { "{name} ({label(candidates[position], position)})" } else { name }
   })
 }
 

@@ -39,7 +39,10 @@ test "a blend's name says which of two namesakes is in it" {
 test "blends that read alike are told apart by letter, and from a lot that's named like them" {
   even = "50% Ash with 50% Birch"
   lots = ["Ash", "Birch", "50% Ash with 50% Birch"].map(name => Lot { ..old_friar, name })
-  field = unblended(lots) + [5, 4, 5].map(share => Candidate.blend(blend_of(lots, 0, 1, share)))
-  expect told_apart(field, field.map(candidate => name_of(candidate, part_names(lots))))[2..]
-    == ["{even} (lot C)", "{even} (blend D)", "40% Ash with 60% Birch", "{even} (blend F)"]
+  candidates =
+    unblended(lots) + [5, 4, 5].map(share => Candidate.blend(blend_of(lots, 0, 1, share)))
+  expect told_apart(
+    candidates,
+    candidates.map(candidate => name_of(candidate, part_names(lots))),
+  )[2..] == ["{even} (lot C)", "{even} (blend D)", "40% Ash with 60% Birch", "{even} (blend F)"]
 }

@@ -6,10 +6,11 @@
 import ./marks { Criterion, Marks }
 import ./weights { Weights, each_notch_counts_once, max_weight }
 
-pub data Duel { leader: Marks, challenger: Marks }
+// The defender is a candidate that wins at present.
+pub data Duel { defender: Marks, challenger: Marks }
 
 pub fn Duel.is_overtaken(self, weights: Weights) -> Bool {
-  weights.total(@challenger) > weights.total(@leader)
+  weights.total(@challenger) > weights.total(@defender)
 }
 
 // The weights nearest to `start` at which the challenger is ahead, if there are any.
@@ -49,7 +50,7 @@ pub fn Duel.nearest_overtaking(self, start: Weights) -> Weights? {
 
 // What the challenger gains, in tenths of a point, when this weight goes up a notch.
 fn Duel.edge(self, criterion: Criterion) -> Int {
-  @challenger.of(criterion).units - @leader.of(criterion).units
+  @challenger.of(criterion).units - @defender.of(criterion).units
 }
 
 // Whether this slider can go any further in the challenger's favor.

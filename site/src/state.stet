@@ -47,7 +47,7 @@ pub live priorities = @current.weights
 pub live lot_columns = lay_out(@current)
 pub live showing = showing_after(@seen)
 pub live part_names = names.part_names(@current.lots.values())
-pub live contenders = find_contenders(@original, @current.field())
+pub live contenders = find_contenders(@original, @current.candidates())
 pub live outcome = judge(@current)
 pub live can_undo = @history.can_undo()
 pub live can_redo = @history.can_redo()

@@ -1,12 +1,12 @@
 // Finds the smallest change of priorities that would produce a different winner.
-import ./contest { Contender, is_beaten, leaders }
+import ./contest { Contender, is_beaten, unbeaten }
 import ./marks { Criterion, Marks }
 import ./overtaking { Duel }
 import ./weights { Weight, Weights, max_weight }
 
 // Whether a lot that wins at `start` would lose at `changed`. Being caught in a tie isn't losing.
 pub fn is_upset(contenders: [Contender], start: Weights, changed: Weights) -> Bool {
-  leaders(contenders, start).any(leader => is_beaten(leader.marks, contenders, changed))
+  unbeaten(contenders, start).any(winner => is_beaten(winner.marks, contenders, changed))
 }
 
 // The upset that's the fewest notches away, counting those of every slider.
@@ -30,11 +30,11 @@ pub fn smallest_upset(contenders: [Contender], start: Weights) -> Weights? {
   }
 
   // The brewer never follows the advice, only to find that nothing has changed.
-  claim if result is some(found) { leaders(contenders, found) != leaders(contenders, start) }
+  claim if result is some(found) { unbeaten(contenders, found) != unbeaten(contenders, start) }
 
   var nearest: Weights? = none
-  winning = leaders(contenders, start)
-  for at, leader in winning {
+  winning = unbeaten(contenders, start)
+  for at, winner in winning {
     invariant if nearest is some(best) { is_upset(contenders, start, best) }
     invariant every other: Weights {
       every earlier in winning[..at] {
@@ -42,7 +42,7 @@ pub fn smallest_upset(contenders: [Contender], start: Weights) -> Weights? {
       }
     }
 
-    nearest = nearer(start, nearest, nearest_defeat(leader.marks, contenders, start))
+    nearest = nearer(start, nearest, nearest_defeat(winner.marks, contenders, start))
   }
 
   found = try nearest
@@ -52,15 +52,15 @@ pub fn smallest_upset(contenders: [Contender], start: Weights) -> Weights? {
   simple.first_where(moved => is_upset(contenders, start, moved)) else found
 }
 
-fn nearest_defeat(leader: Marks, contenders: [Contender], start: Weights) -> Weights? {
-  claim if result is some(found) { is_beaten(leader, contenders, found) }
+fn nearest_defeat(winner: Marks, contenders: [Contender], start: Weights) -> Weights? {
+  claim if result is some(found) { is_beaten(winner, contenders, found) }
   claim every other: Weights {
-    if is_beaten(leader, contenders, other) { is_as_near(start, result, other) }
+    if is_beaten(winner, contenders, other) { is_as_near(start, result, other) }
   }
 
   var nearest: Weights? = none
   for rival in contenders {
-    duel = Duel { leader, challenger: rival.marks }
+    duel = Duel { defender: winner, challenger: rival.marks }
     nearest = nearer(start, nearest, duel.nearest_overtaking(start))
   }
 

@@ -43,7 +43,7 @@ pub fn judge(bench: Bench) -> Verdict {
 
   // Of changes that are equally small, it's the one that `smallest_upset` prefers.
   claim result.suggestion
-    == smallest_upset(find_contenders(bench.original, bench.field()), bench.weights)
+    == smallest_upset(find_contenders(bench.original, bench.candidates()), bench.weights)
 
   // The sentence is about the change that "Try it" makes.
   claim if result.suggestion is some(changed) { result.sentence == describe_upset(bench, changed) }
@@ -62,7 +62,7 @@ pub fn judge(bench: Bench) -> Verdict {
     }
   }
 
-  contenders = find_contenders(bench.original, bench.field())
+  contenders = find_contenders(bench.original, bench.candidates())
   if contenders.is_empty() {
     return Verdict {
       headline: "No {kinds(bench)} can cover one batch.",
@@ -94,29 +94,29 @@ pub fn judge(bench: Bench) -> Verdict {
 
 // Whether a lot that wins now wouldn't at the changed weights.
 spec fn unseats(bench: Bench, changed: Weights) -> Bool {
-  any position in 0..bench.field().size {
-    is_winner(bench.original, bench.field(), bench.weights, position)
-      and not is_winner(bench.original, bench.field(), changed, position)
+  any position in 0..bench.candidates().size {
+    is_winner(bench.original, bench.candidates(), bench.weights, position)
+      and not is_winner(bench.original, bench.candidates(), changed, position)
   }
 }
 
 proof fn an_upset_unseats(bench: Bench, changed: Weights) {
-  spec contenders = find_contenders(bench.original, bench.field())
+  spec contenders = find_contenders(bench.original, bench.candidates())
   claim unseats(bench, changed) == is_upset(contenders, bench.weights, changed)
 
-  an_upset_unseats_among(bench.original, bench.field(), bench.weights, changed)
+  an_upset_unseats_among(bench.original, bench.candidates(), bench.weights, changed)
 }
 
 proof fn an_upset_unseats_among(
   original: Original,
-  field: [Candidate],
+  candidates: [Candidate],
   start: Weights,
   changed: Weights,
 ) {
-  claim is_upset(find_contenders(original, field), start, changed)
-    == any position in 0..field.size {
-      is_winner(original, field, start, position)
-        and not is_winner(original, field, changed, position)
+  claim is_upset(find_contenders(original, candidates), start, changed)
+    == any position in 0..candidates.size {
+      is_winner(original, candidates, start, position)
+        and not is_winner(original, candidates, changed, position)
     }
 }
 
@@ -130,7 +130,7 @@ fn winners_at(bench: Bench, weighted: Weights) -> List<Size> {
     winner < shown.size and shown[winner].standing is not :short(_)
   }
 
-  contest.winners(bench.original, bench.field(), weighted)
+  contest.winners(bench.original, bench.candidates(), weighted)
 }
 
 fn announce(bench: Bench, winners: [Size]) -> Text {
@@ -152,7 +152,7 @@ fn caveat_for(bench: Bench, winners: [Size]) -> Text? {
   }
 
   [only] = winners else return none
-  covered = bench.field()[only].batches(bench.original)
+  covered = bench.candidates()[only].batches(bench.original)
   wanted = bench.original.batches_wanted
   if covered >= wanted { return none }
   "It covers {covered} of the {wanted} batches wanted."
@@ -222,8 +222,8 @@ fn distinct_names(bench: Bench) -> List<Text> {
       or result[position] == "{lot.name} ({names.label(:lot(lot), position)})"
   }
 
-  (field, parts) = (bench.field(), part_names(bench.lots.values()))
-  told_apart(field, field.map(candidate => name_of(candidate, parts)))
+  (candidates, parts) = (bench.candidates(), part_names(bench.lots.values()))
+  told_apart(candidates, candidates.map(candidate => name_of(candidate, parts)))
 }
 
 fn in_a_list(items: [Text]) -> Text {
@@ -254,14 +254,14 @@ pub proof fn a_settled_winner_is_outmarked_in_nothing(
   criterion: Criterion,
 ) {
   spec original = bench.original
-  spec field = bench.field()
+  spec candidates = bench.candidates()
 
-  require is_winner(original, field, bench.weights, winner)
-  require rival < field.size and covers_a_batch(original, field[rival])
+  require is_winner(original, candidates, bench.weights, winner)
+  require rival < candidates.size and covers_a_batch(original, candidates[rival])
 
   claim if judge(bench).suggestion is none {
-    marks_for(original, field[rival]).of(criterion)
-      <= marks_for(original, field[winner]).of(criterion)
+    marks_for(original, candidates[rival]).of(criterion)
+      <= marks_for(original, candidates[winner]).of(criterion)
   }
 
   // Otherwise the rival would be ahead with all the weight on that one criterion.
