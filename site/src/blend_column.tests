@@ -5,14 +5,14 @@ import ./bench { Bench, Pairing }
 import ./example { example_bench }
 import ./hops { Aroma, Lot }
 import ./opening { open_with_blend, put_on_the_page }
-import ./reading { beneath_total, bract_length, headline, lot_names, standings, totals }
+import ./reading { beneath_total, bract_length, column_names, headline, standings, totals }
 
 with test_tabs
 
 test "a blend stands after the lots, with figures of its own, and may win" {
   tab = open_with_blend(1, 2, 5)
   expect tab.texts(css(".ink-5 .kicker")) == ["Blend E"]
-  expect lot_names(tab)[4] == "50% Wren’s Early with 50% North Beacon"
+  expect column_names(tab)[4] == "50% Wren’s Early with 50% North Beacon"
   expect tab.texts(css(".derived"))[1] == "11.2%"
   expect tab.texts(css(".averaged")) == ["4.5", "3", "3", "1.5"]
   expect tab.texts(css(".sniffed .ink-5 small"))

@@ -1,4 +1,4 @@
-// The open book, under a thumb index for turning to a lot that's out of sight.
+// The open book, under a thumb index for turning to a column that's out of sight.
 import browser
 import widgets/tabs
 import ./facing
@@ -9,7 +9,7 @@ import ./reckoning { Reckoning }
 import ./scaled { Scaled }
 import ./sight
 import ./sniffing { Sniffing }
-import ./spread { LotName, name_of }
+import ./spread { ColumnName, name_of }
 import ./state
 
 // This many columns fit a window 1280 wide, which then has no need of the index.
@@ -20,12 +20,12 @@ const columns_that_fit = 5
 pub view Book() {
   <LeadersSwitch/>
   <div class="steady-gap"></div>
-  if not state.lot_columns.is_empty() { <ThumbIndex/> }
+  if not state.all_columns.is_empty() { <ThumbIndex/> }
   <tabs.Panel
     id="lots"
     class="book"
-    class.leaders-only={state.is_leaders_only and not state.lot_columns.is_empty()}
-    style.--lots={state.lot_columns.size}
+    class.leaders-only={state.is_leaders_only and not state.all_columns.is_empty()}
+    style.--lots={state.all_columns.size}
     style.--shown={state.showing.shown.size}
   >
     <div class="pages" on.keyup={sight.follow_the_key(event.key)}>
@@ -58,7 +58,7 @@ view LeadersSwitch() {
       <p class="put-away">
         "Put away: "
         for at, column in @put_away {
-          <LotName column={column} name={name_of(column)}/>
+          <ColumnName column={column} name={name_of(column)}/>
           match @put_away.size - at {
             1 => "."
             2 => " and "
@@ -73,8 +73,8 @@ view LeadersSwitch() {
 view ThumbIndex() {
   <div
     class="thumb-index"
-    class.spare={state.lot_columns.size < columns_that_fit}
-    class.just-fits={state.lot_columns.size == columns_that_fit}
+    class.spare={state.all_columns.size < columns_that_fit}
+    class.just-fits={state.all_columns.size == columns_that_fit}
     on.mount={hear_the_selected_tab(element)}
   >
     <tabs.Tabs
@@ -82,11 +82,11 @@ view ThumbIndex() {
       aria-label="Turn to a lot"
       items={state.showing.shown.map(column => column.position)}
       selected={facing.position}
-      on.select={facing.turn_to(state.lot_columns[value].id)}
+      on.select={facing.turn_to(state.all_columns[value].id)}
     >
       view label(position) {
-        column = state.lot_columns.get(position) else return
-        <LotName column={column} name={short_name(column.candidate)}/>
+        column = state.all_columns.get(position) else return
+        <ColumnName column={column} name={short_name(column.candidate)}/>
         <small>
           match column.standing {
             :wins => "{column.card.total}, the best"
@@ -111,4 +111,4 @@ fn is_selected(target: EventTarget?) -> Bool {
   target?.as<Element>()?.closest("[aria-selected=true]") is not none
 }
 
-fn turn_again() { facing.turn_to(state.lot_columns[facing.position].id) }
+fn turn_again() { facing.turn_to(state.all_columns[facing.position].id) }

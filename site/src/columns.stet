@@ -30,10 +30,10 @@ pub fn Column.is_winning(self) -> Bool {
 }
 
 pub fn lay_out(bench: Bench) -> List<Column> {
-  // Every lot and blend has a column, which shows it as it was entered. Below, "lot" means either.
+  // Every lot and blend has a column, which shows it as it was entered.
   claim result.map(column => column.candidate) == bench.candidates()
 
-  // An entry is sent to a lot by its column's id, and a lot is lettered by its column's position.
+  // An entry is sent to a candidate by its column's id, and a column is lettered by its position.
   claim result.map(column => column.id) == bench.lots.keys() + bench.blends.keys()
   claim every position, column in result { column.position == position }
 
@@ -55,7 +55,7 @@ pub fn lay_out(bench: Bench) -> List<Column> {
     }
   }
 
-  // Unless every lot is short there's a winner, and no lot in the running shows a higher total.
+  // Unless every column is short there's a winner, and none in the running shows a higher total.
   claim result.all(column => column.standing is :short(_))
     or result.any(column => column.is_winning())
   claim every winner in result {
@@ -74,7 +74,7 @@ pub fn lay_out(bench: Bench) -> List<Column> {
         == is_only_winner(bench.original, entered, bench.weights, position)
   }
 
-  // The brewer never sees "Best stand-in" while another lot in the running shows as many points.
+  // The brewer never sees "Best stand-in" while another column in the running shows as many points.
   claim every best in result {
     every other in result {
       if best.standing == :wins and other.position != best.position {
@@ -83,7 +83,7 @@ pub fn lay_out(bench: Bench) -> List<Column> {
     }
   }
 
-  // A lot is behind by what its total lacks of the winner's, and that's never nothing.
+  // A column is behind by what its total lacks of the winner's, and that's never nothing.
   claim every column in result {
     if column.standing is :behind(points) {
       points > 0 and every winner in result {
@@ -94,7 +94,8 @@ pub fn lay_out(bench: Bench) -> List<Column> {
     }
   }
 
-  // A lot is short by what its stock lacks of one batch's amount, and that's never nothing.
+  // No column is short by nothing, and a lot is short by what its stock lacks of one batch's
+  // amount.
   claim every column in result {
     if column.standing is :short(missing) {
       missing > 0
@@ -130,7 +131,7 @@ pub fn lay_out(bench: Bench) -> List<Column> {
   })
 }
 
-// A notch shows a lot exactly when sliding there would stamp that lot "Best stand-in".
+// A notch shows a column exactly when sliding there would stamp it "Best stand-in".
 pub proof fn a_notch_foretells_the_stamp(
   bench: Bench,
   slider: Criterion,

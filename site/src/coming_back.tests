@@ -10,7 +10,7 @@ import ./opening {
   desktop, laptop, open_on, open_the_leaders_on, phone, put_on_the_page, six_columns, touch_screen,
 }
 import ./reading {
-  letters, letters_in_sight, line, lot_names, places, saved_bench, scores, standings, thumbs,
+  column_names, letters, letters_in_sight, line, places, saved_bench, scores, standings, thumbs,
   totals,
 }
 
@@ -55,7 +55,7 @@ test "one click removes a lot, though it ends an entry that brings a column back
   scroll_down(tab, -3000.0)
   click_at(tab, tab.bounding_box("Remove lot D"))
   expect letters(tab) == "ADE" and totals(tab) == ["196.6", "213.2", "207.0"]
-  expect lot_names(tab)[0] == "Wren’s Early"
+  expect column_names(tab)[0] == "Wren’s Early"
 }
 
 test "each column that comes back stands last, until the switch puts them in order" {
@@ -132,13 +132,15 @@ test "on a phone, a second score lands on the same lot as the first" {
   scroll_down(tab, 600.0)
   pine = tab.bounding_box("Pine of lot D: 1")
   tab.tap("Citrus of lot D: 3")
-  expect lot_names(tab) == ["Morning Star"] and totals(tab) == ["194.7"] and thumbs(tab) == "DEFA"
+  expect column_names(tab) == ["Morning Star"]
+    and totals(tab) == ["194.7"]
+    and thumbs(tab) == "DEFA"
   expect line(tab) == ["Put away: B North Beacon and C Old Friar."]
   tap_at(tab, pine)
-  expect lot_names(tab) == ["Morning Star"] and totals(tab) == ["186.7"]
+  expect column_names(tab) == ["Morning Star"] and totals(tab) == ["186.7"]
 
   tab.type("Supply weight", "4")
-  expect thumbs(tab) == "AEF" and lot_names(tab) == ["Wren’s Early"]
+  expect thumbs(tab) == "AEF" and column_names(tab) == ["Wren’s Early"]
   expect tab.texts(css(".thumb-index small")) == ["201.6", "223.2, the best", "217.0"]
   expect scores(tab, "lot A") == [4, 2, 4, 1]
 }

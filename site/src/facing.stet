@@ -1,4 +1,4 @@
-// Which lot faces the original, when there isn't room to show them all.
+// Which column faces the original, when there isn't room to show them all.
 import browser
 import ./state
 
@@ -7,8 +7,8 @@ pub data Bookmark { chosen_id: Int? = none, scroll: F64 = 0.0 }
 
 var chosen_id: Int? = none
 
-// It's the first lot until one is chosen, and again if that one is removed.
-live chosen = state.lot_columns.find_where(column => column.id == @chosen_id) else 0
+// It's the first column until one is chosen, and again if that one is removed.
+live chosen = state.all_columns.find_where(column => column.id == @chosen_id) else 0
 live is_put_away = state.showing.put_away.any(column => column.position == @chosen)
 
 pub live position = if @is_put_away { state.showing.shown[0].position } else { @chosen }
@@ -17,7 +17,7 @@ pub live position = if @is_put_away { state.showing.shown[0].position } else { @
 task keep_the_turn {
   run while @is_put_away
 
-  @chosen_id = state.lot_columns[@position].id
+  @chosen_id = state.all_columns[@position].id
 }
 
 pub fn bookmark() -> Bookmark {

@@ -10,7 +10,7 @@ import ./hops { Kilos, Note, Steps, letter }
 import ./new_lot
 import ./rose { Rose }
 import ./scaling { usual_cost }
-import ./spread { LotCells, ink_of, name_of, part_name }
+import ./spread { ColumnCells, ink_of, name_of, part_name }
 import ./state
 
 // The names have a row of their own, so that a long one moves every drawing down alike.
@@ -21,8 +21,8 @@ pub view Heads() {
         <p class="kicker">"The original"</p>
         <p class="hop-name">{state.original.name}</p>
       </th>
-      for column in state.showing.shown { <LotHead column={column}/> }
-      if state.lot_columns.is_empty() {
+      for column in state.showing.shown { <ColumnHead column={column}/> }
+      if state.all_columns.is_empty() {
         <td class="empty-bench"><p class="hop-name">"The bench is clear."</p></td>
       }
     </FocusRow>
@@ -34,18 +34,18 @@ pub view Heads() {
         </p>
         <p class="standing">"Run out. Its aroma is traced in dashes over each lot’s."</p>
       </td>
-      if state.lot_columns.is_empty() {
+      if state.all_columns.is_empty() {
         <EmptyBench/>
       } else {
-        <LotCells>
+        <ColumnCells>
           view cell(column) { <Portrait column={column}/> }
-        </LotCells>
+        </ColumnCells>
       }
     </FocusRow>
   </thead>
 }
 
-view LotHead(column: Column) {
+view ColumnHead(column: Column) {
   <th
     id="lot-{column.id}"
     scope="col"

@@ -2,7 +2,7 @@
 import test_tabs { css, open_tab }
 import ./acting { describe_tinker, enter }
 import ./opening { open_with_blend }
-import ./reading { headline, lot_names, scores, standings, totals }
+import ./reading { column_names, headline, scores, standings, totals }
 
 with test_tabs
 
@@ -12,7 +12,7 @@ test "removing the winner leaves the other totals as they were, and can be undon
   expect totals(tab) == ["189.3", "184.4", "201.2"]
   expect headline(tab) == "North Beacon is the best stand-in."
   tab.click("Undo")
-  expect lot_names(tab) == ["Wren’s Early", "North Beacon", "Old Friar", "Morning Star"]
+  expect column_names(tab) == ["Wren’s Early", "North Beacon", "Old Friar", "Morning Star"]
 }
 
 test "after a removal, an entry goes to the lot that it's written under" {
@@ -23,7 +23,7 @@ test "after a removal, an entry goes to the lot that it's written under" {
   tab.click("Add to the bench")
   enter(tab, "Name of lot B", "Young Friar")
   tab.click("Citrus of lot D: 1")
-  expect lot_names(tab) == ["Wren’s Early", "Young Friar", "Morning Star", "Tinker"]
+  expect column_names(tab) == ["Wren’s Early", "Young Friar", "Morning Star", "Tinker"]
   expect scores(tab, "lot C") == [4, 2, 3, 2] and scores(tab, "lot D") == [1, 2, 3, 0]
 
   for field in ["Alpha acid", "Price", "Stock"] { enter(tab, "{field} of lot B", "9") }
@@ -89,7 +89,7 @@ test "a blend's shares are changed in its column, and stay when the weights chan
   tab.click("Try it")
   tab.reload()
   expect headline(tab) == "Wren’s Early is the best stand-in."
-  expect lot_names(tab)[4] == "30% Wren’s Early with 70% North Beacon"
+  expect column_names(tab)[4] == "30% Wren’s Early with 70% North Beacon"
   expect tab.value("Shares of blend E") == "3"
 }
 
@@ -107,12 +107,12 @@ test "a blend whose shares leave it short stays, and wins at no notch" {
 
 test "a blend goes with either of its lots, and one Undo brings both back" {
   tab = open_with_blend(1, 2, 5)
-  before = lot_names(tab)
+  before = column_names(tab)
   tab.click("Remove lot B")
-  expect lot_names(tab) == ["Wren’s Early", "Old Friar", "Morning Star"]
+  expect column_names(tab) == ["Wren’s Early", "Old Friar", "Morning Star"]
   expect tab.has_text(css(".toasts"), "Removed North Beacon and its blend.")
   tab.click("Undo")
-  expect lot_names(tab) == before and standings(tab)[4] == "Best stand-in"
+  expect column_names(tab) == before and standings(tab)[4] == "Best stand-in"
 
   tab.click("Remove lot C")
   expect tab.texts(css(".winning .kicker")) == ["Blend D"] and totals(tab)[3] == "213.2"
@@ -121,13 +121,14 @@ test "a blend goes with either of its lots, and one Undo brings both back" {
 
 test "however a blend of the last lot is moved or removed, Undo brings it back" {
   tab = open_with_blend(2, 4, 1)
-  before = lot_names(tab)
+  before = column_names(tab)
   (button, left) =
     each(("Remove blend E", 4), ("Remove lot A", 4), ("Remove lot D", 3), ("Clear the bench", 0))
   tab.click(button)
-  expect lot_names(tab).size == left and lot_names(tab).has(before[4]) == (button == "Remove lot A")
+  expect column_names(tab).size == left
+    and column_names(tab).has(before[4]) == (button == "Remove lot A")
   tab.click("Undo")
-  expect lot_names(tab) == before
+  expect column_names(tab) == before
 }
 
 test "the example comes back without her blends" {

@@ -69,7 +69,7 @@ pub data Original {
 // A hop that might stand in for the original.
 pub data Lot { name: Name, alpha: Alpha, price: Price, stock: Stock, aroma: Aroma }
 
-// Lots are lettered, so that one is never taken for a weight or a score. After Z comes AA.
+// Columns are lettered, so that one is never taken for a weight or a score. After Z comes AA.
 pub fn letter(position: Size) -> Text {
   last = Char(u8(65 + position % 26))
   if position < 26 { "{last}" } else { "{letter(position / 26 - 1)}{last}" }

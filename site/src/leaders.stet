@@ -136,7 +136,7 @@ pub proof fn a_score_or_a_figure_puts_nothing_away(
   claim every id in shown_ids { not showing.put_away.any(column => column.id == id) }
 }
 
-// Nor does any of them change places, so her next entry goes to the lot that she was working on.
+// Nor does any of them change places, so her next entry goes to the column that she was working on.
 pub proof fn a_score_or_a_figure_moves_no_column(
   before: Bench,
   after: Bench,

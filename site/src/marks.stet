@@ -90,7 +90,7 @@ fn share_of_five(part: Cost, whole: Cost) -> Mark {
 }
 
 // Covering every batch that's wanted earns 10, and any more earns nothing extra. The mark is
-// rounded down, so that a lot which falls short never looks as if it didn't.
+// rounded down, so that a candidate which falls short never looks as if it didn't.
 pub fn supply_mark(wanted: BatchesWanted, covered: Size) -> Mark {
   claim (result == 10) == (covered >= wanted)
   claim if covered < wanted {
@@ -116,7 +116,7 @@ pub proof fn more_batches_are_never_worse(wanted: BatchesWanted, fewer: Size, mo
 
 // Of two candidates, the one that's closer on a note has the better mark for it, whichever way each
 // is off.
-pub proof fn the_closer_lot_is_marked_higher(
+pub proof fn the_closer_candidate_is_marked_higher(
   original: Original,
   a: Candidate,
   b: Candidate,

@@ -81,7 +81,7 @@ fn submit(chosen: Pairing) {
   toasts.show("{name_of(:blend(blend), state.part_names)} is on the bench.")
   @is_open = false
   state.set_leaders_only(false)
-  if state.lot_columns.last() is some(added) { facing.turn_to(added.id) }
+  if state.all_columns.last() is some(added) { facing.turn_to(added.id) }
 }
 
 view LotPicker(label: Str, edit id: Int) {
@@ -89,7 +89,7 @@ view LotPicker(label: Str, edit id: Int) {
     <span>{label}</span>
     <select aria-label={label} value={edit @id}>
       if not state.current.lots.has(@id) { <option value={@id} disabled>"Removed"</option> }
-      for column in state.lot_columns {
+      for column in state.all_columns {
         :lot(lot) = column.candidate else continue
         <option value={column.id}>"{letter(column.position)}. {lot.name}"</option>
       }

@@ -5,7 +5,7 @@ import ./bench { Bench }
 import ./example { example_bench, morning_star }
 import ./hops { Kilos, Lot }
 import ./opening { desktop, open_the_leaders_on, open_with_blend, put_on_the_page }
-import ./reading { headline, letters, lot_names, totals }
+import ./reading { column_names, headline, letters, totals }
 
 with test_tabs
 
@@ -85,7 +85,7 @@ test "lots that are all short can make a blend that wins" {
   tab.click("Add a blend")
   expect tab.is_visible("No blend covers a batch, but you may still choose one.")
   tab.click("Add to the bench")
-  expect lot_names(tab)[3..] == ["60% Ash with 40% Birch", "50% Ash with 50% Birch"]
+  expect column_names(tab)[3..] == ["60% Ash with 40% Birch", "50% Ash with 50% Birch"]
 }
 
 test "a lot that another tab removes isn't blended, even if this tab was frozen" {
@@ -100,7 +100,7 @@ test "a lot that another tab removes isn't blended, even if this tab was frozen"
 
   tab.type("Second lot", "B. Old Friar")
   tab.click("Add to the bench")
-  expect lot_names(tab)[3..] == ["50% Wren’s Early with 50% Old Friar"]
+  expect column_names(tab)[3..] == ["50% Wren’s Early with 50% Old Friar"]
 }
 
 test "the open form copes with another tab clearing the bench" {
@@ -116,12 +116,12 @@ test "a phone turns to what was added, though a new lot stands before the blends
   tab = open_tab("/")
   tab.resize(390, 800)
   for control in ["Add a blend", "Add to the bench"] { tab.click(control) }
-  expect lot_names(tab) == ["50% Wren’s Early with 50% North Beacon"]
+  expect column_names(tab) == ["50% Wren’s Early with 50% North Beacon"]
 
   tab.click("Add a lot")
   describe_tinker(tab)
   tab.click("Add to the bench")
-  expect lot_names(tab) == ["Tinker"]
+  expect column_names(tab) == ["Tinker"]
   expect tab.texts(css(".thumb-index .lot-name"))[4..] == ["E Tinker", "F 50% A, 50% B"]
 }
 

@@ -1,6 +1,6 @@
 import test_tabs { css, open_tab }
 import ./acting { describe_tinker }
-import ./reading { headline, lot_names, scores, totals }
+import ./reading { column_names, headline, scores, totals }
 
 with test_tabs
 
@@ -29,7 +29,7 @@ test "a half-filled form says what's missing, and adds nothing" {
   expect tab.texts(css(".advice"))
     == [entries.alpha.advice, entries.stock.advice, "Pick a score for fruit."]
   tab.click("Cancel")
-  expect lot_names(tab).size == 4
+  expect column_names(tab).size == 4
 }
 
 test "Escape keeps what was typed, and Cancel clears it" {

@@ -1,4 +1,4 @@
-// Finds the fewest notches that would put one lot ahead of another.
+// Finds the fewest notches that would put one candidate ahead of another.
 //
 // There are nearly two million settings of the sliders, which is too many to try as one is dragged.
 // But every notch of a slider gains the same number of points, so it's enough to keep turning the

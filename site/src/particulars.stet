@@ -29,7 +29,7 @@ view Names() {
         on.enter={change_original(it => it.name = copy value)}
       />
     }
-    view lot(column) {
+    view cell(column) {
       match column.candidate {
         :lot(sample) => {
           <Blank
@@ -56,7 +56,7 @@ view AlphaAcids() {
         on.enter={change_original(it => it.alpha = value)}
       />
     }
-    view lot(column) {
+    view cell(column) {
       match column.candidate {
         :lot(sample) => {
           <Blank
@@ -83,7 +83,7 @@ view Prices() {
         on.enter={change_original(it => it.price = value)}
       />
     }
-    view lot(column) {
+    view cell(column) {
       match column.candidate {
         :lot(sample) => {
           <Blank
@@ -108,7 +108,7 @@ view Stocks() {
     view original() {
       <p class="figure"><em>"none left"</em></p>
     }
-    view lot(column) {
+    view cell(column) {
       match column.candidate {
         :lot(sample) => {
           <Blank

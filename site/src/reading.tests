@@ -8,9 +8,9 @@ pub fn totals(tab: BrowserTab) -> List<Text> { tab.texts(css(".total .lot b")) }
 
 pub fn standings(tab: BrowserTab) -> List<Text> { tab.texts(css(".lot .standing")) }
 
-// One part of each line beneath a lot's total. Two cells come before the first lot's.
-pub fn beneath_total(tab: BrowserTab, lot_number: Int, part: Str) -> List<Text> {
-  tab.texts(css(".contribution td:nth-child({lot_number + 2}) {part}"))
+// One part of each line beneath a column's total. Two cells come before the first column's.
+pub fn beneath_total(tab: BrowserTab, column_number: Int, part: Str) -> List<Text> {
+  tab.texts(css(".contribution td:nth-child({column_number + 2}) {part}"))
 }
 
 pub fn headline(tab: BrowserTab) -> Text { tab.texts(css(".headline")).join("") }
@@ -35,7 +35,7 @@ pub fn bract_length(tab: BrowserTab, shape: Str) -> Text {
   ((numbers[4] * numbers[4] + numbers[5] * numbers[5]).sqrt() / 62.0).to_fixed(2)
 }
 
-pub fn lot_names(tab: BrowserTab) -> List<Text> { tab.texts(css(".lot .hop-name")) }
+pub fn column_names(tab: BrowserTab) -> List<Text> { tab.texts(css(".lot .hop-name")) }
 
 pub fn saved_bench(tab: BrowserTab) -> Bench {
   json.decode<Bench>(tab.stored(:local, "stand-in-hop") else panic("nothing was saved"))

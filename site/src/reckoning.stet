@@ -1,4 +1,5 @@
-// Each lot's total, with its contributions beneath it. A weight faces the row that it multiplies.
+// Each column's total, with its contributions beneath it. A weight faces the row that it
+// multiplies.
 import ./contest { winners_along }
 import ./finishing
 import ./hops { letter }
@@ -17,12 +18,12 @@ pub view Reckoning() {
       view original() {
         <em>"out of a possible {state.priorities.best_possible()}"</em>
       }
-      view lot(column) { <b>"{column.card.total}"</b> }
+      view cell(column) { <b>"{column.card.total}"</b> }
     </Row>
     for at, criterion in Criterion.all key criterion {
       <Row label={criterion.label} class="contribution">
         view original() { <WeightSlider criterion={criterion}/> }
-        view lot(column) { <Line line={column.card.lines[at]}/> }
+        view cell(column) { <Line line={column.card.lines[at]}/> }
       </Row>
     }
   </Chapter>
@@ -55,7 +56,8 @@ view WeightSlider(criterion: Criterion) {
   </div>
 }
 
-// Each notch is in the ink of the lot that would win there, and a letter marks where that changes.
+// Each notch is in the ink of the column that would win there, and a letter marks where that
+// changes.
 view Track(criterion: Criterion) {
   live notches = winners_along(state.contenders, state.priorities, criterion)
 

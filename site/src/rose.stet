@@ -10,7 +10,7 @@ table corner(note: Note) -> (Int, Int, Int) {
 }
 
 // `scores` has one for each note, in order. `usual` is the original's aroma, which is traced over a
-// lot's in a dashed line.
+// candidate's in a dashed line.
 pub view Rose(scores: [Steps], usual: Aroma? = none) {
   <svg class="rose" viewBox="-85 -46 170 92" aria-hidden="true">
     for at, note in Note.all key note {

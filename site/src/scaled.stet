@@ -1,4 +1,4 @@
-// What each lot comes to once it's scaled to the original's bitterness.
+// What each candidate comes to once it's scaled to the original's bitterness.
 import ./blank { Blank }
 import ./blending { Batch }
 import ./entries
@@ -32,7 +32,7 @@ view Amounts() {
         on.enter={change_original(it => it.dose = value)}
       />
     }
-    view lot(column) {
+    view cell(column) {
       alpha = match column.candidate {
         :lot(sample) => plain_percent(sample.alpha)
         :blend(blend) => fine_percent(blend.alpha())
@@ -53,7 +53,7 @@ view Costs() {
 
   <Row label="Which costs" class="costs">
     view original() { <p class="figure">{dollars(@usual)}</p> }
-    view lot(column) {
+    view cell(column) {
       <Figure text={dollars(column.cost)} remark={compare(column.cost, @usual)}/>
       if column.candidate is :blend(blend) {
         batch = blend.batch(state.original)
@@ -77,7 +77,7 @@ view Batches() {
       />
       <small>"until the original is back"</small>
     }
-    view lot(column) {
+    view cell(column) {
       <Figure
         text="{column.batches.with_commas()} covered"
         remark={
@@ -97,7 +97,7 @@ view Figure(text: Str, remark: Str) {
   <small>{remark}</small>
 }
 
-// There's a cask for each batch that's wanted, which is full if the lot covers it.
+// There's a cask for each batch that's wanted, which is full if the candidate covers it.
 view Casks(wanted: Int, covered: Size) {
   <div class="casks" aria-hidden="true">
     for batch in 0..wanted {

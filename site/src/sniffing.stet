@@ -22,7 +22,7 @@ pub view Sniffing() {
             on.pick={state.change_original(it => it.aroma.set_score(note, value))}
           />
         }
-        view lot(column) {
+        view cell(column) {
           score = column.candidate.score(note)
           if column.candidate is :lot(sample) {
             <ScorePicker

@@ -1,5 +1,5 @@
 // The rows of the open book. It's one table, in which a row's heading and the original's cell are
-// the left-hand page, and the lots' cells are the right-hand one.
+// the left-hand page, and the columns' cells are the right-hand one.
 import ./blending { Part }
 import ./columns { Column }
 import ./facing
@@ -8,7 +8,7 @@ import ./hops { letter }
 import ./names
 import ./state
 
-// How many colors the style sheet has for lots.
+// How many colors the style sheet has for columns.
 const ink_count = 8
 
 // A group of rows. Its heading repeats the hops' names, as the running head of a book does.
@@ -19,26 +19,24 @@ pub view Chapter(numeral: Str, title: Str, note: Str, children: view(), ...tbody
         <h2><span>"{numeral}. "</span>{title}</h2>
         <p>{note}</p>
       </th>
-      <LotCells>
-        view cell(column) { <LotName column={column} name={name_of(column)}/> }
-      </LotCells>
+      <ColumnCells>
+        view cell(column) { <ColumnName column={column} name={name_of(column)}/> }
+      </ColumnCells>
     </tr>
     children()
   </tbody>
 }
 
-pub view Row(label: Str, original: view(), lot: view(Column), ...FocusRow) {
+pub view Row(label: Str, original: view(), cell: view(Column), ...FocusRow) {
   <FocusRow ...>
     <th class="verso" scope="row">{label}</th>
     <td class="verso">original()</td>
-    <LotCells>
-      view cell(column) { lot(column) }
-    </LotCells>
+    <ColumnCells cell={cell}/>
   </FocusRow>
 }
 
-pub view LotCells(cell: view(Column)) {
-  if state.lot_columns.is_empty() { <td></td> }
+pub view ColumnCells(cell: view(Column)) {
+  if state.all_columns.is_empty() { <td></td> }
   for column in state.showing.shown {
     <td
       class="lot ink-{ink_of(column.position)}"
@@ -51,7 +49,7 @@ pub view LotCells(cell: view(Column)) {
   }
 }
 
-pub view LotName(column: Column, name: Str) {
+pub view ColumnName(column: Column, name: Str) {
   <span class="lot-name">
     <span class="lot-letter ink-{ink_of(column.position)}">{letter(column.position)}</span>
     " {name}"

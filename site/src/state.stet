@@ -44,7 +44,7 @@ pub live current = @saved.value
 pub live is_save_unreadable = @saved.is_unreadable
 pub live original = @current.original
 pub live priorities = @current.weights
-pub live lot_columns = lay_out(@current)
+pub live all_columns = lay_out(@current)
 pub live showing = showing_after(@seen)
 pub live part_names = names.part_names(@current.lots.values())
 pub live contenders = find_contenders(@original, @current.candidates())
@@ -184,7 +184,7 @@ fn choose_columns(last: Seen?) {
 }
 
 fn showing_after(last: Seen?) -> Showing {
-  sift(@lot_columns, @is_leaders_only, spared(last, @current))
+  sift(@all_columns, @is_leaders_only, spared(last, @current))
 }
 
 fn shown_ids(showing: Showing) -> List<Int> { showing.shown.map(column => column.id) }

@@ -4,7 +4,7 @@ import test_tabs { BrowserTab, css, open_tab, role, wait }
 import ./acting { describe_tinker, drag_slider, enter, point_at_notch }
 import ./example { old_friar }
 import ./opening { desktop, open_on, open_with_blend, put_on_the_page }
-import ./reading { lot_names, saved_bench, scores, totals }
+import ./reading { column_names, saved_bench, scores, totals }
 
 with test_tabs
 
@@ -103,7 +103,7 @@ test "a drag that ends where it began leaves nothing to undo" {
   tab.click("Remove lot A")
   drag_slider(tab, "Cost weight", [4, 8, 4])
   tab.click("Undo")
-  expect lot_names(tab).size == 4
+  expect column_names(tab).size == 4
 }
 
 test "by any path, a drag is one step to undo if it moved the weight, and otherwise none" {
@@ -160,17 +160,17 @@ test "removing a lot in a tab that was frozen doesn't remove the one that took i
   other.click("Add to the bench")
   tab.store(:local, "stand-in-hop", other.stored(:local, "stand-in-hop"), is_heard: false)
   tab.click("Remove lot D")
-  expect lot_names(tab) == ["Wren’s Early", "North Beacon", "Old Friar", "Tinker"]
+  expect column_names(tab) == ["Wren’s Early", "North Beacon", "Old Friar", "Tinker"]
 }
 
 test "two tabs share a blend, and each other's changes to it" {
   (first, second) = (open_with_blend(1, 2, 5), open_tab("/"))
   first.type("Shares of blend E", "30% and 70%")
   enter(second, "Name of lot A", "Goldfinch")
-  expect lot_names(first)[4] == "30% Goldfinch with 70% North Beacon"
+  expect column_names(first)[4] == "30% Goldfinch with 70% North Beacon"
   expect second.value("Shares of blend E") == "3"
   second.click("Remove blend E")
-  expect lot_names(first).size == 4
+  expect column_names(first).size == 4
 }
 
 test "removing a lot in a tab that was frozen counts the blends that it hadn't heard of" {
@@ -179,7 +179,7 @@ test "removing a lot in a tab that was frozen counts the blends that it hadn't h
   theirs.add_blend(Pairing { first: 2, second: 3, share: 5 })
   tab.store(:local, "stand-in-hop", json.encode(theirs), is_heard: false)
   tab.click("Remove lot B")
-  expect tab.has_text(css(".toasts"), "and its 2 blends") and lot_names(tab).size == 3
+  expect tab.has_text(css(".toasts"), "and its 2 blends") and column_names(tab).size == 3
 }
 
 test "however a lot leaves the bench, its id isn't given to another" {

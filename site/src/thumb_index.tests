@@ -5,21 +5,21 @@ import ./hops { letter }
 import ./opening {
   laptop, open_on, open_the_leaders_on, open_with_blend, put_on_the_page, six_columns, touch_screen,
 }
-import ./reading { letters, letters_in_sight, lot_names, standings, thumbs }
+import ./reading { column_names, letters, letters_in_sight, standings, thumbs }
 
 with test_tabs
 
 test "on a phone one lot faces the original, and the index lists them all" {
   tab = open_tab("/")
   tab.resize(390, 800)
-  expect lot_names(tab) == ["Wren’s Early"]
+  expect column_names(tab) == ["Wren’s Early"]
   expect tab.texts(css(".thumb-index small"))
     == ["196.6, the best", "189.3", "184.4", "can’t cover a batch"]
 
   tab.click(css("[role=tab]:nth-of-type(4)"))
   expect standings(tab) == ["Can’t cover one batch: its 1.8 kg is 0.36 kg short"]
   tab.click("Remove lot D")
-  expect lot_names(tab) == ["Wren’s Early"]
+  expect column_names(tab) == ["Wren’s Early"]
 }
 
 test "the index turns to its selected tab, once the book has been scrolled away" {
@@ -85,15 +85,16 @@ test "a phone turns to the first column that stays, and doesn't turn back" {
   tab = open_tab("/")
   tab.resize(390, 800)
   put_on_the_page(tab, six_columns())
-  expect lot_names(tab) == ["Wren’s Early"]
+  expect column_names(tab) == ["Wren’s Early"]
   tab.click("Leaders only")
-  expect lot_names(tab) == ["Morning Star"] and thumbs(tab) == "DEF"
+  expect column_names(tab) == ["Morning Star"] and thumbs(tab) == "DEF"
   tab.click("Citrus of lot D: 3")
   tab.type("Supply weight", "4")
-  expect lot_names(tab) == ["Wren’s Early"] and thumbs(tab) == "AEF"
+  expect column_names(tab) == ["Wren’s Early"] and thumbs(tab) == "AEF"
 
   tab.click("Leaders only")
-  expect lot_names(tab) == ["Wren’s Early"] and tab.texts(css(".thumb-index small"))[3] == "197.2"
+  expect column_names(tab) == ["Wren’s Early"]
+    and tab.texts(css(".thumb-index small"))[3] == "197.2"
 }
 
 test "a phone keeps to a column that stays, though another comes before it" {

@@ -25,7 +25,7 @@ pub view Toolbar() {
     >
       <Icon name={icons.redo_2}/>
     </button>
-    <button class="ghost" disabled={state.lot_columns.is_empty()} on.click={clear()}>
+    <button class="ghost" disabled={state.all_columns.is_empty()} on.click={clear()}>
       "Clear the bench"
     </button>
     <button on.click={new_blend.open()}><Icon name={icons.blend}/>"Add a blend"</button>
@@ -34,7 +34,7 @@ pub view Toolbar() {
 }
 
 fn clear() {
-  has_blends = state.lot_columns.any(column => column.candidate is :blend(_))
+  has_blends = state.all_columns.any(column => column.candidate is :blend(_))
   state.remove_all_lots()
   toasts.show(
     "Removed every {if has_blends { "lot and blend" } else { "lot" }}. Undo brings them back."

@@ -4,7 +4,7 @@ import ./marks { Criterion, Marks }
 import ./overtaking { Duel }
 import ./weights { Weight, Weights, max_weight }
 
-// Whether a lot that wins at `start` would lose at `changed`. Being caught in a tie isn't losing.
+// Whether a winner at `start` would lose at `changed`. Being caught in a tie isn't losing.
 pub fn is_upset(contenders: [Contender], start: Weights, changed: Weights) -> Bool {
   unbeaten(contenders, start).any(winner => is_beaten(winner.marks, contenders, changed))
 }

@@ -20,7 +20,7 @@ pub data Verdict {
 }
 
 pub fn judge(bench: Bench) -> Verdict {
-  // The headline names the winners, and no other lot.
+  // The headline names the winners, and no other candidate.
   spec winning = winners_at(bench, bench.weights)
   claim result.headline == match winning.size {
     0 if bench.lots.is_empty() => "There’s nothing to compare yet."
@@ -92,7 +92,7 @@ pub fn judge(bench: Bench) -> Verdict {
   }
 }
 
-// Whether a lot that wins now wouldn't at the changed weights.
+// Whether a candidate that wins now wouldn't at the changed weights.
 spec fn unseats(bench: Bench, changed: Weights) -> Bool {
   any position in 0..bench.candidates().size {
     is_winner(bench.original, bench.candidates(), bench.weights, position)
@@ -120,12 +120,12 @@ proof fn an_upset_unseats_among(
     }
 }
 
-// The positions of the lots that would carry a stamp at these weights.
+// The positions of the columns that would carry a stamp at these weights.
 fn winners_at(bench: Bench, weighted: Weights) -> List<Size> {
   spec shown = lay_out(Bench { ..bench, weights: weighted })
   claim every position, column in shown { result.has(position) == column.is_winning() }
 
-  // The slip never sends the brewer to a lot whose column says that it's short.
+  // The slip never sends the brewer to a candidate whose column says that it's short.
   claim every winner in result {
     winner < shown.size and shown[winner].standing is not :short(_)
   }

@@ -169,7 +169,7 @@ fn check_slip(given: Bench) {
   }
 }
 
-// A lot that wins on each criterion alone wins on any mixture of them.
+// A column that wins on each criterion alone wins on any mixture of them.
 fn is_settled(given: Bench, winning: [Int]) -> Bool {
   [0, 1, 2, 3, 4, 5].all(slider => all_still_win(given, winning, slid([0; 6], slider, 1)))
 }

@@ -4,7 +4,7 @@ import ./acting { drag_slider, enter, point_at_notch }
 import ./opening {
   desktop, laptop, open_on, open_the_leaders_on, phone, put_on_the_page, six_columns,
 }
-import ./reading { headline, letters, lot_names, saved_bench, totals }
+import ./reading { column_names, headline, letters, saved_bench, totals }
 
 with test_tabs
 
@@ -214,7 +214,7 @@ test "a warning follows its lot's name and letter, and doesn't come back with th
   tab.click("Remove lot A")
   expect tab.count(css(".warnings, .advice")) == 0
   tab.click("Undo")
-  expect lot_names(tab) == ["Old Friar", "Old Friar", "Morning Star"]
+  expect column_names(tab) == ["Old Friar", "Old Friar", "Morning Star"]
   expect tab.count(css(".warnings, .advice")) == 0
 }
 

@@ -1,5 +1,5 @@
-// The brewer's priorities, and the points that they make of a lot's marks. A mark times a whole
-// weight needs no rounding, so the figures that are shown are the ones that decide.
+// The brewer's priorities, and the points that they make of a candidate's marks. A mark times a
+// whole weight needs no rounding, so the figures that are shown are the ones that decide.
 import ./marks { Criterion, Mark, Marks, Points }
 
 pub const max_weight = 10
@@ -67,7 +67,7 @@ pub fn Weights.total(self, marks: Marks) -> Points {
   aroma + marks.cost * @cost + marks.supply * @supply
 }
 
-// The total of a lot that has ten for everything.
+// The total of a candidate that has ten for everything.
 pub fn Weights.best_possible(self) -> Int {
   spec perfect = Marks { citrus: 10, pine: 10, fruit: 10, earth: 10, cost: 10, supply: 10 }
   claim @total(perfect).units == 10 * result
