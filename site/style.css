@@ -28,7 +28,7 @@
   background: var(--desk);
 }
 
-/* Each lot is printed in an ink of its own. */
+/* Each column is printed in an ink of its own. */
 .ink-1 { --ink: light-dark(#476b22, #a3c873) }
 .ink-2 { --ink: light-dark(#275c84, #88bde4) }
 .ink-3 { --ink: light-dark(#96570a, #e9b163) }

@@ -96,7 +96,7 @@ function extentOf(points) {
 async function print(open, { blends, isLeadersOnly, shown, paper }) {
   const tab = await open(blends)
   if (isLeadersOnly) await tab.run(`document.querySelector(".leaders input").click()`)
-  await tab.waitFor(`document.querySelectorAll("th.lot").length === ${shown.length}`)
+  await tab.waitFor(`document.querySelectorAll("th.column").length === ${shown.length}`)
   const { data } = await tab.send("Page.printToPDF", paper)
   await tab.close()
   return Buffer.from(data, "base64")

@@ -131,7 +131,7 @@ async function openOnTheLeaders(open, width, height) {
   await tab.send("Emulation.setEmulatedMedia", { features: [{ name: "prefers-color-scheme", value: "light" }] })
   await tab.run(`document.styleSheets[0].insertRule(".contribution * { color: transparent !important }")`)
   await tab.run(`document.querySelector(".leaders input").click()`)
-  await tab.waitFor(`document.querySelectorAll("th.lot").length === 3`)
+  await tab.waitFor(`document.querySelectorAll("th.column").length === 3`)
   return tab
 }
 

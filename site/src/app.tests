@@ -55,7 +55,7 @@ test "the most extreme figures are exact in the browser too" {
   extreme.original = Original { ..larkhill_gold, alpha: 100, dose: 499.999 }
   extreme.add_lot(Lot { ..old_friar, alpha: 0.1, price: 9999.99, stock: 100_000 })
   put_on_the_page(tab, extreme)
-  expect tab.texts(css(".lot .per-batch")) == ["499,999 kg a batch, for $4,999,985,000.01"]
+  expect tab.texts(css(".column .per-batch")) == ["499,999 kg a batch, for $4,999,985,000.01"]
   expect standings(tab) == ["Can’t cover one batch: its 100,000 kg is 399,999 kg short"]
 }
 
@@ -65,7 +65,7 @@ fn check_columns(tab: BrowserTab, given: Bench) {
   points = modeled.map(column => by_hand.total(original, column, setting))
   expect totals(tab) == points.map(tenths)
 
-  per_batch = tab.texts(css(".lot .per-batch"))
+  per_batch = tab.texts(css(".column .per-batch"))
   (heads, index, announced) = (standings(tab), tab.texts(css(".thumb-index small")), headline(tab))
   for position, column in modeled {
     grams = Kilos.units(column.sum(one => by_hand.grams_needed(original, column, one)))

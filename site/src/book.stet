@@ -22,10 +22,10 @@ pub view Book() {
   <div class="steady-gap"></div>
   if not state.all_columns.is_empty() { <ThumbIndex/> }
   <tabs.Panel
-    id="lots"
+    id="columns"
     class="book"
     class.leaders-only={state.is_leaders_only and not state.all_columns.is_empty()}
-    style.--lots={state.all_columns.size}
+    style.--columns={state.all_columns.size}
     style.--shown={state.showing.shown.size}
   >
     <div class="pages" on.keyup={sight.follow_the_key(event.key)}>
@@ -78,7 +78,7 @@ view ThumbIndex() {
     on.mount={hear_the_selected_tab(element)}
   >
     <tabs.Tabs
-      id="lots"
+      id="columns"
       aria-label="Turn to a lot"
       items={state.showing.shown.map(column => column.position)}
       selected={facing.position}

@@ -41,5 +41,5 @@ pub action turn_to(id: Int) {
 
   @chosen_id = id
   await next_draw()
-  Window.scroll_into_view("lot-{id}")
+  Window.scroll_into_view("column-{id}")
 }

@@ -47,9 +47,9 @@ pub view Heads() {
 
 view ColumnHead(column: Column) {
   <th
-    id="lot-{column.id}"
+    id="column-{column.id}"
     scope="col"
-    class="lot ink-{ink_of(column.position)}"
+    class="column ink-{ink_of(column.position)}"
     class.blend={column.candidate is :blend(_)}
     class.facing={column.position == facing.position}
     class.winning={column.is_winning()}

@@ -133,11 +133,11 @@ test "on close benches, the switch changes nothing but which columns show" with 
   for given in benches[..10] {
     put_on_the_page(tab, given)
     staying = by_hand.staying(given)
-    cells = staying.map(position => ".lot.ink-{position + 1}").join(", ")
+    cells = staying.map(position => ".column.ink-{position + 1}").join(", ")
     (whole, kept) = (tab.texts(css("main")), tab.texts(css(".slip, .verso, {cells}")))
 
     tab.click("Leaders only")
-    expect tab.texts(css(".slip, .verso, .lot")) == kept
+    expect tab.texts(css(".slip, .verso, .column")) == kept
     expect tab.stored(:local, "stand-in-hop") == json.encode(given)
     tab.click("Leaders only")
     expect tab.texts(css("main")) == whole

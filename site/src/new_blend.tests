@@ -122,7 +122,7 @@ test "a phone turns to what was added, though a new lot stands before the blends
   describe_tinker(tab)
   tab.click("Add to the bench")
   expect column_names(tab) == ["Tinker"]
-  expect tab.texts(css(".thumb-index .lot-name"))[4..] == ["E Tinker", "F 50% A, 50% B"]
+  expect tab.texts(css(".thumb-index .column-name"))[4..] == ["E Tinker", "F 50% A, 50% B"]
 }
 
 test "the form opens afresh, and closing either form leaves the switch and the columns alone" {

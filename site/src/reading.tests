@@ -4,9 +4,9 @@ import test_tabs { BoundingBox, BrowserTab, css }
 import ./bench { Bench }
 import ./hops { Note }
 
-pub fn totals(tab: BrowserTab) -> List<Text> { tab.texts(css(".total .lot b")) }
+pub fn totals(tab: BrowserTab) -> List<Text> { tab.texts(css(".total .column b")) }
 
-pub fn standings(tab: BrowserTab) -> List<Text> { tab.texts(css(".lot .standing")) }
+pub fn standings(tab: BrowserTab) -> List<Text> { tab.texts(css(".column .standing")) }
 
 // One part of each line beneath a column's total. Two cells come before the first column's.
 pub fn beneath_total(tab: BrowserTab, column_number: Int, part: Str) -> List<Text> {
@@ -35,7 +35,7 @@ pub fn bract_length(tab: BrowserTab, shape: Str) -> Text {
   ((numbers[4] * numbers[4] + numbers[5] * numbers[5]).sqrt() / 62.0).to_fixed(2)
 }
 
-pub fn column_names(tab: BrowserTab) -> List<Text> { tab.texts(css(".lot .hop-name")) }
+pub fn column_names(tab: BrowserTab) -> List<Text> { tab.texts(css(".column .hop-name")) }
 
 pub fn saved_bench(tab: BrowserTab) -> Bench {
   json.decode<Bench>(tab.stored(:local, "stand-in-hop") else panic("nothing was saved"))
@@ -43,25 +43,25 @@ pub fn saved_bench(tab: BrowserTab) -> Bench {
 
 // The letters of the columns that show, as in "DEF".
 pub fn letters(tab: BrowserTab) -> Text {
-  tab.texts(css(".lot .kicker")).join("").replace("Lot ", "").replace("Blend ", "")
+  tab.texts(css(".column .kicker")).join("").replace("Lot ", "").replace("Blend ", "")
 }
 
 // The same for the thumb index.
-pub fn thumbs(tab: BrowserTab) -> Text { tab.texts(css(".thumb-index .lot-letter")).join("") }
+pub fn thumbs(tab: BrowserTab) -> Text { tab.texts(css(".thumb-index .column-letter")).join("") }
 
 // The line that names the columns that are put away.
 pub fn line(tab: BrowserTab) -> List<Text> { tab.texts(css(".put-away")) }
 
 // How far each column that shows is from the window's left edge, and how wide it is.
 pub fn places(tab: BrowserTab) -> List<(F64, F64)> {
-  tab.bounding_boxes(css("th.lot")).map(head => (head.x, head.width))
+  tab.bounding_boxes(css("th.column")).map(head => (head.x, head.width))
 }
 
 // The letters of the columns that are in full sight.
 pub fn letters_in_sight(tab: BrowserTab) -> Text {
   (all, page) = (letters(tab), right_hand_page(tab))
   var found = ""
-  for at, head in tab.bounding_boxes(css("th.lot")) {
+  for at, head in tab.bounding_boxes(css("th.column")) {
     if is_between(head, page) { found.add(all[at..at + 1]) }
   }
 

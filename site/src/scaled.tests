@@ -22,7 +22,7 @@ test "the batches covered are counted, and drawn as casks" {
   expect [1, 2, 3, 4].map(ink => tab.count(css(".ink-{ink} .casks .full"))) == [4, 6, 8, 0]
 
   enter(tab, "Batches wanted", "6")
-  expect tab.texts(css(".batches .lot small")) == ["2 too few", "enough", "enough", "6 too few"]
+  expect tab.texts(css(".batches .column small")) == ["2 too few", "enough", "enough", "6 too few"]
   expect tab.count(css(".ink-1 .casks svg")) == 6
   expect beneath_total(tab, 1, ".working")[5] == "6.6 × 3"
 }
@@ -45,6 +45,6 @@ test "casks are drawn for 24 batches, but not for 25" {
 
   enter(tab, "Batches wanted", "25")
   expect totals(tab) == ["186.4", "174.0", "166.4", "201.2"] and tab.count(css(".casks")) == 0
-  expect tab.texts(css(".batches .lot small"))
+  expect tab.texts(css(".batches .column small"))
     == ["21 too few", "19 too few", "15 too few", "25 too few"]
 }

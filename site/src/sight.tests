@@ -99,7 +99,7 @@ test "every control that Tab reaches comes into full sight, even past a tall sli
       expect control.y > -1.0 and control.y + control.height <= tab.bounding_box(css(".slip")).y
       expect tab.count(css(".warnings")) == 0
         or not control.overlaps(tab.bounding_box(css(".warnings")))
-      expect tab.count(css(".lot :focus")) == 0 or is_beside_the_original(tab, control)
+      expect tab.count(css(".column :focus")) == 0 or is_beside_the_original(tab, control)
     }
 
     reached += 1

@@ -39,7 +39,7 @@ pub view ColumnCells(cell: view(Column)) {
   if state.all_columns.is_empty() { <td></td> }
   for column in state.showing.shown {
     <td
-      class="lot ink-{ink_of(column.position)}"
+      class="column ink-{ink_of(column.position)}"
       class.facing={column.position == facing.position}
       class.winning={column.is_winning()}
       class.short={column.standing is :short(_)}
@@ -50,8 +50,8 @@ pub view ColumnCells(cell: view(Column)) {
 }
 
 pub view ColumnName(column: Column, name: Str) {
-  <span class="lot-name">
-    <span class="lot-letter ink-{ink_of(column.position)}">{letter(column.position)}</span>
+  <span class="column-name">
+    <span class="column-letter ink-{ink_of(column.position)}">{letter(column.position)}</span>
     " {name}"
   </span>
 }

@@ -62,12 +62,12 @@ test "the index has room for both of a blend's lots, by their present letters" {
   tab = open_with_blend(2, 4, 3)
   for width in [330, 390, 1024] {
     tab.resize(width, 800)
-    expect tab.texts(css(".thumb-index .lot-name"))[3..] == ["D Morning Star", "E 30% B, 70% D"]
-    expect not tab.overflows_horizontally(css("[role=tab]:nth-of-type(5) .lot-name"))
+    expect tab.texts(css(".thumb-index .column-name"))[3..] == ["D Morning Star", "E 30% B, 70% D"]
+    expect not tab.overflows_horizontally(css("[role=tab]:nth-of-type(5) .column-name"))
   }
 
   tab.click("Remove lot A")
-  expect tab.texts(css(".thumb-index .lot-name"))[3] == "D 30% A, 70% C"
+  expect tab.texts(css(".thumb-index .column-name"))[3] == "D 30% A, 70% C"
 }
 
 test "a lot that's added beyond the edge of the page is brought into sight" {

@@ -1,10 +1,10 @@
-/* The open book. Its left-hand page stays put if there are so many lots that they scroll. */
+/* The open book. Its left-hand page stays put if there are so many columns that they scroll. */
 .book {
   --label-width: calc(0.36 * var(--verso-width));
-  --lot-width: 10.6rem;
+  --least-width: 10.6rem;
 
-  /* The left-hand page gives up some width before the lots have to scroll. */
-  --left-over: calc(min(100vw, 82rem) - 5rem - var(--lots) * var(--lot-width));
+  /* The left-hand page gives up some width before the columns have to scroll. */
+  --left-over: calc(min(100vw, 82rem) - 5rem - var(--columns) * var(--least-width));
   --verso-width: clamp(21rem, min(33vw, var(--left-over)), 27rem);
 
   position: relative;
@@ -29,9 +29,9 @@
 
 .pages { position: relative; overflow-x: auto }
 
-/* A lot is scrolled clear of the left-hand page. Padding the book instead would have the browser take
+/* A column is scrolled clear of the left-hand page. Padding the book instead would have the browser take
    that page's own controls for hidden, and scroll to show them. */
-.lot, .lot :is(input, select, button) { scroll-margin-left: var(--verso-width) }
+.column, .column :is(input, select, button) { scroll-margin-left: var(--verso-width) }
 
 .pages table { width: 100%; border-collapse: separate; border-spacing: 0; font-size: inherit }
 
@@ -50,7 +50,7 @@
 .pages tr { background: none }
 .pages tbody:last-child tr:last-child > * { padding-bottom: 1.5rem }
 
-/* The shadow fills any hairline between rows, through which a lot beneath would show. */
+/* The shadow fills any hairline between rows, through which a column beneath would show. */
 .verso { position: sticky; z-index: 1; left: 0; background: var(--paper); box-shadow: 0 1px var(--paper) }
 
 .verso[scope="row"] {
@@ -68,20 +68,20 @@ td.verso:not([colspan]) {
 
 .verso[colspan] { padding-inline: 1.75rem }
 
-/* The lots share the right-hand page equally, whatever is written in them. */
-.lot { min-width: var(--lot-width); max-width: var(--lot-width); overflow-wrap: anywhere; transition: background-color 0.25s }
+/* The columns share the right-hand page equally, whatever is written in them. */
+.column { min-width: var(--least-width); max-width: var(--least-width); overflow-wrap: anywhere; transition: background-color 0.25s }
 
 /* Those that are put away keep their share, so that one can come back without moving the rest. */
 @media screen and (width >= 44rem) {
   .book.leaders-only {
     .pages { container-type: inline-size }
     table { width: 0 }  /* It grows to fit its columns, and has nothing over to share out. */
-    .lot { --share: max(var(--lot-width), (100cqw - var(--verso-width)) / var(--lots)); min-width: var(--share); max-width: var(--share) }
+    .column { --share: max(var(--least-width), (100cqw - var(--verso-width)) / var(--columns)); min-width: var(--share); max-width: var(--share) }
   }
 }
 
-.lot.winning { background-color: color-mix(in srgb, var(--ink) 11%, transparent) }
-.lot.short { color: var(--faded) }
+.column.winning { background-color: color-mix(in srgb, var(--ink) 11%, transparent) }
+.column.short { color: var(--faded) }
 
 .chapter {
   > * { padding-block: 1.1rem 0.35rem; border-bottom: 1px solid var(--faded); vertical-align: bottom }
@@ -92,12 +92,12 @@ td.verso:not([colspan]) {
 }
 
 /* The first chapter comes straight after the names, and so needn't repeat them. */
-thead + tbody .lot-name { display: none }
+thead + tbody .column-name { display: none }
 thead + tbody .chapter > * { padding-top: 0 }
 
-.lot-name { font-variant-caps: small-caps; letter-spacing: 0.02em }
+.column-name { font-variant-caps: small-caps; letter-spacing: 0.02em }
 
-.lot-letter {
+.column-letter {
   display: inline-block;
   min-width: 1.15rem;
   border-radius: 1rem;

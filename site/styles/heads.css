@@ -1,6 +1,6 @@
 .pages thead th { padding: 0.9rem 0.75rem 0; text-align: center; vertical-align: top }
 .portraits td { padding-block: 0; text-align: center; vertical-align: top }
-.portraits .lot { padding-inline: 0.25rem }
+.portraits .column { padding-inline: 0.25rem }
 
 .kicker { color: var(--ink); font-size: 0.92rem; font-variant-caps: small-caps; letter-spacing: 0.14em }
 .hop-name { font-size: 1.4rem; overflow-wrap: anywhere }
@@ -58,7 +58,7 @@ thead .shares {
 }
 
 thead tr { outline: none }
-thead .lot { position: relative }
+thead .column { position: relative }
 .remove { position: absolute; top: 0.4rem; right: 0.3rem; color: var(--faded) }
 
 .empty-bench { padding-bottom: 0; text-align: center; vertical-align: bottom }

@@ -1,4 +1,4 @@
-/* What changes when the window hasn't room for every lot. */
+/* What changes when the window hasn't room for every column. */
 .thumb-index {
   margin-bottom: 0.5rem;
 
@@ -26,7 +26,7 @@
   }
 
   [role="tab"][aria-selected="true"] { border-color: var(--text); background: var(--paper) }
-  .lot-name { display: block; overflow: hidden; text-overflow: ellipsis; white-space: nowrap }
+  .column-name { display: block; overflow: hidden; text-overflow: ellipsis; white-space: nowrap }
   small { padding-left: 1.4rem; color: var(--faded); font-size: 0.88rem; font-style: italic }
 }
 
@@ -38,7 +38,7 @@
   .thumb-index.just-fits { display: none }
 }
 
-/* On a phone, one lot faces the original, and a row's heading goes above its left-hand cell. */
+/* On a phone, one column faces the original, and a row's heading goes above its left-hand cell. */
 @media screen and (width < 44rem) {
   main { padding: 0.5rem 0.5rem 0 }
 
@@ -69,10 +69,10 @@
   .pages tr > :not(.verso) { grid-column: 2 }
   .pages tbody tr > th.verso[scope="row"] { padding-block: 0.4rem 0; border: 0 }
   .pages tr > td.verso { padding-top: 0 }
-  .lot:not(.facing) { display: none }
+  .column:not(.facing) { display: none }
 
-  .chapter .lot, .total .lot, .contribution .lot { align-content: end }
-  tbody tr:not(.chapter, .total, .contribution) > .lot { padding-top: 1.73rem }
+  .chapter .column, .total .column, .contribution .column { align-content: end }
+  tbody tr:not(.chapter, .total, .contribution) > .column { padding-top: 1.73rem }
   .chapter h2 { font-size: 1.02rem; letter-spacing: 0 }
   thead + tbody .chapter > * { padding-top: 0.3rem }
 

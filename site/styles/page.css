@@ -44,7 +44,7 @@ main > .alert { margin-bottom: 0.9rem }
 }
 
 .put-away { flex: 1 1 20rem; margin: 0; color: var(--faded); font-size: 1rem; font-style: italic; overflow-wrap: anywhere }
-.put-away .lot-name { display: inline-block; color: var(--text); font-style: normal }
+.put-away .column-name { display: inline-block; color: var(--text); font-style: normal }
 
 /* steady.stet sets these, to keep a held slider still. A scrollbar that came would shift it sideways. */
 @media screen {
@@ -67,8 +67,8 @@ main > .alert { margin-bottom: 0.9rem }
   html:root { background: none; font-size: 10px; print-color-adjust: exact }
   main :is(.tools, .leaders label, .remove, .shares, .thumb-index, .slip button, .warnings) { display: none }
   main .foot { position: static }
-  main .lot { min-width: 0; padding-inline: 0.5rem }
+  main .column { min-width: 0; padding-inline: 0.5rem }
 
-  /* Paper doesn't scroll. It has room for 6.3 lots' width, of which the original takes 2.3. */
+  /* Paper doesn't scroll. It has room for 6.3 columns' width, of which the original takes 2.3. */
   main .book { zoom: min(1, 6.3 / (var(--shown) + 2.3)) }
 }

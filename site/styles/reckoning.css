@@ -2,7 +2,7 @@
   > * { border-bottom: 3px double var(--rule) }
   th { font-weight: 700 }
   em { color: var(--faded) }
-  .lot { text-align: right }
+  .column { text-align: right }
   b { font-size: 1.9rem; font-weight: 400; line-height: 1 }
   .winning b { color: var(--ink); font-weight: 700 }
 }

@@ -52,7 +52,7 @@ async function openTab(send, url, blends) {
   await tab.send("Page.enable")
   await tab.send("Page.addScriptToEvaluateOnNewDocument", { source })
   await tab.send("Page.navigate", { url })
-  await tab.waitFor(`document.querySelectorAll("th.lot").length === ${4 + blends}`)
+  await tab.waitFor(`document.querySelectorAll("th.column").length === ${4 + blends}`)
   return tab
 }
 
