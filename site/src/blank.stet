@@ -40,7 +40,7 @@ pub view Blank<T: Copy + Owned>(
     }
   }
 
-  <Line
+  <WritingLine
     entry={entry}
     aria-label={label}
     value={@unfinished else entry.write(held)}
@@ -59,7 +59,7 @@ pub view Blank<T: Copy + Owned>(
 }
 
 // The field itself, with its unit printed after it. A press on that doesn't take the focus away.
-pub view Line<T: Copy + Owned>(entry: Entry<T>, ...input) {
+pub view WritingLine<T: Copy + Owned>(entry: Entry<T>, ...input) {
   <label class="blank" on.mousedown.prevent={}>
     <input
       inputmode={if entry.unit is none { "text" } else { "decimal" }}

@@ -9,7 +9,7 @@ import ./reckoning { Reckoning }
 import ./scaled { Scaled }
 import ./sight
 import ./sniffing { Sniffing }
-import ./spread { ColumnName, name_of }
+import ./spread { ColumnName, column_name }
 import ./state
 
 // This many columns fit a window 1280 wide, which then has no need of the index.
@@ -58,7 +58,7 @@ view LeadersSwitch() {
       <p class="put-away">
         "Put away: "
         for at, column in @put_away {
-          <ColumnName column={column} name={name_of(column)}/>
+          <ColumnName column={column} name={column_name(column)}/>
           match @put_away.size - at {
             1 => "."
             2 => " and "

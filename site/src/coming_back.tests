@@ -10,8 +10,8 @@ import ./opening {
   desktop, laptop, open_on, open_the_leaders_on, phone, put_on_the_page, six_columns, touch_screen,
 }
 import ./reading {
-  column_names, letters, letters_in_sight, line, places, saved_bench, scores, standings, thumbs,
-  totals,
+  column_names, letters, letters_in_sight, places, put_away_line, saved_bench, scores, standings,
+  thumbs, totals,
 }
 
 with test_tabs
@@ -68,7 +68,7 @@ test "each column that comes back stands last, until the switch puts them in ord
   tab.click("Citrus of the original: 5")
   expect letters(tab) == "DEFCB" and totals(tab) == ["194.7", "213.2", "193.0", "170.4", "203.3"]
   expect between[..3] == before and places(tab)[..4] == between
-  expect line(tab) == ["Put away: A Wren’s Early."]
+  expect put_away_line(tab) == ["Put away: A Wren’s Early."]
 
   tab.click("Leaders only")
   expect letters(tab) == "ABCDEF"
@@ -81,7 +81,7 @@ test "columns that come back together go by their letters, on a printout too" {
   enter(tab, "Amount of the original in one batch", "11")
   expect letters(tab) == "DEFAB" and totals(tab) == ["201.2", "190.7", "180.6", "181.6", "170.4"]
   expect standings(tab)[3] == "Can’t cover one batch: its 12 kg is 0.375 kg short"
-  expect line(tab) == ["Put away: C Old Friar."]
+  expect put_away_line(tab) == ["Put away: C Old Friar."]
 
   tab.resize(718, 1047)
   tab.set_printing(true)
@@ -135,7 +135,7 @@ test "on a phone, a second score lands on the same lot as the first" {
   expect column_names(tab) == ["Morning Star"]
     and totals(tab) == ["194.7"]
     and thumbs(tab) == "DEFA"
-  expect line(tab) == ["Put away: B North Beacon and C Old Friar."]
+  expect put_away_line(tab) == ["Put away: B North Beacon and C Old Friar."]
   tap_at(tab, pine)
   expect column_names(tab) == ["Morning Star"] and totals(tab) == ["186.7"]
 
@@ -161,7 +161,8 @@ test "a change of shares leaves its blend in place, until the switch is turned o
   tab.type("Shares of blend F", "90% and 10%")
   expect letters(tab) == "DEFA" and totals(tab)[2] == "194.3"
   tab.set_printing(true)
-  expect letters(tab) == "DEFA" and line(tab) == ["Put away: B North Beacon and C Old Friar."]
+  expect letters(tab) == "DEFA"
+    and put_away_line(tab) == ["Put away: B North Beacon and C Old Friar."]
   tab.set_printing(false)
   for _ in 0..2 { tab.click("Leaders only") }
   expect letters(tab) == "ADE"

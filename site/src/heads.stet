@@ -10,7 +10,7 @@ import ./hops { Kilos, Note, Steps, letter }
 import ./new_lot
 import ./rose { Rose }
 import ./scaling { usual_cost }
-import ./spread { ColumnCells, ink_of, name_of, part_name }
+import ./spread { ColumnCells, ink_of, column_name, part_name }
 import ./state
 
 // The names have a row of their own, so that a long one moves every drawing down alike.
@@ -59,7 +59,7 @@ view ColumnHead(column: Column) {
     <p class="kicker">
       "{if column.candidate is :lot(_) { "Lot" } else { "Blend" }} {letter(column.position)}"
     </p>
-    <p class="hop-name">{name_of(column)}</p>
+    <p class="hop-name">{column_name(column)}</p>
     if column.candidate is :blend(blend) {
       <SharePicker
         label="Shares of {column.label()}"
@@ -109,7 +109,7 @@ pub view SharePicker(label: Str, share: Share, on.pick: Share) {
 
 view RemoveButton(column: Column) {
   fn remove() {
-    name = name_of(column)
+    name = column_name(column)
     var blends_gone = 0
     match column.candidate {
       :lot(_) => blends_gone = state.remove_lot(column.id)

@@ -8,7 +8,7 @@ import ./example { example_bench, morning_star, old_friar }
 import ./hops { Lot, letter }
 import ./marks { Criterion }
 import ./opening { desktop, laptop, open_on, open_the_leaders_on, put_on_the_page, six_columns }
-import ./reading { headline, letters, line, standings, totals }
+import ./reading { headline, letters, put_away_line, standings, totals }
 
 test "the three highest totals stay, in their order, and only while the switch is on" {
   expect leading_letters(six_columns()) == "DEF"
@@ -52,7 +52,7 @@ test "the leaders keep their letters and colors, under a line that names the res
   expect letters(tab) == "DEF"
   expect tab.texts(css(".total :is(.ink-4, .ink-5, .ink-6)")) == ["208.7", "213.2", "207.0"]
   expect standings(tab) == ["4.5 points behind", "Best stand-in", "6.2 points behind"]
-  expect line(tab) == ["Put away: A Wren’s Early, B North Beacon and C Old Friar."]
+  expect put_away_line(tab) == ["Put away: A Wren’s Early, B North Beacon and C Old Friar."]
 
   tab.click("Add a blend")
   expect tab.texts(css(".this-blend p:not(.kicker)")) == ["50% Wren’s Early with 50% North Beacon"]
@@ -63,7 +63,7 @@ test "the leaders keep their letters and colors, under a line that names the res
   tab.click("Cancel")
   expect letters(tab) == "DEF"
   tab.click("Leaders only")
-  expect letters(tab) == "ABCDEF" and line(tab).is_empty()
+  expect letters(tab) == "ABCDEF" and put_away_line(tab).is_empty()
 }
 
 test "the slip may offer a column that's put away, and Try it brings it back" with test_tabs {
@@ -92,9 +92,11 @@ test "adding a blend turns the switch off, and with no weights nothing is put aw
 
   tab.type("Supply weight", "0")
   twin = "50% North Beacon with 50% Old Friar"
-  expect line(tab) == ["Put away: B North Beacon, C Old Friar, F {twin} and G {twin}."]
+  expect put_away_line(tab) == ["Put away: B North Beacon, C Old Friar, F {twin} and G {twin}."]
   for criterion in Criterion.all { tab.type("{criterion.label} weight", "0") }
-  expect tab.is_checked("Leaders only") and letters(tab) == "ABCDEFG" and line(tab).is_empty()
+  expect tab.is_checked("Leaders only")
+    and letters(tab) == "ABCDEFG"
+    and put_away_line(tab).is_empty()
 }
 
 test "adding a lot turns the switch off, but a form that's refused doesn't" with test_tabs {
@@ -111,7 +113,7 @@ test "when a leader is removed, the next takes its place" with test_tabs {
   tab.click("Remove lot D")
   expect letters(tab) == "ADE" and totals(tab) == ["196.6", "213.2", "207.0"]
   for control in ["Remove blend E", "Remove blend D"] { tab.click(control) }
-  expect tab.is_checked("Leaders only") and letters(tab) == "ABC" and line(tab).is_empty()
+  expect tab.is_checked("Leaders only") and letters(tab) == "ABC" and put_away_line(tab).is_empty()
 }
 
 test "the switch isn't saved, shared between tabs or undone" with test_tabs {

@@ -14,7 +14,7 @@ pub fn part_names(lots: [Lot]) -> List<Text> {
 }
 
 // The name at the head of a column. `parts` comes from `part_names`.
-pub fn name_of(candidate: Candidate, parts: [Text]) -> Text {
+pub fn full_name(candidate: Candidate, parts: [Text]) -> Text {
   match candidate {
     :lot(lot) => lot.name
     :blend(blend) => {

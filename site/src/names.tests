@@ -32,7 +32,7 @@ test "no two lots have the same letter" {
 
 test "a blend's name says which of two namesakes is in it" {
   lots = [example.wrens_early, old_friar, old_friar]
-  expect name_of(:blend(blend_of(lots, 0, 2, 3)), part_names(lots))
+  expect full_name(:blend(blend_of(lots, 0, 2, 3)), part_names(lots))
     == "30% Wren’s Early with 70% Old Friar (lot C)"
 }
 
@@ -43,6 +43,6 @@ test "blends that read alike are told apart by letter, and from a lot that's nam
     unblended(lots) + [5, 4, 5].map(share => Candidate.blend(blend_of(lots, 0, 1, share)))
   expect told_apart(
     candidates,
-    candidates.map(candidate => name_of(candidate, part_names(lots))),
+    candidates.map(candidate => full_name(candidate, part_names(lots))),
   )[2..] == ["{even} (lot C)", "{even} (blend D)", "40% Ash with 60% Birch", "{even} (blend F)"]
 }

@@ -8,7 +8,7 @@ import ./facing
 import ./heads { SharePicker, say_which_are_short }
 import ./hops { letter }
 import ./marks { marks_for }
-import ./names { name_of }
+import ./names { full_name }
 import ./state
 import ./warnings { Warnings }
 
@@ -22,7 +22,7 @@ pub view NewBlendDialog() {
       <Warnings/>
       <h2>"A New Blend"</h2>
       if state.current.lots.size >= 2 {
-        <Form/>
+        <BlendForm/>
       } else {
         <p class="instruction">"A blend needs two lots on the bench."</p>
         <footer><button type="button" on.click={@is_open = false}>"Close"</button></footer>
@@ -31,7 +31,7 @@ pub view NewBlendDialog() {
   }
 }
 
-view Form() {
+view BlendForm() {
   live found = best_blend(state.original, state.current.lots.values(), state.priorities)
   var chosen = opening_choice(@found)
   live mixed = state.current.mix(@chosen)
@@ -78,7 +78,7 @@ fn submit(chosen: Pairing) {
 
   // A tab that was frozen may only now have heard that a lot has gone, and then the form says so.
   blend = state.current.mix(chosen) else return
-  toasts.show("{name_of(:blend(blend), state.part_names)} is on the bench.")
+  toasts.show("{full_name(:blend(blend), state.part_names)} is on the bench.")
   @is_open = false
   state.set_leaders_only(false)
   if state.all_columns.last() is some(added) { facing.turn_to(added.id) }
@@ -103,7 +103,7 @@ view BlendForecast(blend: Blend) {
   <div class="this-blend">
     <p class="kicker">"This blend"</p>
     <b>"{state.priorities.total(marks_for(state.original, :blend(blend)))}"</b>
-    <p>{name_of(:blend(blend), state.part_names)}</p>
+    <p>{full_name(:blend(blend), state.part_names)}</p>
     <small>
       if @covered >= 1 {
         "Covers {@covered.with_noun("batch", "batches")}"

@@ -5,13 +5,13 @@ import router
 import storage
 import widgets/dialog
 import widgets/toasts
+import ./blank { WritingLine }
 import ./entries { Entry }
 import ./facing
 import ./hops { Aroma, Lot, Note, Score }
 import ./sniffing { ScorePicker }
 import ./state
 import ./warnings { Warnings }
-import ./blank
 
 data Form {
   name: Text = "",
@@ -74,25 +74,25 @@ pub view NewLotDialog() {
       <Warnings/>
       <form on.submit={submit()}>
         <h2>"A New Lot"</h2>
-        <Field
+        <FormField
           label="Name"
           entry={entries.name}
           typed={@filled.name}
           on.write={@draft.change(it => it.name = copy value)}
         />
-        <Field
+        <FormField
           label="Alpha acid"
           entry={entries.alpha}
           typed={@filled.alpha}
           on.write={@draft.change(it => it.alpha = copy value)}
         />
-        <Field
+        <FormField
           label="Price"
           entry={entries.price}
           typed={@filled.price}
           on.write={@draft.change(it => it.price = copy value)}
         />
-        <Field
+        <FormField
           label="Stock"
           entry={entries.stock}
           typed={@filled.stock}
@@ -108,12 +108,12 @@ pub view NewLotDialog() {
   }
 }
 
-view Field<T: Copy + Owned>(label: Str, entry: Entry<T>, typed: Str, on.write: Text) {
+view FormField<T: Copy + Owned>(label: Str, entry: Entry<T>, typed: Str, on.write: Text) {
   live is_wrong = @shows_advice and entry.read(typed) is none
 
   <div class="form-row">
     <span>{label}</span>
-    <blank.Line
+    <WritingLine
       entry={entry}
       aria-label={label}
       aria-invalid={@is_wrong}

@@ -2,7 +2,7 @@
 import ./blank { Blank }
 import ./entries
 import ./figures { dollars, fine_percent, kilos }
-import ./spread { Chapter, PartFigure, Row, name_of }
+import ./spread { Chapter, PartFigure, Row, column_name }
 import ./state { change_lot, change_original }
 
 pub view Particulars() {
@@ -40,7 +40,7 @@ view Names() {
             on.enter={change_lot(column.id, it => it.name = copy value)}
           />
         }
-        :blend(_) => <p class="derived">{name_of(column)}</p>
+        :blend(_) => <p class="derived">{column_name(column)}</p>
       }
     }
   </Row>

@@ -4,7 +4,7 @@ import ./acting { describe_tinker }
 import ./bench { Bench }
 import ./example { example_bench, old_friar }
 import ./opening { open_with_blend, put_on_the_page, six_columns }
-import ./reading { letters, line, totals }
+import ./reading { letters, put_away_line, totals }
 
 with test_tabs
 
@@ -47,7 +47,7 @@ test "a printout has the leaders and the line, and doesn't shrink for the rest" 
   full_size = tab.bounding_box(css(".total .ink-4 b")).height
   put_on_the_page(tab, six_columns())
   expect letters(tab) == "DEF" and not tab.is_visible("Leaders only")
-  expect line(tab) == ["Put away: A Wren’s Early, B North Beacon and C Old Friar."]
+  expect put_away_line(tab) == ["Put away: A Wren’s Early, B North Beacon and C Old Friar."]
   expect tab.bounding_box(css(".total .ink-4 b")).height == full_size
   expect not tab.overflows_horizontally(css(".pages, html"))
 }

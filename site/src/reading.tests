@@ -50,7 +50,7 @@ pub fn letters(tab: BrowserTab) -> Text {
 pub fn thumbs(tab: BrowserTab) -> Text { tab.texts(css(".thumb-index .column-letter")).join("") }
 
 // The line that names the columns that are put away.
-pub fn line(tab: BrowserTab) -> List<Text> { tab.texts(css(".put-away")) }
+pub fn put_away_line(tab: BrowserTab) -> List<Text> { tab.texts(css(".put-away")) }
 
 // How far each column that shows is from the window's left edge, and how wide it is.
 pub fn places(tab: BrowserTab) -> List<(F64, F64)> {

@@ -23,7 +23,7 @@ pub view Reckoning() {
     for at, criterion in Criterion.all key criterion {
       <Row label={criterion.label} class="contribution">
         view original() { <WeightSlider criterion={criterion}/> }
-        view cell(column) { <Line line={column.card.lines[at]}/> }
+        view cell(column) { <ContributionLine line={column.card.lines[at]}/> }
       </Row>
     }
   </Chapter>
@@ -78,7 +78,7 @@ view Track(criterion: Criterion) {
 }
 
 // A line can earn at most 100 points, so they're also its bar's length as a percentage.
-view Line(line: Contribution) {
+view ContributionLine(line: Contribution) {
   <p class="line">
     <span class="working">"{line.mark} × {line.weight}"</span>
     <span class="sr-only">" = "</span>

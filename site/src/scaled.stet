@@ -54,7 +54,7 @@ view Costs() {
   <Row label="Which costs" class="costs">
     view original() { <p class="figure">{dollars(@usual)}</p> }
     view cell(column) {
-      <Figure text={dollars(column.cost)} remark={compare(column.cost, @usual)}/>
+      <Figure text={dollars(column.cost)} remark={compare_costs(column.cost, @usual)}/>
       if column.candidate is :blend(blend) {
         batch = blend.batch(state.original)
         <PartFigure part={blend.first} figure={dollars(batch.first.cost)}/>
@@ -118,7 +118,7 @@ fn say_which_runs_out(batch: Batch) -> Text {
   }
 }
 
-fn compare(cost: Cost, usual: Cost) -> Text {
+fn compare_costs(cost: Cost, usual: Cost) -> Text {
   if cost == usual { return "the same as usual" }
   if cost > usual { "{dollars(cost - usual)} more" } else { "{dollars(usual - cost)} less" }
 }

@@ -34,7 +34,7 @@ pub view Sniffing() {
           } else {
             <p class="averaged">{steps(score)}</p>
           }
-          <small>{compare(score, Steps(usual))}</small>
+          <small>{compare_scores(score, Steps(usual))}</small>
         }
       </Row>
     }
@@ -67,7 +67,7 @@ pub view ScorePicker(label: Str, score: Score?, usual: Score? = none, on.pick: S
   </div>
 }
 
-fn compare(score: Steps, usual: Steps) -> Text {
+fn compare_scores(score: Steps, usual: Steps) -> Text {
   if score == usual { return "a match" }
   if score > usual {
     "{steps(score - usual)} too much"

@@ -20,7 +20,7 @@ pub view Chapter(numeral: Str, title: Str, note: Str, children: view(), ...tbody
         <p>{note}</p>
       </th>
       <ColumnCells>
-        view cell(column) { <ColumnName column={column} name={name_of(column)}/> }
+        view cell(column) { <ColumnName column={column} name={column_name(column)}/> }
       </ColumnCells>
     </tr>
     children()
@@ -61,7 +61,7 @@ pub view PartFigure(part: Part, figure: Str) {
   <p class="part"><span>"{part_name(part)} "</span><span>{figure}</span></p>
 }
 
-pub fn name_of(column: Column) -> Text { names.name_of(column.candidate, state.part_names) }
+pub fn column_name(column: Column) -> Text { names.full_name(column.candidate, state.part_names) }
 
 pub fn part_name(part: Part) -> Text { state.part_names[part.position] }
 

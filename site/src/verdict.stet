@@ -6,7 +6,7 @@ import ./columns { lay_out }
 import ./contest { Contender, find_contenders, is_winner }
 import ./hops { Original }
 import ./marks { Criterion, Marks, marks_for }
-import ./names { name_of, part_names, told_apart }
+import ./names { full_name, part_names, told_apart }
 import ./upset { is_upset, smallest_upset }
 import ./weights { Weight, Weights }
 
@@ -223,7 +223,7 @@ fn distinct_names(bench: Bench) -> List<Text> {
   }
 
   (candidates, parts) = (bench.candidates(), part_names(bench.lots.values()))
-  told_apart(candidates, candidates.map(candidate => name_of(candidate, parts)))
+  told_apart(candidates, candidates.map(candidate => full_name(candidate, parts)))
 }
 
 fn in_a_list(items: [Text]) -> Text {
