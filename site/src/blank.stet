@@ -1,8 +1,11 @@
 // A line in the book to write on.
 import browser
 import router
+import ./columns { Column }
 import ./entries { Entry }
+import ./lot_figures { LotFigure }
 import ./sight
+import ./state
 import ./warnings { Advice, Field, warn, withdraw }
 
 // An entry counts once it's finished, as finishing.stet describes. If it can't be read, the field
@@ -56,6 +59,20 @@ pub view Blank<T: Copy + Owned>(
     }
   />
   <Advice field={@field}/>
+}
+
+// The field for a figure of the lot in this column. Its label, its warning and its entry all go by
+// the column, so they can't be about different lots.
+pub view LotBlank<T: Copy + Owned>(column: Column, figure: LotFigure<T>) {
+  :lot(lot) = column.candidate else return
+
+  <Blank
+    label="{figure.heading} of {column.label()}"
+    lot_id={column.id}
+    entry={figure.entry}
+    held={figure.get(lot)}
+    on.enter={state.change_lot(column.id, it => figure.set(edit it, value))}
+  />
 }
 
 // The field itself, with its unit printed after it. A press on that doesn't take the focus away.
