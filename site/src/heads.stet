@@ -3,14 +3,13 @@ import icons { Icon }
 import widgets/toasts
 import ./blending { Blend, Share }
 import ./columns { Column }
-import ./facing
 import ./figures { dollars, kilos }
 import ./finishing { FocusRow }
 import ./hops { Kilos, Note, Steps, letter }
 import ./new_lot
 import ./rose { Rose }
 import ./scaling { usual_cost }
-import ./spread { ColumnCells, ink_of, column_name, part_name }
+import ./spread { ColumnCells, classes_of, column_name, part_name }
 import ./state
 
 // The names have a row of their own, so that a long one moves every drawing down alike.
@@ -49,11 +48,8 @@ view ColumnHead(column: Column) {
   <th
     id="column-{column.id}"
     scope="col"
-    class="column ink-{ink_of(column.position)}"
+    class={classes_of(column)}
     class.blend={column.candidate is :blend(_)}
-    class.facing={column.position == facing.position}
-    class.winning={column.is_winning()}
-    class.short={column.standing is :short(_)}
   >
     <RemoveButton column={column}/>
     <p class="kicker">

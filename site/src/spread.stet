@@ -38,15 +38,16 @@ pub view Row(label: Str, original: view(), cell: view(Column), ...FocusRow) {
 pub view ColumnCells(cell: view(Column)) {
   if state.all_columns.is_empty() { <td></td> }
   for column in state.showing.shown {
-    <td
-      class="column ink-{ink_of(column.position)}"
-      class.facing={column.position == facing.position}
-      class.winning={column.is_winning()}
-      class.short={column.standing is :short(_)}
-    >
-      cell(column)
-    </td>
+    <td class={classes_of(column)}>cell(column)</td>
   }
+}
+
+// Every cell of a column has these, from its head down.
+pub fn classes_of(column: Column) -> HtmlName {
+  turned: Literal = if column.position == facing.position { "facing" } else { "" }
+  winning: Literal = if column.is_winning() { "winning" } else { "" }
+  short: Literal = if column.standing is :short(_) { "short" } else { "" }
+  "column ink-{ink_of(column.position)} {turned} {winning} {short}"
 }
 
 pub view ColumnName(column: Column, name: Str) {
