@@ -1,7 +1,7 @@
 // The top of each column, which names the hop and says where it stands.
 import icons { Icon }
 import widgets/toasts
-import ./blending { Blend, Share }
+import ./blend_parts { SharePicker, say_which_are_short }
 import ./columns { Column }
 import ./figures { dollars, kilos }
 import ./finishing { FocusRow }
@@ -9,7 +9,7 @@ import ./hops { Kilos, Note, Steps, letter }
 import ./new_lot
 import ./rose { Rose }
 import ./scaling { usual_cost }
-import ./spread { ColumnCells, classes_of, column_name, part_name }
+import ./spread { ColumnCells, classes_of, column_name }
 import ./state
 
 // The names have a row of their own, so that a long one moves every drawing down alike.
@@ -87,20 +87,6 @@ fn why_short(column: Column, missing: Kilos) -> Text {
     :lot(lot) => "its {kilos(lot.stock)} is {kilos(missing)} short"
     :blend(blend) => say_which_are_short(blend)
   }
-}
-
-pub fn say_which_are_short(blend: Blend) -> Text {
-  shortages = blend.batch(state.original).shortages()
-  shortages.map(it => "{part_name(it.part)} is {kilos(it.missing)} short").join(", and ")
-}
-
-// `share` is the first lot's.
-pub view SharePicker(label: Str, share: Share, on.pick: Share) {
-  <select class="shares" aria-label={label} value={share} on.change={on.pick(value)}>
-    for choice in 1..=9 {
-      <option value={choice}>"{10 * choice}% and {100 - 10 * choice}%"</option>
-    }
-  </select>
 }
 
 view RemoveButton(column: Column) {

@@ -3,9 +3,9 @@ import widgets/dialog
 import widgets/toasts
 import ./bench { Pairing }
 import ./best { Offer, best_blend, best_lot }
+import ./blend_parts { SharePicker, say_which_are_short }
 import ./blending { Blend }
 import ./facing
-import ./heads { SharePicker, say_which_are_short }
 import ./hops { letter }
 import ./marks { marks_for }
 import ./names { full_name }

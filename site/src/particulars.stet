@@ -1,11 +1,12 @@
 // The figures from each hop's label. A blend's follow its lots, and can't be written over.
 import ./blank { Blank, LotBlank }
+import ./blend_parts { PartFigure }
 import ./blending { Blend }
 import ./entries
 import ./figures { dollars, fine_percent, kilos }
 import ./lot_figures { LotFigure }
 import ./names { full_name }
-import ./spread { Chapter, PartFigure, Row }
+import ./spread { Chapter, Row }
 import ./state { change_original }
 
 pub view Particulars() {

@@ -1,10 +1,11 @@
 // What each candidate comes to once it's scaled to the original's bitterness.
 import ./blank { Blank }
+import ./blend_parts { PartFigure, part_name }
 import ./blending { Batch }
 import ./entries
 import ./figures { dollars, fine_percent, kilos, plain_percent }
 import ./scaling { Cost, usual_cost }
-import ./spread { Chapter, PartFigure, Row, part_name }
+import ./spread { Chapter, Row }
 import ./state { change_original }
 
 // More casks than this can't be counted at a glance, so then none are drawn.

@@ -1,6 +1,5 @@
 // The rows of the open book. It's one table, in which a row's heading and the original's cell are
 // the left-hand page, and the columns' cells are the right-hand one.
-import ./blending { Part }
 import ./columns { Column }
 import ./facing
 import ./finishing { FocusRow }
@@ -57,13 +56,6 @@ pub view ColumnName(column: Column, name: Str) {
   </span>
 }
 
-// A figure for one of a blend's two lots.
-pub view PartFigure(part: Part, figure: Str) {
-  <p class="part"><span>"{part_name(part)} "</span><span>{figure}</span></p>
-}
-
 pub fn column_name(column: Column) -> Text { names.full_name(column.candidate, state.part_names) }
-
-pub fn part_name(part: Part) -> Text { state.part_names[part.position] }
 
 pub fn ink_of(position: Size) -> Int { position % ink_count + 1 }
