@@ -5,7 +5,7 @@
 @import "./styles/reckoning.css";
 @import "./styles/slip.css";
 @import "./styles/entries.css";
-@import "./styles/new_lot.css";
+@import "./styles/forms.css";
 @import "./styles/narrow.css";
 
 @palette { color: #8c2f1b; gray: warm }

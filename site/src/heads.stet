@@ -5,8 +5,8 @@ import ./blend_parts { SharePicker, say_which_are_short }
 import ./columns { Column }
 import ./figures { dollars, kilos }
 import ./finishing { FocusRow }
+import ./forms
 import ./hops { Kilos, Note, Steps, letter }
-import ./new_lot
 import ./rose { Rose }
 import ./scaling { usual_cost }
 import ./spread { ColumnCells, classes_of, column_name }
@@ -127,7 +127,7 @@ view EmptyBench() {
       "Write your own hop over the original, in parts II to IV below. Then add each sample."
     </p>
     <div class="row">
-      <button class="primary" on.click={new_lot.open()}>"Add the first lot"</button>
+      <button class="primary" on.click={forms.open(:lot)}>"Add the first lot"</button>
       <button class="ghost" on.click={restore()}>"Bring back the example"</button>
     </div>
   </td>

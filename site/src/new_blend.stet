@@ -1,33 +1,24 @@
 // The form for a new blend. It opens on the best one, and changes nothing until it's confirmed.
-import widgets/dialog
-import widgets/toasts
 import ./bench { Pairing }
 import ./best { Offer, best_blend, best_lot }
 import ./blend_parts { SharePicker, say_which_are_short }
 import ./blending { Blend }
-import ./facing
+import ./forms { FormButtons, FormDialog, FormRow }
 import ./hops { letter }
 import ./marks { marks_for }
 import ./names { full_name }
 import ./state
-import ./warnings { Warnings }
-
-var is_open = false
-
-pub fn open() { @is_open = true }
 
 pub view NewBlendDialog() {
-  if @is_open {
-    <dialog.Dialog class="new-lot new-blend" aria-label="A new blend" on.close={@is_open = false}>
-      <Warnings/>
-      <h2>"A New Blend"</h2>
+  if forms.opened == :blend {
+    <FormDialog class="new-blend" aria-label="A new blend" title="A New Blend">
       if state.current.lots.size >= 2 {
         <BlendForm/>
       } else {
         <p class="instruction">"A blend needs two lots on the bench."</p>
-        <footer><button type="button" on.click={@is_open = false}>"Close"</button></footer>
+        <footer><button type="button" on.click={forms.close()}>"Close"</button></footer>
       }
-    </dialog.Dialog>
+    </FormDialog>
   }
 }
 
@@ -46,10 +37,9 @@ view BlendForm() {
     </p>
     <LotPicker label="First lot" id={edit @chosen.first}/>
     <LotPicker label="Second lot" id={edit @chosen.second}/>
-    <div class="form-row">
-      <span>"Shares"</span>
+    <FormRow label="Shares">
       <SharePicker label="Shares" share={@chosen.share} on.pick={@chosen.share = value}/>
-    </div>
+    </FormRow>
     <div class="forecast" role="status">
       if @mixed is some(blend) {
         <BlendForecast blend={blend}/>
@@ -60,10 +50,7 @@ view BlendForm() {
         <p class="advice">"A lot that you chose has been removed. Choose another."</p>
       }
     </div>
-    <footer>
-      <button type="button" on.click={@is_open = false}>"Cancel"</button>
-      <button class="primary" disabled={@mixed is none}>"Add to the bench"</button>
-    </footer>
+    <FormButtons can_add={@mixed is not none} on.cancel={forms.close()}/>
   </form>
 }
 
@@ -78,15 +65,12 @@ fn submit(chosen: Pairing) {
 
   // A tab that was frozen may only now have heard that a lot has gone, and then the form says so.
   blend = state.current.mix(chosen) else return
-  toasts.show("{full_name(:blend(blend), state.part_names)} is on the bench.")
-  @is_open = false
-  state.set_leaders_only(false)
-  if state.all_columns.last() is some(added) { facing.turn_to(added.id) }
+  name = full_name(:blend(blend), state.part_names)
+  forms.show_what_was_added(name, state.current.blends.keys().last())
 }
 
 view LotPicker(label: Str, edit id: Int) {
-  <div class="form-row">
-    <span>{label}</span>
+  <FormRow label={label}>
     <select aria-label={label} value={edit @id}>
       if not state.current.lots.has(@id) { <option value={@id} disabled>"Removed"</option> }
       for column in state.all_columns {
@@ -94,7 +78,7 @@ view LotPicker(label: Str, edit id: Int) {
         <option value={column.id}>"{letter(column.position)}. {lot.name}"</option>
       }
     </select>
-  </div>
+  </FormRow>
 }
 
 view BlendForecast(blend: Blend) {

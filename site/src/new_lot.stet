@@ -3,15 +3,12 @@
 import json { Json }
 import router
 import storage
-import widgets/dialog
-import widgets/toasts
 import ./blank { WritingLine }
 import ./entries { Entry }
-import ./facing
+import ./forms { FormButtons, FormDialog, FormRow }
 import ./hops { Aroma, Lot, Note, Score }
 import ./sniffing { ScorePicker }
 import ./state
-import ./warnings { Warnings }
 
 data Form {
   name: Text = "",
@@ -38,7 +35,6 @@ fn Form.lot(self) -> Lot? {
   }
 }
 
-var is_open = false
 var shows_advice = false
 
 // It's saved as it's filled in, so that a reload or a stray click outside the dialog loses nothing.
@@ -51,29 +47,28 @@ task guard_the_form {
   await router.ask_before_leaving("Leave without adding this lot?")
 }
 
-pub fn open() { @is_open = true }
-
-fn close_and_clear() {
-  (@is_open, @shows_advice) = (false, false)
+fn clear() {
+  @shows_advice = false
   @draft.set(Form {})
+}
+
+fn cancel() {
+  clear()
+  forms.close()
 }
 
 fn submit() {
   @shows_advice = true
   lot = @filled.lot() else return
   state.add_lot(lot)
-  toasts.show("{lot.name} is on the bench.")
-  close_and_clear()
-  state.set_leaders_only(false)
-  if state.current.lots.keys().last() is some(added) { facing.turn_to(added) }
+  clear()
+  forms.show_what_was_added(lot.name, state.current.lots.keys().last())
 }
 
 pub view NewLotDialog() {
-  if @is_open {
-    <dialog.Dialog class="new-lot" aria-label="A new lot" on.close={@is_open = false}>
-      <Warnings/>
+  if forms.opened == :lot {
+    <FormDialog class="new-lot" aria-label="A new lot" title="A New Lot">
       <form on.submit={submit()}>
-        <h2>"A New Lot"</h2>
         <FormField
           label="Name"
           entry={entries.name}
@@ -99,20 +94,16 @@ pub view NewLotDialog() {
           on.write={@draft.change(it => it.stock = copy value)}
         />
         <Scores/>
-        <footer>
-          <button type="button" on.click={close_and_clear()}>"Cancel"</button>
-          <button class="primary">"Add to the bench"</button>
-        </footer>
+        <FormButtons on.cancel={cancel()}/>
       </form>
-    </dialog.Dialog>
+    </FormDialog>
   }
 }
 
 view FormField<T: Copy + Owned>(label: Str, entry: Entry<T>, typed: Str, on.write: Text) {
   live is_wrong = @shows_advice and entry.read(typed) is none
 
-  <div class="form-row">
-    <span>{label}</span>
+  <FormRow label={label}>
     <WritingLine
       entry={entry}
       aria-label={label}
@@ -121,7 +112,7 @@ view FormField<T: Copy + Owned>(label: Str, entry: Entry<T>, typed: Str, on.writ
       on.input={on.write(value)}
     />
     if @is_wrong { <p class="advice" role="alert">{entry.advice}</p> }
-  </div>
+  </FormRow>
 }
 
 view Scores() {
@@ -131,8 +122,7 @@ view Scores() {
   </p>
   for note in Note.all {
     score = @filled.scores.get(note)
-    <div class="form-row">
-      <span>{note.label}</span>
+    <FormRow label={note.label}>
       <ScorePicker
         label={note.label}
         score={score}
@@ -142,6 +132,6 @@ view Scores() {
       if @shows_advice and score is none {
         <p class="advice" role="alert">"Pick a score for {note.label.lower_ascii()}."</p>
       }
-    </div>
+    </FormRow>
   }
 }

@@ -1,8 +1,7 @@
 // The buttons that act on the whole bench.
 import icons { Icon }
 import widgets/toasts
-import ./new_blend
-import ./new_lot
+import ./forms
 import ./state
 
 pub view Toolbar() {
@@ -28,8 +27,10 @@ pub view Toolbar() {
     <button class="ghost" disabled={state.all_columns.is_empty()} on.click={clear()}>
       "Clear the bench"
     </button>
-    <button on.click={new_blend.open()}><Icon name={icons.blend}/>"Add a blend"</button>
-    <button class="primary" on.click={new_lot.open()}><Icon name={icons.plus}/>"Add a lot"</button>
+    <button on.click={forms.open(:blend)}><Icon name={icons.blend}/>"Add a blend"</button>
+    <button class="primary" on.click={forms.open(:lot)}>
+      <Icon name={icons.plus}/>"Add a lot"
+    </button>
   </div>
 }
 

@@ -1,4 +1,5 @@
-.new-lot {
+/* The forms for a new lot and a new blend. */
+.form-dialog {
   --ink: var(--rubric);
 
   width: 26rem;
@@ -18,6 +19,7 @@
 
 .instruction { margin: 0.5rem 0 0; color: var(--faded); font-style: italic; line-height: 1.25 }
 
+.new-lot form { margin-top: 0.65rem }
 .new-blend select { width: 100%; min-width: 0 }
 
 .forecast {
