@@ -77,3 +77,13 @@ test "a half-filled form outlasts a reload" {
   tab.click("Add a lot")
   expect tab.value("Name") == ""
 }
+
+test "a half-filled form that an earlier version saved still opens" {
+  tab = open_tab("/")
+  text = `{"name":"Tinker","alpha":"10.8","price":"","stock":"","scores":[["pine",2]]}`
+  tab.store(:local, "new-lot", text)
+  tab.reload()
+  tab.click("Add a lot")
+  expect tab.value("Name") == "Tinker" and tab.value("Alpha acid") == "10.8"
+  expect tab.is_checked("Pine: 2")
+}
