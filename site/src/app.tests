@@ -1,5 +1,6 @@
 // The page as a whole, under random use and against the plain model.
 import test_tabs { BrowserTab, css, open_tab }
+import ./acting { enter }
 import ./bench { Bench }
 import ./by_hand { Ingredient, blended_bench, close_bench, slid, sliders }
 import ./example { example_bench, larkhill_gold, old_friar }
@@ -10,6 +11,26 @@ import ./opening { laptop, open_the_leaders_on, open_with_blend, put_on_the_page
 import ./reading { beneath_total, headline, standings, totals }
 
 with test_tabs
+
+test "the worked example in README.md runs as shown" {
+  tab = open_tab("/")
+  expect totals(tab) == ["196.6", "189.3", "184.4", "201.2"]
+  expect standings(tab)[3] == "Can’t cover one batch: its 1.8 kg is 0.36 kg short"
+  expect tab.texts(css(".slip p")) == [
+    "Wren’s Early is the best stand-in.",
+    "It covers 4 of the 8 batches wanted.",
+    "The smallest change that gives a different winner is 2 notches: lower the pine weight from 4 to 2, and North Beacon wins.",
+  ]
+
+  tab.click("Try it")
+  expect totals(tab) == ["176.6", "177.3", "164.4", "181.2"]
+  expect headline(tab) == "North Beacon is the best stand-in."
+
+  enter(tab, "Stock of lot D", "5")
+  expect totals(tab)[3] == "188.7" and headline(tab) == "Morning Star is the best stand-in."
+  for _ in 0..2 { tab.click("Undo") }
+  expect totals(tab) == ["196.6", "189.3", "184.4", "201.2"]
+}
 
 test "random clicking and typing never breaks the page" {
   set_time_limit(120s)
