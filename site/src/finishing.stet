@@ -4,8 +4,7 @@
 // verdict never follows a half-typed number, and a control finishes an entry by taking the focus.
 // It can do that too late or too early:
 //
-// - If the control's change puts a column away first, the field goes with it, and the entry is
-//   lost.
+// - If the control's change puts the field's column away first, the entry is lost with it.
 // - A finished entry can move the page, bring a column back or change the slip. If that comes in
 //   the middle of a press, she may let go over another control, or get what she didn't choose.
 //

@@ -11,7 +11,7 @@ pub view Slip() {
     </div>
     if state.outcome.suggestion is some(changed) {
       // It only follows a suggestion that was there to be read, so it ignores the second half of a
-      // double click.
+      // double click. finishing.stet says why it refuses the focus until it's let go.
       <button
         id="try-it"
         class="primary"

@@ -48,6 +48,7 @@ pub view ScorePicker(label: Str, score: Score?, usual: Score? = none, on.pick: S
   <div class="scores" role="radiogroup" aria-label={label}>
     for choice in 0..=max_score {
       <label class.usual={choice == usual}>
+        // finishing.stet says why it refuses the focus until it's let go.
         <input
           type="radio"
           id="score-{@group}-{choice}"

@@ -1,5 +1,4 @@
-// A finger moves a slider by a tap or a drag, but a scroll that begins on a control changes
-// nothing.
+// A finger's tap or drag moves a slider, but a scroll that begins on a control changes nothing.
 import test_tabs { css }
 import ./acting { swipe }
 import ./marks { Criterion }
